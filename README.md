@@ -1,0 +1,3 @@
+# errorbudget
+
+A Stet package that tracks error budgets and burn alerts. SPEC.md says what it's for.
