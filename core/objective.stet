@@ -1,0 +1,59 @@
+// What a user asks of a service, and how it divides time into buckets.
+
+// A share of outcomes, from 0 to 1, so 0.001 is one in a thousand.
+pub type Rate = Decimal(9) where 0 <= it <= 1
+
+// A multiple of the permitted failure rate. Burning at 1 spends exactly the budget in each period.
+pub type Burn = Decimal(6)
+
+// An alert rule, which fires when both windows burn faster than the threshold. The long window
+// shows that the damage matters, and the short one that it's still going on.
+pub data Rule { name: Text, long: Duration, short: Duration, threshold: Burn }
+
+pub data Objective {
+  permitted: Rate,        // The share of outcomes that may fail.
+  period: Duration,       // The budget covers this much of the past, and rolls forward.
+  bucket: Duration = 1m,  // The period and every window have to be multiples of this.
+  rules: List<Rule> = [],
+}
+
+// Why an objective was rejected. A Text is the name of the rule at fault.
+pub type InvalidObjective =
+  | bad_permitted_rate
+  | bad_bucket
+  | bad_period
+  | bad_window(Text)
+  | windows_swapped(Text)
+  | threshold_too_low(Text)
+
+pub InvalidObjective is Shown {
+  fn text(self) -> Text {
+    match self {
+      :bad_permitted_rate => "the permitted failure rate has to be above 0 and below 1"
+      :bad_bucket => "the bucket has to be longer than 0s"
+      :bad_period => "the period has to be one or more whole buckets"
+      :bad_window(rule) =>
+        "rule {rule}: a window has to be one or more whole buckets, and no longer than the period"
+      :windows_swapped(rule) => "rule {rule}: the short window is longer than the long one"
+      :threshold_too_low(rule) =>
+        "rule {rule}: a threshold below 1 would fire while failures are within the permitted rate"
+    }
+  }
+}
+
+pub fn Objective.check(self) fails InvalidObjective {
+  if not (0 < @permitted < 1) { fail :bad_permitted_rate }
+  if @bucket <= 0s { fail :bad_bucket }
+  if not @is_window(@period) { fail :bad_period }
+
+  for rule in @rules {
+    if not (@is_window(rule.long) and @is_window(rule.short)) { fail :bad_window(rule.name) }
+    if rule.short > rule.long { fail :windows_swapped(rule.name) }
+    if rule.threshold < 1 { fail :threshold_too_low(rule.name) }
+  }
+}
+
+// A window isn't rounded to fit, since that would silently change what its threshold means.
+fn Objective.is_window(self, length: Duration) -> Bool {
+  0s < @bucket <= length <= @period and length % @bucket == 0s
+}
