@@ -57,3 +57,20 @@ pub fn Objective.check(self) fails InvalidObjective {
 fn Objective.is_window(self, length: Duration) -> Bool {
   0s < @bucket <= length <= @period and length % @bucket == 0s
 }
+
+// Buckets are numbered from the start of 1970, so those of a minute or an hour follow the UTC
+// clock.
+pub fn Objective.bucket_at(self, time: Moment) -> Int {
+  require @bucket > 0s
+
+  time.micros().floor_div(@bucket.micros())
+}
+
+pub fn Objective.start_of(self, bucket: Int) -> Moment { Moment.epoch() + @bucket * bucket }
+
+// The first bucket of a window that ends where the bucket of `now` begins.
+pub fn Objective.window_start(self, length: Duration, now: Moment) -> Int {
+  require @bucket > 0s
+
+  @bucket_at(now) - length / @bucket
+}

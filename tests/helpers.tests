@@ -1,0 +1,17 @@
+import errorbudget { Objective, Tracker, Verdict }
+
+// A time on the first day of 2027, or later.
+pub fn time(offset: Duration) -> Moment { Moment.from_seconds(1_798_761_600) + offset }
+
+fn as_given(verdict: Verdict) -> Verdict { verdict }
+
+// A tracker whose outcomes are their own verdicts.
+pub fn tracker_for(objective: Objective) -> Tracker<Verdict> {
+  Tracker<Verdict>.new(objective, as_given)
+}
+
+// Records some outcomes as they happen.
+pub fn feed(edit tracker: Tracker<Verdict>, at: Duration, good: Int = 0, bad: Int = 0) {
+  for _ in 0..good { tracker.record(:good, time(at), time(at)) }
+  for _ in 0..bad { tracker.record(:bad, time(at), time(at)) }
+}
