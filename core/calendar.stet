@@ -1,0 +1,41 @@
+// The times that are set aside for maintenance.
+
+// It includes its start, and not its end.
+pub data Interval { start: Moment, end: Moment }
+
+pub fn Interval.has(self, time: Moment) -> Bool { @start <= time < @end }
+
+// The intervals are in order, and any that overlap or touch have been merged.
+pub type Calendar { pub readonly intervals: List<Interval> = [] }
+
+pub fn Calendar.new() -> Calendar { Calendar {} }
+
+pub fn Calendar.add(edit self, added: Interval) {
+  require added.start < added.end
+
+  from = @intervals.partition_point(known => known.end < added.start)
+  to = @intervals.partition_point(known => known.start <= added.end)
+  var merged = added
+  if from < to {
+    merged.start = min(added.start, @intervals[from].start)
+    merged.end = max(added.end, @intervals[to - 1].end)
+  }
+
+  @intervals = @intervals[..from] + [merged] + @intervals[to..]
+}
+
+pub fn Calendar.has(self, time: Moment) -> Bool { @covers(time, time) }
+
+// Whether it's maintenance all the way from `first` through `last`.
+pub fn Calendar.covers(self, first: Moment, last: Moment) -> Bool {
+  @intervals.get(@ended_by(first)) is some(next) and next.start <= first and last < next.end
+}
+
+pub fn Calendar.forget_before(edit self, time: Moment) {
+  @intervals.remove_range(0, @ended_by(time))
+}
+
+// How many intervals are over at this time.
+fn Calendar.ended_by(self, time: Moment) -> Size {
+  @intervals.partition_point(known => known.end <= time)
+}

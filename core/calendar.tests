@@ -1,0 +1,40 @@
+type Second = Int where 0 <= it <= 20
+
+fn at(second: Int) -> Moment { Moment.from_seconds(second) }
+fn span(start: Int, end: Int) -> Interval { Interval { start: at(start), end: at(end) } }
+
+fn calendar_of(spans: [(Second, Second)]) -> Calendar {
+  var calendar = Calendar.new()
+  for (start, end) in spans {
+    if start < end { calendar.add(span(start, end)) }
+  }
+
+  calendar
+}
+
+fn is_listed(spans: [(Second, Second)], second: Int) -> Bool {
+  spans.any(((start, end)) => start <= second < end)
+}
+
+test "intervals that overlap or touch are merged" {
+  calendar = calendar_of([(8, 9), (1, 3), (12, 15), (3, 4), (7, 13), (1, 2)])
+  expect calendar.intervals == [span(1, 4), span(7, 15)]
+}
+
+test "it has just the times that were added" (spans: List<(Second, Second)>) {
+  calendar = calendar_of(spans)
+  for first in 0..=20 {
+    expect calendar.has(at(first)) == is_listed(spans, first)
+    var is_unbroken = true
+    for last in first..=20 {
+      is_unbroken = is_unbroken and is_listed(spans, last)
+      expect calendar.covers(at(first), at(last)) == is_unbroken
+    }
+  }
+}
+
+test "only intervals that are over are forgotten" {
+  var calendar = calendar_of([(1, 2), (3, 5), (6, 9)])
+  calendar.forget_before(at(each(5, 8)))
+  expect calendar.intervals == [span(6, 9)]
+}
