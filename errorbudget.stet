@@ -4,7 +4,8 @@
 
 pub module
 
-import ./core/history { History }
+import ./core/calendar { Calendar }
+import ./core/history { Bucket, History }
 import ./core/objective as objectives
 
 pub type Rate = objectives.Rate
@@ -12,12 +13,13 @@ pub type Burn = objectives.Burn
 pub type Rule = objectives.Rule
 pub type Objective = objectives.Objective
 pub type InvalidObjective = objectives.InvalidObjective
+pub type Interval = calendar.Interval
 
 // What a judge says of an outcome. One that's `ignored` counts neither way.
 pub type Verdict = good | bad | ignored
 
 // What became of an outcome.
-pub type Recorded = counted | ignored
+pub type Recorded = counted | ignored | in_maintenance
 
 // Why an outcome was refused.
 pub type BadTimestamp = in_future | too_old
@@ -27,6 +29,18 @@ BadTimestamp is Shown {
     match self {
       :in_future => "the outcome's time is later than now"
       :too_old => "the outcome's time has already left the period"
+    }
+  }
+}
+
+// Why maintenance was refused. `splits_bucket` holds the same interval, widened to whole buckets.
+pub type BadMaintenance = ends_before_start | splits_bucket(Interval)
+
+BadMaintenance is Shown {
+  fn text(self) -> Text {
+    match self {
+      :ends_before_start => "the maintenance ends before it starts"
+      :splits_bucket(wider) => "the maintenance covers part of a bucket's counted outcomes: try {wider.start} to {wider.end}"
     }
   }
 }
@@ -45,6 +59,7 @@ pub type Tracker<Outcome> {
   pub readonly objective: Objective,
   judge: fn(Outcome) -> Verdict,
   history: History,
+  maintenance: Calendar,
 }
 
 pub fn Tracker.new(
@@ -52,7 +67,7 @@ pub fn Tracker.new(
   take judge: fn(Outcome) -> Verdict,
 ) -> Tracker<Outcome> fails InvalidObjective {
   objective.check()
-  Tracker { objective, judge, history: History.new() }
+  Tracker { objective, judge, history: History.new(), maintenance: Calendar.new() }
 }
 
 // Judges an outcome that happened at `at`, and counts it there, however late it's reported.
@@ -63,6 +78,7 @@ pub fn Tracker.record(edit self, outcome: Outcome, at: Moment, now: Moment) -> i
   bucket = @objective.bucket_at(at)
   oldest = @oldest_bucket(now)
   if bucket < oldest { fail :too_old }
+  if @maintenance.has(at) { return :in_maintenance }
 
   is_failure = match @judge(outcome) {
     :good => false
@@ -71,8 +87,36 @@ pub fn Tracker.record(edit self, outcome: Outcome, at: Moment, now: Moment) -> i
   }
 
   @history.forget_before(oldest)
-  @history.add(bucket, is_failure)
+  @maintenance.forget_before(@objective.start_of(oldest))
+  @history.add(bucket, at, is_failure)
   :counted
+}
+
+// Excludes the outcomes in an interval, including those that have already been counted. If that
+// can't be done exactly, it fails and changes nothing.
+pub fn Tracker.add_maintenance(edit self, interval: Interval) fails BadMaintenance {
+  if interval.end < interval.start { fail :ends_before_start }
+  if interval.end == interval.start { return }
+
+  // A bucket keeps only totals. Keeping it would count outcomes from the maintenance, and dropping
+  // it would hide failures from outside it.
+  if @history.buckets.any(bucket => splits(interval, bucket, @maintenance)) {
+    fail :splits_bucket(Interval {
+      start: interval.start.round_down(@objective.bucket),
+      end: interval.end.round_up(@objective.bucket),
+    })
+  }
+
+  @history.remove_within(interval)
+  @maintenance.add(interval)
+}
+
+// Whether an interval may hold some of a bucket's outcomes, but not all. There can't be any in
+// maintenance that was already known, so declaring the same interval again is harmless.
+fn splits(interval: Interval, bucket: Bucket, known: Calendar) -> Bool {
+  first = max(interval.start, bucket.earliest)
+  last = min(interval.end - 1us, bucket.latest)
+  first <= last and not bucket.is_within(interval) and not known.covers(first, last)
 }
 
 // The budget for the bucket that `now` is in, and a whole period before that.

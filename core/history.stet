@@ -1,7 +1,14 @@
 // The counted outcomes, as one tally for each bucket that has any.
+import ./calendar { Interval }
 import ./tally { Tally }
 
-pub data Bucket { number: Int, tally: Tally }
+// The times of a bucket's earliest and latest outcomes show whether maintenance that's declared
+// afterward covers all of them, or none.
+pub data Bucket { number: Int, tally: Tally, earliest: Moment, latest: Moment }
+
+pub fn Bucket.is_within(self, interval: Interval) -> Bool {
+  interval.has(@earliest) and interval.has(@latest)
+}
 
 // The buckets are in order. Those before `kept_from` have been forgotten, for good.
 pub type History {
@@ -11,13 +18,15 @@ pub type History {
 
 pub fn History.new() -> History { History {} }
 
-pub fn History.add(edit self, number: Int, is_failure: Bool) {
+pub fn History.add(edit self, number: Int, at: Moment, is_failure: Bool) {
   tally = Tally.of_one(is_failure)
   place = @position(number)
   if edit @buckets.get(place) is some(bucket) and bucket.number == number {
     bucket.tally = bucket.tally.plus(tally)
+    bucket.earliest = min(bucket.earliest, at)
+    bucket.latest = max(bucket.latest, at)
   } else {
-    @buckets.insert(place, Bucket { number, tally })
+    @buckets.insert(place, Bucket { number, tally, earliest: at, latest: at })
   }
 }
 
@@ -28,6 +37,10 @@ pub fn History.forget_before(edit self, number: Int) {
 
     @buckets.pop_front()
   }
+}
+
+pub fn History.remove_within(edit self, interval: Interval) {
+  @buckets.retain(bucket => not bucket.is_within(interval))
 }
 
 // Adds up the buckets in from..to.

@@ -1,7 +1,11 @@
-import errorbudget { Objective, Tracker, Verdict }
+import errorbudget { Interval, Objective, Tracker, Verdict }
 
 // A time on the first day of 2027, or later.
 pub fn time(offset: Duration) -> Moment { Moment.from_seconds(1_798_761_600) + offset }
+
+pub fn between(start: Duration, end: Duration) -> Interval {
+  Interval { start: time(start), end: time(end) }
+}
 
 fn as_given(verdict: Verdict) -> Verdict { verdict }
 
