@@ -7,6 +7,7 @@ pub module
 import ./core/calendar { Calendar }
 import ./core/history { Bucket, History }
 import ./core/objective as objectives
+import ./core/tally { Tally }
 
 pub type Rate = objectives.Rate
 pub type Burn = objectives.Burn
@@ -53,6 +54,9 @@ pub data Budget {
   remaining_failures: Int,
   remaining_share: F64,  // 1 if nothing has failed, 0 if it's all spent, and below 0 if overspent.
 }
+
+// A rule that's firing, and how fast its windows burn, as multiples of the permitted rate.
+pub data Alert { rule: Rule, long_burn: F64, short_burn: F64 }
 
 // Tracks one objective, for outcomes of the user's own type.
 pub type Tracker<Outcome> {
@@ -130,6 +134,28 @@ pub fn Tracker.budget(self, now: Moment) -> Budget {
     remaining_failures: tally.allowance(@objective.permitted) - tally.failures,
     remaining_share: 1.0 - tally.burn_rate(@objective.permitted),
   }
+}
+
+// The rules that are firing, in the objective's order.
+pub fn Tracker.alerts(self, now: Moment) -> List<Alert> {
+  @objective.rules.filter(rule => @is_firing(rule, now)).map(rule => Alert {
+    rule,
+    long_burn: @window(rule.long, now).burn_rate(@objective.permitted),
+    short_burn: @window(rule.short, now).burn_rate(@objective.permitted),
+  })
+}
+
+fn Tracker.is_firing(self, rule: Rule, now: Moment) -> Bool {
+  // If the clock has stepped back, part of a window may be forgotten, and the rest could mislead.
+  @objective.window_start(rule.long, now) >= @history.kept_from
+    and @window(rule.short, now).burns_faster(rule.threshold, @objective.permitted)
+    and @window(rule.long, now).burns_faster(rule.threshold, @objective.permitted)
+}
+
+// A window ends where the bucket of `now` begins. So it has exactly its stated length, and the
+// first few outcomes of an unfinished bucket can't tip it.
+fn Tracker.window(self, length: Duration, now: Moment) -> Tally {
+  @history.total(@objective.window_start(length, now), @objective.bucket_at(now))
 }
 
 // Where the period starts. If the clock has stepped back, that leaves out what was forgotten.

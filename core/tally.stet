@@ -1,9 +1,10 @@
 // Counts of outcomes, and how they compare with a permitted rate. Every comparison is exact, so
-// rounding never decides whether a budget is overspent.
-import ./objective { Rate }
+// rounding never decides whether a budget is overspent or a rule fires.
+import ./objective { Burn, Rate }
 
-// A Rate's units are billionths.
+// A Rate's units are billionths, and a Burn's are millionths.
 pub const rate_scale = 1_000_000_000
+pub const burn_scale = 1_000_000
 
 pub data Tally { outcomes: Int = 0, failures: Int = 0 } where 0 <= failures <= outcomes
 
@@ -19,6 +20,17 @@ pub fn Tally.plus(self, other: Tally) -> Tally {
 // The most failures that these outcomes may include.
 pub fn Tally.allowance(self, permitted: Rate) -> Int {
   Int(i128(@outcomes) * permitted.units / rate_scale)
+}
+
+// Whether the failure rate is above `threshold` times the permitted one. With no outcomes, it
+// isn't.
+pub fn Tally.burns_faster(self, threshold: Burn, permitted: Rate) -> Bool {
+  require threshold >= 1
+
+  // No tally has a failure rate above 1, and ruling that out keeps the products in range.
+  trigger = i128(threshold.units) * permitted.units
+  trigger < rate_scale * burn_scale
+    and i128(@failures) * rate_scale * burn_scale > trigger * @outcomes
 }
 
 // The failure rate as a multiple of the permitted one, for display. It's 0 with no outcomes.

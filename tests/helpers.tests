@@ -14,6 +14,10 @@ pub fn tracker_for(objective: Objective) -> Tracker<Verdict> {
   Tracker<Verdict>.new(objective, as_given)
 }
 
+pub fn firing(tracker: Tracker<Verdict>, at: Duration) -> List<Text> {
+  tracker.alerts(time(at)).map(alert => alert.rule.name)
+}
+
 // Records some outcomes as they happen.
 pub fn feed(edit tracker: Tracker<Verdict>, at: Duration, good: Int = 0, bad: Int = 0) {
   for _ in 0..good { tracker.record(:good, time(at), time(at)) }
