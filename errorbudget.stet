@@ -5,6 +5,7 @@
 pub module
 
 import ./core/calendar { Calendar }
+import ./core/forecast
 import ./core/history { Bucket, History }
 import ./core/objective as objectives
 import ./core/tally { Tally }
@@ -15,6 +16,7 @@ pub type Rule = objectives.Rule
 pub type Objective = objectives.Objective
 pub type InvalidObjective = objectives.InvalidObjective
 pub type Interval = calendar.Interval
+pub type Forecast = forecast.Forecast
 
 // What a judge says of an outcome. One that's `ignored` counts neither way.
 pub type Verdict = good | bad | ignored
@@ -134,6 +136,12 @@ pub fn Tracker.budget(self, now: Moment) -> Budget {
     remaining_failures: tally.allowance(@objective.permitted) - tally.failures,
     remaining_share: 1.0 - tally.burn_rate(@objective.permitted),
   }
+}
+
+// When the budget would run out, if outcomes went on as they did in the objective's pace window.
+pub fn Tracker.forecast(self, now: Moment) -> Forecast {
+  buckets = @history.between(@oldest_bucket(now), @objective.bucket_at(now) + 1)
+  forecast.project(@objective, buckets, @window(@objective.pace_window, now), @maintenance, now)
 }
 
 // The rules that are firing, in the objective's order.

@@ -31,6 +31,28 @@ pub fn Calendar.covers(self, first: Moment, last: Moment) -> Bool {
   @intervals.get(@ended_by(first)) is some(next) and next.start <= first and last < next.end
 }
 
+// How much of from..to isn't maintenance.
+pub fn Calendar.time_outside(self, from: Moment, to: Moment) -> Duration {
+  var outside = to - from
+  for known in @intervals[@ended_by(from)..] {
+    if known.start >= to { break }
+    outside -= min(known.end, to) - max(known.start, from)
+  }
+
+  outside
+}
+
+// The time that's `wait` after `from`, on a clock that skips maintenance.
+pub fn Calendar.after(self, from: Moment, wait: Duration) -> Moment {
+  var time = from + wait
+  for known in @intervals[@ended_by(from)..] {
+    if known.start > time { break }
+    time += known.end - max(known.start, from)
+  }
+
+  time
+}
+
 pub fn Calendar.forget_before(edit self, time: Moment) {
   @intervals.remove_range(0, @ended_by(time))
 }

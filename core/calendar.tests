@@ -38,3 +38,17 @@ test "only intervals that are over are forgotten" {
   calendar.forget_before(at(each(5, 8)))
   expect calendar.intervals == [span(6, 9)]
 }
+
+test "time is measured on a clock that skips maintenance" (
+  spans: List<(Second, Second)>,
+  from: Second,
+) {
+  calendar = calendar_of(spans)
+  var outside = 0s
+  for to in from..=22 {
+    expect calendar.time_outside(at(from), at(to)) == outside
+    if is_listed(spans, to) { continue }
+    expect calendar.after(at(from), outside) == at(to)
+    outside += 1s
+  }
+}

@@ -43,6 +43,11 @@ pub fn History.remove_within(edit self, interval: Interval) {
   @buckets.retain(bucket => not bucket.is_within(interval))
 }
 
+// Copies the buckets in from..to.
+pub fn History.between(self, from: Int, to: Int) -> List<Bucket> {
+  @buckets.filter(bucket => from <= bucket.number < to).into_list()
+}
+
 // Adds up the buckets in from..to.
 pub fn History.total(self, from: Int, to: Int) -> Tally {
   var total = Tally {}

@@ -11,9 +11,10 @@ pub type Burn = Decimal(6)
 pub data Rule { name: Text, long: Duration, short: Duration, threshold: Burn }
 
 pub data Objective {
-  permitted: Rate,        // The share of outcomes that may fail.
-  period: Duration,       // The budget covers this much of the past, and rolls forward.
-  bucket: Duration = 1m,  // The period and every window have to be multiples of this.
+  permitted: Rate,             // The share of outcomes that may fail.
+  period: Duration,            // The budget covers this much of the past, and rolls forward.
+  bucket: Duration = 1m,       // The period and every window have to be multiples of this.
+  pace_window: Duration = 1h,  // A forecast takes its pace from this much of the past.
   rules: List<Rule> = [],
 }
 
@@ -22,6 +23,7 @@ pub type InvalidObjective =
   | bad_permitted_rate
   | bad_bucket
   | bad_period
+  | bad_pace_window
   | bad_window(Text)
   | windows_swapped(Text)
   | threshold_too_low(Text)
@@ -32,6 +34,8 @@ pub InvalidObjective is Shown {
       :bad_permitted_rate => "the permitted failure rate has to be above 0 and below 1"
       :bad_bucket => "the bucket has to be longer than 0s"
       :bad_period => "the period has to be one or more whole buckets"
+      :bad_pace_window =>
+        "pace_window has to be one or more whole buckets, and no longer than the period"
       :bad_window(rule) =>
         "rule {rule}: a window has to be one or more whole buckets, and no longer than the period"
       :windows_swapped(rule) => "rule {rule}: the short window is longer than the long one"
@@ -45,6 +49,7 @@ pub fn Objective.check(self) fails InvalidObjective {
   if not (0 < @permitted < 1) { fail :bad_permitted_rate }
   if @bucket <= 0s { fail :bad_bucket }
   if not @is_window(@period) { fail :bad_period }
+  if not @is_window(@pace_window) { fail :bad_pace_window }
 
   for rule in @rules {
     if not (@is_window(rule.long) and @is_window(rule.short)) { fail :bad_window(rule.name) }

@@ -29,3 +29,8 @@ test "the period is a whole number of buckets" {
   expect Objective { permitted: 0.1, period: 1h, bucket: each(0s, -1m) }.check() fails :bad_bucket
   expect Objective { permitted: 0.1, period: each(0s, -1h, 90s) }.check() fails :bad_period
 }
+
+test "the pace window is a whole number of buckets within the period" {
+  objective = Objective { permitted: 0.1, period: 1h, pace_window: each(0s, 90s, 61m) }
+  expect objective.check() fails :bad_pace_window
+}

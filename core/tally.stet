@@ -22,6 +22,11 @@ pub fn Tally.allowance(self, permitted: Rate) -> Int {
   Int(i128(@outcomes) * permitted.units / rate_scale)
 }
 
+// What's left of the allowance, in billionths of a failure.
+pub fn Tally.surplus(self, permitted: Rate) -> i128 {
+  i128(@outcomes) * permitted.units - i128(@failures) * rate_scale
+}
+
 // Whether the failure rate is above `threshold` times the permitted one. With no outcomes, it
 // isn't.
 pub fn Tally.burns_faster(self, threshold: Burn, permitted: Rate) -> Bool {

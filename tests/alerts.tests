@@ -1,14 +1,9 @@
-import errorbudget { Alert, Objective, Rule, Tracker, Verdict }
-import ./helpers { between, feed, firing, time, tracker_for }
+import errorbudget { Alert, Objective, Rule }
+import ./helpers { between, feed, firing, run, time, tracker_for }
 
 const page = Rule { name: "page", long: 10m, short: 2m, threshold: 5 }
 const ticket = Rule { name: "ticket", long: 1h, short: 10m, threshold: 1 }
 const objective = Objective { permitted: 0.01, period: 1h, rules: [page, ticket] }
-
-// Records 100 outcomes in each minute of from..to.
-fn run(edit tracker: Tracker<Verdict>, from: Int, to: Int, bad: Int) {
-  for minute in from..to { feed(edit tracker, 1m * minute, good: 100 - bad, bad: bad) }
-}
 
 test "a rule needs its long window to start firing, and its short one to go on" {
   var tracker = tracker_for(objective)

@@ -14,6 +14,11 @@ pub fn tracker_for(objective: Objective) -> Tracker<Verdict> {
   Tracker<Verdict>.new(objective, as_given)
 }
 
+// Records 100 outcomes at the start of each minute of from..to.
+pub fn run(edit tracker: Tracker<Verdict>, from: Int, to: Int, bad: Int) {
+  for minute in from..to { feed(edit tracker, 1m * minute, good: 100 - bad, bad: bad) }
+}
+
 pub fn firing(tracker: Tracker<Verdict>, at: Duration) -> List<Text> {
   tracker.alerts(time(at)).map(alert => alert.rule.name)
 }
