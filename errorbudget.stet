@@ -5,6 +5,7 @@
 pub module
 
 import ./core/calendar { Calendar }
+import ./core/delay
 import ./core/forecast
 import ./core/history { Bucket, History }
 import ./core/objective as objectives
@@ -17,6 +18,8 @@ pub type Objective = objectives.Objective
 pub type InvalidObjective = objectives.InvalidObjective
 pub type Interval = calendar.Interval
 pub type Forecast = forecast.Forecast
+pub type Spacing = delay.Spacing
+pub type Delay = delay.Delay
 
 // What a judge says of an outcome. One that's `ignored` counts neither way.
 pub type Verdict = good | bad | ignored
@@ -59,6 +62,9 @@ pub data Budget {
 
 // A rule that's firing, and how fast its windows burn, as multiples of the permitted rate.
 pub data Alert { rule: Rule, long_burn: F64, short_burn: F64 }
+
+// A rule, and the longest that it can take to be seen firing.
+pub data Detection { rule: Rule, delay: Delay }
 
 // Tracks one objective, for outcomes of the user's own type.
 pub type Tracker<Outcome> {
@@ -150,6 +156,24 @@ pub fn Tracker.alerts(self, now: Moment) -> List<Alert> {
     rule,
     long_burn: @window(rule.long, now).burn_rate(@objective.permitted),
     short_burn: @window(rule.short, now).burn_rate(@objective.permitted),
+  })
+}
+
+// For each rule, the longest time from the start of a sustained failure rate until a caller who
+// asks for alerts every `check_every` sees it fire. It assumes steady traffic, and no maintenance
+// in that time.
+//
+// `outcome_every` is the longest time between two outcomes. Leave it out only if traffic is so
+// heavy that every bucket shows the failure rate by itself.
+pub fn Tracker.detection_delays(
+  self,
+  failure_rate: Rate,
+  check_every: Spacing,
+  outcome_every: Spacing = 0s,
+) -> List<Detection> {
+  @objective.rules.map(rule => Detection {
+    rule,
+    delay: delay.worst_delay(@objective, rule, failure_rate, check_every, outcome_every),
   })
 }
 

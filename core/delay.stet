@@ -1,0 +1,52 @@
+// How long a rule can take to notice a sustained failure rate.
+import ./objective { Objective, Rate, Rule }
+import ./tally { burn_scale, rate_scale }
+
+// The time between one thing and the next.
+pub type Spacing = Duration where it >= 0s
+
+pub type Delay = within(Duration) | may_never_fire
+
+pub fn worst_delay(
+  objective: Objective,
+  rule: Rule,
+  failure_rate: Rate,
+  check_every: Spacing,
+  outcome_every: Spacing,
+) -> Delay {
+  buckets =
+    failing_buckets_needed(objective, rule, failure_rate, outcome_every) else return :may_never_fire
+
+  // The failures may begin just after a bucket does, and the last of the buckets that are needed
+  // may end just after a check.
+  micros = (buckets + 1) * objective.bucket.micros() + check_every.micros()
+
+  // A delay that's too long for a Duration is longer than any clock runs.
+  :within(Duration.checked_from_micros(micros) else return :may_never_fire)
+}
+
+// How many whole buckets of failures make the rule fire, if all that came before them succeeded.
+// It's none if even a full window of them might not.
+//
+// After failing for a time t, a window of length w is over its threshold if
+//
+//     rate * t > trigger * w + margin
+//
+// where `trigger` is the failure rate at the threshold. The margin is there because outcomes are
+// whole: the window may hold one more than its share, and the failing part may be short of one
+// outcome and of one failure.
+fn failing_buckets_needed(
+  objective: Objective,
+  rule: Rule,
+  failure_rate: Rate,
+  outcome_every: Spacing,
+) -> Int? {
+  rate = i128(failure_rate.units) * burn_scale
+  trigger = i128(rule.threshold.units) * objective.permitted.units
+  if rate <= trigger { return none }
+  margin = (trigger + rate + rate_scale * burn_scale) * outcome_every.micros()
+
+  // The short window has the least room for the margin, and the long one takes longest to tip.
+  if (rate - trigger) * rule.short.micros() <= margin { return none }
+  Int((trigger * rule.long.micros() + margin) / (rate * objective.bucket.micros())) + 1
+}

@@ -1,0 +1,123 @@
+import errorbudget { Delay, Objective, Rate, Rule, Spacing, Verdict }
+import ./helpers { between, firing, time, tracker_for }
+
+const service = Objective {
+  permitted: 0.001,
+  period: 720h,
+  rules: [Rule { name: "page", long: 1h, short: 5m, threshold: 14.4 }],
+}
+
+fn stated(
+  objective: Objective,
+  rate: Rate,
+  check_every: Spacing,
+  outcome_every: Spacing = 0s,
+) -> Delay {
+  tracker_for(objective).detection_delays(rate, check_every, outcome_every)[0].delay
+}
+
+// A total outage needs 52s, which is 1 bucket, and 10% needs 8.64m, which is 9.
+expect stated(service, 1, 30s) == :within(2m + 30s)
+expect stated(service, 0.1, 30s) == :within(10m + 30s)
+expect stated(service, 0.014400001, 0s) == :within(61m)
+
+test "a rate at or below the threshold may never fire" {
+  expect stated(service, each(0, 0.001, 0.0144), 30s) == :may_never_fire
+}
+
+test "thin traffic takes longer, and may never show the rate in the short window" {
+  expect stated(service, 0.1, 30s, outcome_every: 10s) == :within(12m + 30s)
+  expect stated(service, 0.1, 30s, outcome_every: 1m) == :may_never_fire
+}
+
+test "the largest inputs don't overflow" {
+  longest = 1us * (1 << 60)
+  rule = Rule { name: "", long: longest, short: longest, threshold: each(1, 9_000_000_000_000) }
+  objective = Objective { permitted: 0.5, period: longest, bucket: 1us, rules: [rule] }
+  expect stated(objective, 1, longest, each(0s, longest)) == :may_never_fire
+}
+
+const small = Objective {
+  permitted: 0.05,
+  period: 2m,
+  bucket: 10s,
+  pace_window: 1m,
+  rules: [Rule { name: "page", long: 2m, short: 30s, threshold: 2 }],
+}
+
+// Times are in seconds. Failures are spread evenly, and each comes as late as the rate allows.
+data Incident {
+  percent: Int,
+  onset: Int,
+  check_every: Int,
+  check_offset: Int,
+  outcome_every: Int = 1,
+  maintenance: (Int, Int) = (0, 0),
+}
+
+// Plays an incident through a tracker, and returns when a check first sees the rule fire.
+fn first_alert(incident: Incident) -> Int? {
+  var tracker = tracker_for(small), since_onset = 0
+  tracker.add_maintenance(between(1s * incident.maintenance.0, 1s * incident.maintenance.1))
+  for second in 0..600 {
+    is_check = second % incident.check_every == incident.check_offset
+    if is_check and firing(tracker, 1s * second) == ["page"] { return second }
+    if second % incident.outcome_every != 0 { continue }
+
+    var verdict = Verdict.good
+    if second >= incident.onset {
+      since_onset += 1
+      if since_onset * incident.percent % 100 < incident.percent { verdict = :bad }
+    }
+
+    tracker.record(verdict, time(1s * second), time(1s * second))
+  }
+
+  none
+}
+
+fn percent_rate(percent: Int) -> Rate { Rate.units(percent * 10_000_000) }
+
+// The longest that detection takes, over every alignment of the onset and the checks.
+fn slowest(percent: Int, check_every: Int, outcome_every: Int) -> Duration {
+  var longest = 0
+  for onset in 130..140 {
+    for check_offset in 0..check_every {
+      seen = first_alert(Incident { percent, onset, check_every, check_offset, outcome_every })
+        else panic("the rule never fired")
+      longest = max(longest, seen - onset)
+    }
+  }
+
+  1s * longest
+}
+
+test "when every bucket shows the rate, the delay is met, with under two buckets to spare" {
+  percent = each(20, 30, 50, 100)
+  check_every = each(1, 7, 25)
+  :within(bound) =
+    stated(small, percent_rate(percent), 1s * check_every) else panic("it's over 10%")
+  expect bound - 20s < slowest(percent, check_every, 1) <= bound
+}
+
+test "the delay is met in thin traffic, at the stated pace or a faster one" {
+  (percent, gap) = each((15, 1), (19, 2), (27, 3), (43, 6), (77, 9), (100, 12))
+  :within(bound) = stated(small, percent_rate(percent), 7s, 1s * gap) else panic("there's enough")
+  expect slowest(percent, 7, each(1..=gap)) <= bound
+}
+
+test "the delay is met after the onset or the end of maintenance, whichever is later" {
+  maintenance = each((20, 125), (60, 133), (125, 150), (140, 171), (150, 400))
+  :within(bound) = stated(small, 0.3, 7s, 1s) else panic("it's over 10%")
+  incident = Incident {
+    percent: 30,
+    onset: 133,
+    check_every: 7,
+    check_offset: each(0..7),
+    maintenance,
+  }
+
+  expect first_alert(incident) is some(seen) and 1s * (seen - max(133, maintenance.1)) <= bound
+}
+
+expect first_alert(Incident { percent: 10, onset: 130, check_every: 1, check_offset: 0 }) is none
