@@ -7,11 +7,27 @@ pub fn Interval.has(self, time: Moment) -> Bool { @start <= time < @end }
 
 // The intervals are in order, and any that overlap or touch have been merged.
 pub type Calendar { pub readonly intervals: List<Interval> = [] }
+  claim every known in @intervals { known.start < known.end }
+  claim every i in 0..@intervals.size {
+    every j in 0..i { @intervals[j].end < @intervals[i].start }
+  }
 
-pub fn Calendar.new() -> Calendar { Calendar {} }
+pub spec fn Calendar.lists(self, time: Moment) -> Bool {
+  any known in @intervals { known.start <= time < known.end }
+}
+
+pub fn Calendar.new() -> Calendar {
+  claim every time: Moment { not result.lists(time) }
+
+  Calendar {}
+}
 
 pub fn Calendar.add(edit self, added: Interval) {
   require added.start < added.end
+
+  claim every time: Moment {
+    @lists(time) == ((old self).lists(time) or added.start <= time < added.end)
+  }
 
   from = @intervals.partition_point(known => known.end < added.start)
   to = @intervals.partition_point(known => known.start <= added.end)
@@ -24,7 +40,11 @@ pub fn Calendar.add(edit self, added: Interval) {
   @intervals = @intervals[..from] + [merged] + @intervals[to..]
 }
 
-pub fn Calendar.has(self, time: Moment) -> Bool { @covers(time, time) }
+pub fn Calendar.has(self, time: Moment) -> Bool {
+  claim result == @lists(time)
+
+  @covers(time, time)
+}
 
 // Whether it's maintenance all the way from `first` through `last`.
 pub fn Calendar.covers(self, first: Moment, last: Moment) -> Bool {
@@ -54,10 +74,16 @@ pub fn Calendar.after(self, from: Moment, wait: Duration) -> Moment {
 }
 
 pub fn Calendar.forget_before(edit self, time: Moment) {
+  claim every later: Moment { later < time or @lists(later) == (old self).lists(later) }
+  claim every known in @intervals { known.end > time }
+
   @intervals.remove_range(0, @ended_by(time))
 }
 
 // How many intervals are over at this time.
 fn Calendar.ended_by(self, time: Moment) -> Size {
+  claim result <= @intervals.size
+  claim every i, known in @intervals { (i < result) == (known.end <= time) }
+
   @intervals.partition_point(known => known.end <= time)
 }

@@ -15,10 +15,35 @@ pub type History {
   pub readonly buckets: Deque<Bucket> = Deque(),
   pub readonly kept_from: Int = Int.min_value(),
 }
+  claim every bucket in @buckets.items() { bucket.number >= @kept_from }
+  claim every i in 0..@buckets.size {
+    every j in 0..i { @buckets.items()[j].number < @buckets.items()[i].number }
+  }
 
-pub fn History.new() -> History { History {} }
+pub fn History.new() -> History {
+  claim result.buckets.size == 0
+
+  History {}
+}
 
 pub fn History.add(edit self, number: Int, at: Moment, is_failure: Bool) {
+  require number >= @kept_from
+
+  claim @kept_from == old @kept_from
+  claim every from: Int {
+    every to: Int {
+      @outcomes_in(from, to)
+        == (old self).outcomes_in(from, to) + if from <= number < to { 1 } else { 0 }
+    }
+  }
+
+  claim every from: Int {
+    every to: Int {
+      @failures_in(from, to)
+        == (old self).failures_in(from, to) + if from <= number < to and is_failure { 1 } else { 0 }
+    }
+  }
+
   tally = Tally.of_one(is_failure)
   place = @position(number)
   if edit @buckets.get(place) is some(bucket) and bucket.number == number {
@@ -31,6 +56,15 @@ pub fn History.add(edit self, number: Int, at: Moment, is_failure: Bool) {
 }
 
 pub fn History.forget_before(edit self, number: Int) {
+  claim @kept_from == max(old @kept_from, number)
+  claim every from: Int {
+    every to: Int {
+      from < number
+        or (@outcomes_in(from, to) == (old self).outcomes_in(from, to)
+          and @failures_in(from, to) == (old self).failures_in(from, to))
+    }
+  }
+
   @kept_from = max(@kept_from, number)
   while @buckets.first() is some(oldest) and oldest.number < number {
     decreases @buckets.size
@@ -50,13 +84,24 @@ pub fn History.between(self, from: Int, to: Int) -> List<Bucket> {
 
 // Adds up the buckets in from..to.
 pub fn History.total(self, from: Int, to: Int) -> Tally {
+  claim result.outcomes == @outcomes_in(from, to) and result.failures == @failures_in(from, to)
+
   var total = Tally {}
-  for place in @position(from)..@position(to) { total = total.plus(@buckets[place].tally) }
+  for place in @position(from)..@position(to) {
+    invariant total.outcomes == outcomes_of(@buckets.items()[..place], from, to)
+    invariant total.failures == failures_of(@buckets.items()[..place], from, to)
+
+    total = total.plus(@buckets[place].tally)
+  }
+
   total
 }
 
 // How many buckets come before this one.
 fn History.position(self, number: Int) -> Size {
+  claim result <= @buckets.size
+  claim every i, bucket in @buckets.items() { (i < result) == (bucket.number < number) }
+
   var low = 0, high = @buckets.size
   while low < high {
     decreases high - low
@@ -66,4 +111,22 @@ fn History.position(self, number: Int) -> Size {
   }
 
   low
+}
+
+// The claims measure a history by what it has counted in the buckets from..to.
+
+pub spec fn History.outcomes_in(self, from: Int, to: Int) -> Int {
+  outcomes_of(@buckets.items(), from, to)
+}
+
+pub spec fn History.failures_in(self, from: Int, to: Int) -> Int {
+  failures_of(@buckets.items(), from, to)
+}
+
+spec fn outcomes_of(buckets: [Bucket], from: Int, to: Int) -> Int {
+  buckets.sum(bucket => if from <= bucket.number < to { bucket.tally.outcomes } else { 0 })
+}
+
+spec fn failures_of(buckets: [Bucket], from: Int, to: Int) -> Int {
+  buckets.sum(bucket => if from <= bucket.number < to { bucket.tally.failures } else { 0 })
 }
