@@ -73,11 +73,17 @@ pub type Tracker<Outcome> {
   history: History,
   maintenance: Calendar,
 }
+  claim @objective.is_valid()
 
 pub fn Tracker.new(
   take objective: Objective,
   take judge: fn(Outcome) -> Verdict,
 ) -> Tracker<Outcome> fails InvalidObjective {
+  claim succeeds == (old objective).is_valid()
+  claim if succeeds {
+    result.objective == old objective and result.history.buckets.size == 0
+  }
+
   objective.check()
   Tracker { objective, judge, history: History.new(), maintenance: Calendar.new() }
 }
@@ -85,6 +91,31 @@ pub fn Tracker.new(
 // Judges an outcome that happened at `at`, and counts it there, however late it's reported.
 pub fn Tracker.record(edit self, outcome: Outcome, at: Moment, now: Moment) -> ignorable Recorded
     fails BadTimestamp {
+  spec is_counted = succeeds and result == :counted
+
+  claim fails == (at > now or @objective.bucket_at(at) < (old self).oldest_bucket(now))
+  claim is_counted
+    == (succeeds and not (old @maintenance).lists(at) and @judge(outcome) != :ignored)
+  claim is_counted or identical(self, old self)
+
+  // It's counted once, in its own bucket, and no other count in the period changes.
+  claim every from: Int {
+    every to: Int {
+      if is_counted and from >= (old self).oldest_bucket(now) {
+        added = if from <= @objective.bucket_at(at) < to { 1 } else { 0 }
+        failed = if @judge(outcome) == :bad { added } else { 0 }
+        @history.outcomes_in(from, to) == (old @history).outcomes_in(from, to) + added
+          and @history.failures_in(from, to) == (old @history).failures_in(from, to) + failed
+      }
+    }
+  }
+
+  // Maintenance is remembered for as long as an outcome in it could be accepted.
+  claim every time: Moment {
+    @objective.bucket_at(time) < @history.kept_from
+      or @maintenance.lists(time) == (old @maintenance).lists(time)
+  }
+
   // Only `now` moves the period on, so one wrong timestamp can't wipe out the history.
   if at > now { fail :in_future }
   bucket = @objective.bucket_at(at)
@@ -107,6 +138,14 @@ pub fn Tracker.record(edit self, outcome: Outcome, at: Moment, now: Moment) -> i
 // Excludes the outcomes in an interval, including those that have already been counted. If that
 // can't be done exactly, it fails and changes nothing.
 pub fn Tracker.add_maintenance(edit self, interval: Interval) fails BadMaintenance {
+  claim succeeds or identical(self, old self)
+  claim if succeeds {
+    every time: Moment {
+      @maintenance.lists(time)
+        == ((old @maintenance).lists(time) or interval.start <= time < interval.end)
+    }
+  }
+
   if interval.end < interval.start { fail :ends_before_start }
   if interval.end == interval.start { return }
 
@@ -133,6 +172,13 @@ fn splits(interval: Interval, bucket: Bucket, known: Calendar) -> Bool {
 
 // The budget for the bucket that `now` is in, and a whole period before that.
 pub fn Tracker.budget(self, now: Moment) -> Budget {
+  spec end = @objective.bucket_at(now) + 1
+  spec allowed = result.failures + result.remaining_failures
+
+  claim result.outcomes == @history.outcomes_in(@oldest_bucket(now), end)
+  claim result.failures == @history.failures_in(@oldest_bucket(now), end)
+  claim allowed == result.outcomes * @objective.permitted.units / 1_000_000_000
+
   oldest = @oldest_bucket(now)
   tally = @history.total(oldest, @objective.bucket_at(now) + 1)
   Budget {
@@ -152,11 +198,25 @@ pub fn Tracker.forecast(self, now: Moment) -> Forecast {
 
 // The rules that are firing, in the objective's order.
 pub fn Tracker.alerts(self, now: Moment) -> List<Alert> {
-  @objective.rules.filter(rule => @is_firing(rule, now)).map(rule => Alert {
-    rule,
-    long_burn: @window(rule.long, now).burn_rate(@objective.permitted),
-    short_burn: @window(rule.short, now).burn_rate(@objective.permitted),
-  })
+  claim result.map(alert => alert.rule) == @objective.rules.filter(rule => @should_fire(rule, now))
+
+  // Nobody is alerted while failures in either window are within the permitted rate.
+  claim every alert in result {
+    @exceeds(alert.rule.long, 1, now) and @exceeds(alert.rule.short, 1, now)
+  }
+
+  var alerts = List<Alert>()
+  for done, rule in @objective.rules {
+    invariant alerts.map(alert => alert.rule)
+      == @objective.rules[..done].filter(each => @should_fire(each, now))
+    invariant every alert in alerts {
+      @exceeds(alert.rule.long, 1, now) and @exceeds(alert.rule.short, 1, now)
+    }
+
+    if @alert(rule, now) is some(alert) { alerts.push(alert) }
+  }
+
+  alerts
 }
 
 // For each rule, the longest time from the start of a sustained failure rate until a caller who
@@ -177,11 +237,23 @@ pub fn Tracker.detection_delays(
   })
 }
 
-fn Tracker.is_firing(self, rule: Rule, now: Moment) -> Bool {
+fn Tracker.alert(self, rule: Rule, now: Moment) -> Alert? {
+  proved require @objective.allows(rule)
+
+  claim (result is not none) == @should_fire(rule, now)
+  claim if result is some(alert) {
+    alert.rule == rule and @exceeds(rule.long, 1, now) and @exceeds(rule.short, 1, now)
+  }
+
   // If the clock has stepped back, part of a window may be forgotten, and the rest could mislead.
-  @objective.window_start(rule.long, now) >= @history.kept_from
-    and @window(rule.short, now).burns_faster(rule.threshold, @objective.permitted)
-    and @window(rule.long, now).burns_faster(rule.threshold, @objective.permitted)
+  if @objective.window_start(rule.long, now) < @history.kept_from { return none }
+
+  permitted = @objective.permitted
+  short = @window(rule.short, now)
+  if not short.burns_faster(rule.threshold, permitted) { return none }
+  long = @window(rule.long, now)
+  if not long.burns_faster(rule.threshold, permitted) { return none }
+  Alert { rule, long_burn: long.burn_rate(permitted), short_burn: short.burn_rate(permitted) }
 }
 
 // A window ends where the bucket of `now` begins. So it has exactly its stated length, and the
@@ -193,4 +265,18 @@ fn Tracker.window(self, length: Duration, now: Moment) -> Tally {
 // Where the period starts. If the clock has stepped back, that leaves out what was forgotten.
 fn Tracker.oldest_bucket(self, now: Moment) -> Int {
   max(@objective.window_start(@objective.period, now), @history.kept_from)
+}
+
+spec fn Tracker.should_fire(self, rule: Rule, now: Moment) -> Bool {
+  @exceeds(rule.long, rule.threshold, now)
+    and @exceeds(rule.short, rule.threshold, now)
+    and @objective.window_start(rule.long, now) >= @history.kept_from
+}
+
+// Whether a window's failure rate is more than `burn` times the permitted one.
+spec fn Tracker.exceeds(self, length: Duration, burn: Burn, now: Moment) -> Bool {
+  to = @objective.bucket_at(now)
+  from = to - length / @objective.bucket
+  @history.failures_in(from, to) * 1_000_000_000_000_000
+    > @history.outcomes_in(from, to) * @objective.permitted.units * burn.units
 }

@@ -45,7 +45,24 @@ pub InvalidObjective is Shown {
   }
 }
 
+pub spec fn Objective.is_valid(self) -> Bool {
+  0 < @permitted < 1
+    and @fits(@period)
+    and @fits(@pace_window)
+    and every rule in @rules { @allows(rule) }
+}
+
+pub spec fn Objective.allows(self, rule: Rule) -> Bool {
+  rule.threshold >= 1 and rule.short <= rule.long and @fits(rule.short) and @fits(rule.long)
+}
+
+pub spec fn Objective.fits(self, length: Duration) -> Bool {
+  @bucket > 0s and length > 0s and length <= @period and length.micros() % @bucket.micros() == 0
+}
+
 pub fn Objective.check(self) fails InvalidObjective {
+  claim succeeds == @is_valid()
+
   if not (0 < @permitted < 1) { fail :bad_permitted_rate }
   if @bucket <= 0s { fail :bad_bucket }
   if not @is_window(@period) { fail :bad_period }
@@ -68,6 +85,8 @@ fn Objective.is_window(self, length: Duration) -> Bool {
 pub fn Objective.bucket_at(self, time: Moment) -> Int {
   require @bucket > 0s
 
+  claim result * @bucket.micros() <= time.micros() < (result + 1) * @bucket.micros()
+
   time.micros().floor_div(@bucket.micros())
 }
 
@@ -76,6 +95,10 @@ pub fn Objective.start_of(self, bucket: Int) -> Moment { Moment.epoch() + @bucke
 // The first bucket of a window that ends where the bucket of `now` begins.
 pub fn Objective.window_start(self, length: Duration, now: Moment) -> Int {
   require @bucket > 0s
+
+  claim if @fits(length) {
+    (@bucket_at(now) - result) * @bucket.micros() == length.micros()
+  }
 
   @bucket_at(now) - length / @bucket
 }

@@ -19,6 +19,8 @@ pub fn Tally.plus(self, other: Tally) -> Tally {
 
 // The most failures that these outcomes may include.
 pub fn Tally.allowance(self, permitted: Rate) -> Int {
+  claim result * rate_scale <= @outcomes * permitted.units < (result + 1) * rate_scale
+
   Int(i128(@outcomes) * permitted.units / rate_scale)
 }
 
@@ -31,6 +33,9 @@ pub fn Tally.surplus(self, permitted: Rate) -> i128 {
 // isn't.
 pub fn Tally.burns_faster(self, threshold: Burn, permitted: Rate) -> Bool {
   require threshold >= 1
+
+  claim result
+    == (@failures * rate_scale * burn_scale > threshold.units * permitted.units * @outcomes)
 
   // No tally has a failure rate above 1, and ruling that out keeps the products in range.
   trigger = i128(threshold.units) * permitted.units
