@@ -75,6 +75,10 @@ pub type Tracker<Outcome> {
 }
   claim @objective.is_valid()
 
+  // It holds at most a period's buckets, and the one that's open.
+  claim @history.ends_by(@history.kept_from + @objective.period / @objective.bucket)
+  claim @history.buckets.size <= @objective.period / @objective.bucket + 1
+
 pub fn Tracker.new(
   take objective: Objective,
   take judge: fn(Outcome) -> Verdict,
@@ -132,6 +136,7 @@ pub fn Tracker.record(edit self, outcome: Outcome, at: Moment, now: Moment) -> i
   @history.forget_before(oldest)
   @maintenance.forget_before(@objective.start_of(oldest))
   @history.add(bucket, at, is_failure)
+  proof history.size_is_limited(@history, @objective.period / @objective.bucket)
   :counted
 }
 

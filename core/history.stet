@@ -30,6 +30,10 @@ pub fn History.add(edit self, number: Int, at: Moment, is_failure: Bool) {
   require number >= @kept_from
 
   claim @kept_from == old @kept_from
+  claim every last: Int {
+    if (old self).ends_by(last) and number <= last { @ends_by(last) }
+  }
+
   claim every from: Int {
     every to: Int {
       @outcomes_in(from, to)
@@ -129,4 +133,21 @@ spec fn outcomes_of(buckets: [Bucket], from: Int, to: Int) -> Int {
 
 spec fn failures_of(buckets: [Bucket], from: Int, to: Int) -> Int {
   buckets.sum(bucket => if from <= bucket.number < to { bucket.tally.failures } else { 0 })
+}
+
+pub spec fn History.ends_by(self, last: Int) -> Bool {
+  every bucket in @buckets.items() { bucket.number <= last }
+}
+
+pub proof fn size_is_limited(history: History, span: Int) {
+  require span >= 0, history.ends_by(history.kept_from + span)
+
+  claim history.buckets.size <= span + 1
+
+  pigeonhole_in_range(
+    history.buckets.items(),
+    bucket => bucket.number,
+    history.kept_from,
+    history.kept_from + span + 1,
+  )
 }
