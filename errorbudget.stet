@@ -70,7 +70,7 @@ pub data Detection { rule: Rule, delay: Delay }
 pub type Tracker<Outcome> {
   pub readonly objective: Objective,
   judge: fn(Outcome) -> Verdict,
-  history: History,
+  internal readonly history: History,
   maintenance: Calendar,
 }
   claim @objective.is_valid()
@@ -236,6 +236,13 @@ pub fn Tracker.detection_delays(
   check_every: Spacing,
   outcome_every: Spacing = 0s,
 ) -> List<Detection> {
+  claim result.size == @objective.rules.size
+  claim every index, rule in @objective.rules {
+    result[index].rule == rule
+      and result[index].delay
+        == delay.worst_delay(@objective, rule, failure_rate, check_every, outcome_every)
+  }
+
   @objective.rules.map(rule => Detection {
     rule,
     delay: delay.worst_delay(@objective, rule, failure_rate, check_every, outcome_every),
@@ -272,14 +279,14 @@ fn Tracker.oldest_bucket(self, now: Moment) -> Int {
   max(@objective.window_start(@objective.period, now), @history.kept_from)
 }
 
-spec fn Tracker.should_fire(self, rule: Rule, now: Moment) -> Bool {
+pub spec fn Tracker.should_fire(self, rule: Rule, now: Moment) -> Bool {
   @exceeds(rule.long, rule.threshold, now)
     and @exceeds(rule.short, rule.threshold, now)
     and @objective.window_start(rule.long, now) >= @history.kept_from
 }
 
 // Whether a window's failure rate is more than `burn` times the permitted one.
-spec fn Tracker.exceeds(self, length: Duration, burn: Burn, now: Moment) -> Bool {
+pub spec fn Tracker.exceeds(self, length: Duration, burn: Burn, now: Moment) -> Bool {
   to = @objective.bucket_at(now)
   from = to - length / @objective.bucket
   @history.failures_in(from, to) * 1_000_000_000_000_000

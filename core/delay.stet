@@ -14,6 +14,29 @@ pub fn worst_delay(
   check_every: Spacing,
   outcome_every: Spacing,
 ) -> Delay {
+  proved require objective.is_valid() and objective.allows(rule)
+
+  spec rate = failure_rate.units * burn_scale
+  spec trigger = rule.threshold.units * objective.permitted.units
+  spec bucket = objective.bucket.micros()
+
+  claim if result is :within(delay) {
+    failing = delay.micros() - check_every.micros() - bucket
+    failing >= bucket
+      and failing % bucket == 0
+      and tips(rate, trigger, outcome_every.micros(), rule.long.micros(), failing)
+      and tips(rate, trigger, outcome_every.micros(), rule.short.micros(), rule.short.micros())
+  }
+
+  // In heavy traffic, every rate above the threshold has a delay, and it isn't padded.
+  claim if outcome_every == 0s and rule.long.micros() + bucket + check_every.micros() <= 1 << 60 {
+    (result is :within(_)) == (rate > trigger)
+  }
+
+  claim if outcome_every == 0s and result is :within(delay) {
+    rate * (delay.micros() - check_every.micros() - 2 * bucket) <= trigger * rule.long.micros()
+  }
+
   buckets =
     failing_buckets_needed(objective, rule, failure_rate, outcome_every) else return :may_never_fire
 
@@ -27,20 +50,18 @@ pub fn worst_delay(
 
 // How many whole buckets of failures make the rule fire, if all that came before them succeeded.
 // It's none if even a full window of them might not.
-//
-// After failing for a time t, a window of length w is over its threshold if
-//
-//     rate * t > trigger * w + margin
-//
-// where `trigger` is the failure rate at the threshold. The margin is there because outcomes are
-// whole: the window may hold one more than its share, and the failing part may be short of one
-// outcome and of one failure.
 fn failing_buckets_needed(
   objective: Objective,
   rule: Rule,
   failure_rate: Rate,
   outcome_every: Spacing,
 ) -> Int? {
+  proved require objective.is_valid() and objective.allows(rule)
+
+  claim if result is some(buckets) {
+    buckets >= 1 and buckets * objective.bucket.micros() <= rule.long.micros()
+  }
+
   rate = i128(failure_rate.units) * burn_scale
   trigger = i128(rule.threshold.units) * objective.permitted.units
   if rate <= trigger { return none }
@@ -48,5 +69,17 @@ fn failing_buckets_needed(
 
   // The short window has the least room for the margin, and the long one takes longest to tip.
   if (rate - trigger) * rule.short.micros() <= margin { return none }
-  Int((trigger * rule.long.micros() + margin) / (rate * objective.bucket.micros())) + 1
+  needed = trigger * rule.long.micros() + margin
+  prove needed < rate * rule.long.micros()
+  prove needed / (rate * objective.bucket.micros()) < rule.long / objective.bucket
+  Int(needed / (rate * objective.bucket.micros())) + 1
+}
+
+// Whether failing at `rate` for a time `failing` takes a window above `trigger`, which is the
+// failure rate at the threshold. The margin is there because outcomes are whole: the window may
+// hold one more than its share, and the failing part may be short of one outcome and of one
+// failure.
+pub spec fn tips(rate: Int, trigger: Int, outcome_every: Int, window: Int, failing: Int) -> Bool {
+  margin = (trigger + rate + rate_scale * burn_scale) * outcome_every
+  rate * failing > trigger * window + margin
 }

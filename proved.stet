@@ -1,0 +1,181 @@
+// The law that ties a stated delay to the alerts. This file is only here for its proofs.
+import ./core/delay { tips, worst_delay }
+import ./core/history { History }
+import ./errorbudget { Rate, Rule, Spacing, Tracker }
+
+// Steady traffic brings `outcomes` in each `per` microseconds. A stretch of buckets may be off that
+// pace by `slack`, which is 1 outcome in thin traffic and 0 in heavy.
+pub data Traffic { outcomes: Int, per: Int, slack: Int }
+  where outcomes > 0 and per > 0 and 0 <= slack <= 1
+
+// A stretch has no more outcomes than the pace brings. It may have fewer, as it does in
+// maintenance.
+pub spec fn Traffic.limits(self, length: Int, outcomes: Int) -> Bool {
+  (outcomes - @slack) * @per <= @outcomes * length
+}
+
+// A stretch has at least the failures that the pace brings, at a rate that's in billionths.
+pub spec fn Traffic.fails_at(self, rate: Int, length: Int, failures: Int) -> Bool {
+  (failures + @slack) * @per * 1_000_000_000 >= rate * (@outcomes * length - @slack * @per)
+}
+
+// A rule is firing at every moment from `check_every` before its stated delay is up, for as long as
+// the incident goes on. So one of the caller's checks sees it in time.
+pub proof fn delays_are_met(
+  tracker: Tracker<Int>,
+  index: Size,
+  rate: Rate,
+  check_every: Spacing,
+  outcome_every: Spacing,
+  traffic: Traffic,
+  onset: Moment,
+  now: Moment,
+) {
+  spec objective = tracker.objective
+  spec bucket = objective.bucket.micros()
+  spec to = objective.bucket_at(now)
+
+  require index < objective.rules.size
+  require tracker.detection_delays(rate, check_every, outcome_every)[index].delay is :within(delay)
+    and now.micros() >= onset.micros() + delay.micros() - check_every.micros()
+
+  // Outcomes come at least as often as the caller said, and the clock hasn't stepped back.
+  require traffic.slack * traffic.per <= traffic.outcomes * outcome_every.micros()
+  require objective.window_start(objective.rules[index].long, now) >= tracker.history.kept_from
+  require every from in objective.window_start(objective.rules[index].long, now)..to {
+    traffic.limits((to - from) * bucket, tracker.history.outcomes_in(from, to))
+      and (from * bucket < onset.micros()
+        or traffic.fails_at(
+          rate.units,
+          (to - from) * bucket,
+          tracker.history.failures_in(from, to),
+        ))
+  }
+
+  claim if tracker.alerts(now) returns alerts {
+    alerts.map(alert => alert.rule).has(objective.rules[index])
+  }
+
+  rule = objective.rules[index]
+  prove objective.allows(rule)
+  prove tracker.detection_delays(rate, check_every, outcome_every)[index].delay
+    == worst_delay(objective, rule, rate, check_every, outcome_every)
+  if worst_delay(objective, rule, rate, check_every, outcome_every) is :within(stated) {
+    failing = (stated.micros() - check_every.micros() - bucket) / bucket
+    trigger = rule.threshold.units * objective.permitted.units
+    long = rule.long / objective.bucket
+    short = rule.short / objective.bucket
+    prove failing >= 1 and failing * bucket == stated.micros() - check_every.micros() - bucket
+    prove long * bucket == rule.long.micros() and short * bucket == rule.short.micros()
+    prove 1 <= short <= long
+    prove (to - failing) * bucket >= onset.micros()
+    window_tips(
+      tracker.history,
+      traffic,
+      rate.units,
+      trigger,
+      outcome_every.micros(),
+      bucket,
+      to,
+      failing,
+      short,
+      long,
+      long,
+    )
+    window_tips(
+      tracker.history,
+      traffic,
+      rate.units,
+      trigger,
+      outcome_every.micros(),
+      bucket,
+      to,
+      failing,
+      short,
+      long,
+      short,
+    )
+    prove tracker.exceeds(rule.long, rule.threshold, now)
+    prove tracker.exceeds(rule.short, rule.threshold, now)
+    prove tracker.should_fire(rule, now)
+    prove objective.rules.filter(each => tracker.should_fire(each, now)).has(rule)
+  }
+}
+
+proof fn window_tips(
+  history: History,
+  traffic: Traffic,
+  rate: Int,
+  trigger: Int,
+  outcome_every: Int,
+  bucket: Int,
+  to: Int,
+  failing: Int,
+  short: Int,
+  long: Int,
+  window: Int,
+) {
+  require rate >= 0,
+    trigger >= 0,
+    outcome_every >= 0,
+    bucket > 0,
+    failing >= 1,
+    1 <= short <= window <= long
+  require traffic.slack * traffic.per <= traffic.outcomes * outcome_every
+  require tips(rate * 1_000_000, trigger, outcome_every, long * bucket, failing * bucket)
+  require tips(rate * 1_000_000, trigger, outcome_every, short * bucket, short * bucket)
+  require traffic.limits(window * bucket, history.outcomes_in(to - window, to))
+  require traffic.fails_at(
+    rate,
+    min(failing, window) * bucket,
+    history.failures_in(to - min(failing, window), to),
+  )
+
+  claim history.failures_in(to - window, to) * 1_000_000_000_000_000
+    > history.outcomes_in(to - window, to) * trigger
+
+  part = min(failing, window)
+  prove tips(rate * 1_000_000, trigger, outcome_every, window * bucket, part * bucket) by {
+    cases failing <= window
+  }
+
+  prove history.failures_in(to - window, to) >= history.failures_in(to - part, to)
+  counts_tip(
+    traffic,
+    rate,
+    trigger,
+    outcome_every,
+    window * bucket,
+    part * bucket,
+    history.outcomes_in(to - window, to),
+    history.failures_in(to - part, to),
+  )
+}
+
+proof fn counts_tip(
+  traffic: Traffic,
+  rate: Int,
+  trigger: Int,
+  outcome_every: Int,
+  window: Int,
+  failing: Int,
+  outcomes: Int,
+  failures: Int,
+) {
+  require rate >= 0, trigger >= 0, outcome_every >= 0
+  require traffic.slack * traffic.per <= traffic.outcomes * outcome_every
+  require tips(rate * 1_000_000, trigger, outcome_every, window, failing)
+  require traffic.limits(window, outcomes), traffic.fails_at(rate, failing, failures)
+
+  claim failures * 1_000_000_000_000_000 > outcomes * trigger
+
+  weight = trigger + rate * 1_000_000 + 1_000_000_000_000_000
+  mul_monotonic(traffic.slack * traffic.per, traffic.outcomes * outcome_every, weight)
+  mul_monotonic((outcomes - traffic.slack) * traffic.per, traffic.outcomes * window, trigger)
+  mul_monotonic(
+    trigger * window + weight * outcome_every + 1,
+    rate * 1_000_000 * failing,
+    traffic.outcomes,
+  )
+  prove failures * 1_000_000_000_000_000 * traffic.per > outcomes * trigger * traffic.per
+}
