@@ -4,12 +4,16 @@
 
 pub module
 
+must only panic explicitly
+
 import ./core/calendar { Calendar }
 import ./core/delay
 import ./core/forecast
 import ./core/history { Bucket, History }
 import ./core/objective as objectives
 import ./core/tally { Tally }
+
+pub type BucketNumber = objectives.BucketNumber
 
 pub type Rate = objectives.Rate
 pub type Burn = objectives.Burn
@@ -276,6 +280,11 @@ fn Tracker.window(self, length: Duration, now: Moment) -> Tally {
 
 // Where the period starts. If the clock has stepped back, that leaves out what was forgotten.
 fn Tracker.oldest_bucket(self, now: Moment) -> Int {
+  spec span = (@objective.bucket_at(now) - result) * @objective.bucket.micros()
+
+  claim result >= @history.kept_from and span <= @objective.period.micros()
+  claim result == @history.kept_from or span == @objective.period.micros()
+
   max(@objective.window_start(@objective.period, now), @history.kept_from)
 }
 

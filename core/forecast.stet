@@ -3,7 +3,7 @@
 import ./calendar { Calendar }
 import ./history { Bucket }
 import ./objective { Objective }
-import ./tally { Tally }
+import ./tally { Surplus, Tally }
 
 pub type Forecast =
   | overspent  // It has run out already.
@@ -12,7 +12,7 @@ pub type Forecast =
   | no_recent_traffic  // It hasn't run out, and there's no pace to go by.
 
 // The budget changes by `surplus` in each `per` of time outside maintenance.
-data Pace { surplus: i128, per: Duration } where per > 0s
+data Pace { surplus: Surplus, per: Duration } where per > 0s
 
 // `buckets` are those in the period, oldest first, and `recent` is the pace window's tally.
 pub fn project(
@@ -22,16 +22,20 @@ pub fn project(
   maintenance: Calendar,
   now: Moment,
 ) -> Forecast {
-  var surplus = buckets.sum(bucket => bucket.tally.surplus(objective.permitted))
-  if surplus < 0 { return :overspent }
+  proved require objective.is_valid()
+
+  permitted = objective.permitted
+  var counted = Tally {}
+  for bucket in buckets { counted = counted.plus(bucket.tally) }
+  if counted.surplus(permitted) < 0 { return :overspent }
   if recent.outcomes == 0 { return :no_recent_traffic }
 
   // A tracker that's younger than the window would understate the pace if it divided by all of it.
-  first = max(objective.window_start(objective.pace_window, now), buckets[0].number)
-  pace = Pace {
-    surplus: recent.surplus(objective.permitted),
-    per: maintenance.time_outside(objective.start_of(first), now.round_down(objective.bucket)),
-  }
+  oldest = buckets.first() else panic("the recent outcomes are in the period")
+  first = max(objective.window_start(objective.pace_window, now), oldest.number)
+  per = maintenance.time_outside(objective.start_of(first), now.round_down(objective.bucket))
+  if per <= 0s { panic("the recent outcomes happened outside maintenance") }
+  pace = Pace { surplus: recent.surplus(permitted), per }
 
   var reached = now, elapsed = 0s
   for bucket in buckets {
@@ -40,13 +44,14 @@ pub fn project(
     reached = expiry
 
     gained = pace.gain_in(elapsed)
-    if surplus + gained < 0 {
+    surplus = counted.surplus(permitted)
+    if gained < -surplus {
       return :runs_out(maintenance.after(now, pace.time_to_spend(surplus)))
     }
 
     // Old successes take their allowance with them, so even a good pace can end in overspending.
-    surplus -= bucket.tally.surplus(objective.permitted)
-    if surplus + gained < 0 { return :runs_out(expiry) }
+    counted = counted.minus(bucket.tally) else panic("each bucket was added to the total")
+    if gained < -counted.surplus(permitted) { return :runs_out(expiry) }
   }
 
   // Only the pace is left. A losing one gets this far only if it has all been maintenance.
@@ -58,8 +63,7 @@ fn Pace.gain_in(self, time: Duration) -> i128 {
     else panic("no real pace brings 2^97 outcomes in one period")
 }
 
-fn Pace.time_to_spend(self, surplus: i128) -> Duration {
-  micros = surplus.mul_div(@per.micros(), -@surplus, :floor)
-    else panic("only a losing pace spends a surplus")
-  1us * Int(micros)
+fn Pace.time_to_spend(self, surplus: Surplus) -> Duration {
+  micros = surplus.mul_div(@per.micros(), -@surplus, :floor) else panic("the pace is a losing one")
+  1us * (Int.of(micros) else panic("the pace spends this surplus within the period"))
 }

@@ -1,10 +1,11 @@
 // The counted outcomes, as one tally for each bucket that has any.
 import ./calendar { Interval }
+import ./objective { BucketNumber }
 import ./tally { Tally }
 
 // The times of a bucket's earliest and latest outcomes show whether maintenance that's declared
 // afterward covers all of them, or none.
-pub data Bucket { number: Int, tally: Tally, earliest: Moment, latest: Moment }
+pub data Bucket { number: BucketNumber, tally: Tally, earliest: Moment, latest: Moment }
 
 pub fn Bucket.is_within(self, interval: Interval) -> Bool {
   interval.has(@earliest) and interval.has(@latest)
@@ -26,7 +27,7 @@ pub fn History.new() -> History {
   History {}
 }
 
-pub fn History.add(edit self, number: Int, at: Moment, is_failure: Bool) {
+pub fn History.add(edit self, number: BucketNumber, at: Moment, is_failure: Bool) {
   require number >= @kept_from
 
   claim @kept_from == old @kept_from

@@ -82,7 +82,9 @@ fn Objective.is_window(self, length: Duration) -> Bool {
 
 // Buckets are numbered from the start of 1970, so those of a minute or an hour follow the UTC
 // clock.
-pub fn Objective.bucket_at(self, time: Moment) -> Int {
+pub type BucketNumber = Int where -(1 << 59) <= it <= 1 << 59
+
+pub fn Objective.bucket_at(self, time: Moment) -> BucketNumber {
   require @bucket > 0s
 
   claim result * @bucket.micros() <= time.micros() < (result + 1) * @bucket.micros()

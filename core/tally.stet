@@ -6,6 +6,9 @@ import ./objective { Burn, Rate }
 pub const rate_scale = 1_000_000_000
 pub const burn_scale = 1_000_000
 
+// What's left of an allowance, in billionths of a failure.
+pub type Surplus = i128 where -(1 << 93) <= it <= 1 << 93
+
 pub data Tally { outcomes: Int = 0, failures: Int = 0 } where 0 <= failures <= outcomes
 
 pub fn Tally.of_one(is_failure: Bool) -> Tally {
@@ -17,6 +20,13 @@ pub fn Tally.plus(self, other: Tally) -> Tally {
   Tally { outcomes, failures: @failures + other.failures }
 }
 
+// It's none unless `part` could be a part of this tally.
+pub fn Tally.minus(self, part: Tally) -> Tally? {
+  outcomes = @outcomes - part.outcomes
+  failures = @failures - part.failures
+  if 0 <= failures <= outcomes { Tally { outcomes, failures } } else { none }
+}
+
 // The most failures that these outcomes may include.
 pub fn Tally.allowance(self, permitted: Rate) -> Int {
   claim result * rate_scale <= @outcomes * permitted.units < (result + 1) * rate_scale
@@ -24,8 +34,7 @@ pub fn Tally.allowance(self, permitted: Rate) -> Int {
   Int(i128(@outcomes) * permitted.units / rate_scale)
 }
 
-// What's left of the allowance, in billionths of a failure.
-pub fn Tally.surplus(self, permitted: Rate) -> i128 {
+pub fn Tally.surplus(self, permitted: Rate) -> Surplus {
   i128(@outcomes) * permitted.units - i128(@failures) * rate_scale
 }
 
