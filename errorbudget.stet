@@ -6,14 +6,12 @@ pub module
 
 must only panic explicitly
 
-import ./core/calendar { Calendar }
-import ./core/delay
-import ./core/forecast
-import ./core/history { Bucket, History }
-import ./core/objective as objectives
-import ./core/tally { Tally }
-
-pub type BucketNumber = objectives.BucketNumber
+import ./calendar { Calendar }
+import ./delay
+import ./forecast
+import ./history { Bucket, History }
+import ./objective as objectives
+import ./tally { Tally }
 
 pub type Rate = objectives.Rate
 pub type Burn = objectives.Burn

@@ -1,6 +1,6 @@
 // The law that ties a stated delay to the alerts. This file is only here for its proofs.
-import ./core/delay { tips, worst_delay }
-import ./core/history { History }
+import ./delay { tips, worst_delay }
+import ./history { History }
 import ./errorbudget { Rate, Rule, Spacing, Tracker }
 
 // Steady traffic brings `outcomes` in each `per` microseconds. A stretch of buckets may be off that

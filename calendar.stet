@@ -3,7 +3,7 @@
 // It includes its start, and not its end.
 pub data Interval { start: Moment, end: Moment }
 
-pub fn Interval.has(self, time: Moment) -> Bool { @start <= time < @end }
+internal fn Interval.has(self, time: Moment) -> Bool { @start <= time < @end }
 
 // The intervals are in order, and any that overlap or touch have been merged.
 pub type Calendar { pub readonly intervals: List<Interval> = [] }

@@ -45,22 +45,22 @@ pub InvalidObjective is Shown {
   }
 }
 
-pub spec fn Objective.is_valid(self) -> Bool {
+internal spec fn Objective.is_valid(self) -> Bool {
   0 < @permitted < 1
     and @fits(@period)
     and @fits(@pace_window)
     and every rule in @rules { @allows(rule) }
 }
 
-pub spec fn Objective.allows(self, rule: Rule) -> Bool {
+internal spec fn Objective.allows(self, rule: Rule) -> Bool {
   rule.threshold >= 1 and rule.short <= rule.long and @fits(rule.short) and @fits(rule.long)
 }
 
-pub spec fn Objective.fits(self, length: Duration) -> Bool {
+internal spec fn Objective.fits(self, length: Duration) -> Bool {
   @bucket > 0s and length > 0s and length <= @period and length.micros() % @bucket.micros() == 0
 }
 
-pub fn Objective.check(self) fails InvalidObjective {
+internal fn Objective.check(self) fails InvalidObjective {
   claim succeeds == @is_valid()
 
   if not (0 < @permitted < 1) { fail :bad_permitted_rate }
@@ -82,9 +82,9 @@ fn Objective.is_window(self, length: Duration) -> Bool {
 
 // Buckets are numbered from the start of 1970, so those of a minute or an hour follow the UTC
 // clock.
-pub type BucketNumber = Int where -(1 << 59) <= it <= 1 << 59
+internal type BucketNumber = Int where -(1 << 59) <= it <= 1 << 59
 
-pub fn Objective.bucket_at(self, time: Moment) -> BucketNumber {
+internal fn Objective.bucket_at(self, time: Moment) -> BucketNumber {
   require @bucket > 0s
 
   claim result * @bucket.micros() <= time.micros() < (result + 1) * @bucket.micros()
@@ -92,10 +92,10 @@ pub fn Objective.bucket_at(self, time: Moment) -> BucketNumber {
   time.micros().floor_div(@bucket.micros())
 }
 
-pub fn Objective.start_of(self, bucket: Int) -> Moment { Moment.epoch() + @bucket * bucket }
+internal fn Objective.start_of(self, bucket: Int) -> Moment { Moment.epoch() + @bucket * bucket }
 
 // The first bucket of a window that ends where the bucket of `now` begins.
-pub fn Objective.window_start(self, length: Duration, now: Moment) -> Int {
+internal fn Objective.window_start(self, length: Duration, now: Moment) -> Int {
   require @bucket > 0s
 
   claim if @fits(length) {
