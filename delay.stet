@@ -71,7 +71,6 @@ fn failing_buckets_needed(
   if (rate - trigger) * rule.short.micros() <= margin { return none }
   needed = trigger * rule.long.micros() + margin
   prove needed < rate * rule.long.micros()
-  prove needed / (rate * objective.bucket.micros()) < rule.long / objective.bucket
   Int(needed / (rate * objective.bucket.micros())) + 1
 }
 

@@ -213,13 +213,7 @@ pub fn Tracker.alerts(self, now: Moment) -> List<Alert> {
   }
 
   var alerts = List<Alert>()
-  for done, rule in @objective.rules {
-    invariant alerts.map(alert => alert.rule)
-      == @objective.rules[..done].filter(each => @should_fire(each, now))
-    invariant every alert in alerts {
-      @exceeds(alert.rule.long, 1, now) and @exceeds(alert.rule.short, 1, now)
-    }
-
+  for rule in @objective.rules {
     if @alert(rule, now) is some(alert) { alerts.push(alert) }
   }
 

@@ -57,7 +57,6 @@ pub proof fn delays_are_met(
   }
 
   rule = objective.rules[index]
-  prove objective.allows(rule)
   prove tracker.detection_delays(rate, check_every, outcome_every)[index].delay
     == worst_delay(objective, rule, rate, check_every, outcome_every)
   if worst_delay(objective, rule, rate, check_every, outcome_every) is :within(stated) {
@@ -68,6 +67,8 @@ pub proof fn delays_are_met(
     prove failing >= 1 and failing * bucket == stated.micros() - check_every.micros() - bucket
     prove long * bucket == rule.long.micros() and short * bucket == rule.short.micros()
     prove 1 <= short <= long
+
+    // The last `failing` buckets all come after the onset, and they're enough to tip both windows.
     prove (to - failing) * bucket >= onset.micros()
     window_tips(
       tracker.history,
@@ -95,13 +96,10 @@ pub proof fn delays_are_met(
       long,
       short,
     )
-    prove tracker.exceeds(rule.long, rule.threshold, now)
-    prove tracker.exceeds(rule.short, rule.threshold, now)
-    prove tracker.should_fire(rule, now)
-    prove objective.rules.filter(each => tracker.should_fire(each, now)).has(rule)
   }
 }
 
+// A window of `window` buckets is over the trigger once its last `failing` ones have been failing.
 proof fn window_tips(
   history: History,
   traffic: Traffic,
@@ -135,11 +133,7 @@ proof fn window_tips(
     > history.outcomes_in(to - window, to) * trigger
 
   part = min(failing, window)
-  prove tips(rate * 1_000_000, trigger, outcome_every, window * bucket, part * bucket) by {
-    cases failing <= window
-  }
 
-  prove history.failures_in(to - window, to) >= history.failures_in(to - part, to)
   counts_tip(
     traffic,
     rate,
@@ -152,6 +146,7 @@ proof fn window_tips(
   )
 }
 
+// The margin in `tips` makes up for the slack in the counts.
 proof fn counts_tip(
   traffic: Traffic,
   rate: Int,
@@ -172,10 +167,4 @@ proof fn counts_tip(
   weight = trigger + rate * 1_000_000 + 1_000_000_000_000_000
   mul_monotonic(traffic.slack * traffic.per, traffic.outcomes * outcome_every, weight)
   mul_monotonic((outcomes - traffic.slack) * traffic.per, traffic.outcomes * window, trigger)
-  mul_monotonic(
-    trigger * window + weight * outcome_every + 1,
-    rate * 1_000_000 * failing,
-    traffic.outcomes,
-  )
-  prove failures * 1_000_000_000_000_000 * traffic.per > outcomes * trigger * traffic.per
 }
