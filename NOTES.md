@@ -7,12 +7,31 @@
 - **What should happen to maintenance that's declared after its outcomes were counted?** A bucket
   keeps only totals, so part of one can't be taken back. Whole buckets are taken back, and an interval
   that would split a bucket's outcomes is refused, with a wider one that would be accepted.
+- **Should a delay depend on how much traffic there is?** The spec gives only a failure rate, but with
+  thin traffic a short window may hold no failure at all. So a caller may also give the gap between
+  outcomes. The bound for that is safe but not tight, and may say "may never fire" of a rule that would.
 
 ## Rules that must always hold
 1. Nobody is alerted while failures in a rule's windows stay at or below the permitted rate, and a
    threshold that would allow it is rejected.
-2. A rule fires exactly when both its windows burn faster than its threshold.
+2. A rule fires exactly when both its windows burn faster than its threshold, unless the clock has
+   stepped back to a window that's partly forgotten.
 3. What happens during maintenance never changes my budget or my alerts.
 4. Every other outcome that's accepted counts once, at its own time, until it leaves the period.
 5. If a rule says that it detects a failure rate within some delay, it does.
 6. Memory depends on the number of buckets, and never on the number of outcomes.
+
+## Other rules
+- The permitted rate is above 0 and below 1. A short window may equal its long one, and no window is
+  longer than the period.
+- A threshold so high that no failure rate can pass it is accepted, and never fires.
+- A budget that's exactly spent isn't overspent. One with no outcomes has a remaining share of 1.
+- There's no minimum traffic for an alert, so one failure in otherwise empty windows can fire a rule.
+- Windows go on moving during maintenance, so an alert stops once its short window is empty.
+- Maintenance may overlap, repeat or be empty. It can't be canceled or shortened.
+- A forecast's pace leaves out maintenance, and any time before the period's first bucket with outcomes.
+- Counting an outcome forgets, for good, what's older than the period at that call's `now`. If the
+  clock then steps back, a budget's `since` says what it still covers, and older outcomes are refused.
+  After a `now` that's more than a period too late, every outcome is refused, and the caller needs a
+  new tracker.
+- An outcome that's reported twice counts twice.
