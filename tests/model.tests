@@ -1,16 +1,11 @@
 // Compares a Tracker with a model that keeps every outcome and every interval, and works each
 // answer out afresh. Times are a few microseconds apart, so that they often tie and land on
 // boundaries.
-import errorbudget { Forecast, Interval, Objective, Rule, Tracker, Verdict }
+import errorbudget { Burn, Forecast, Interval, Objective, Rate, Rule, Tracker, Verdict }
 import random
 import ./helpers { tracker_for }
 
-const bucket = 4
-const period = 24
-const pace_window = 8
-
-// A quarter of the outcomes may fail.
-const objective = Objective {
+const one_in_four = Objective {
   permitted: 0.25,
   period: 24us,
   bucket: 4us,
@@ -21,9 +16,40 @@ const objective = Objective {
   ],
 }
 
+// A few outcomes can tie with some of these exactly, and miss others by the last digit.
+const rates: List<Rate> = [
+  0.25, 0.1, 0.2, 0.333333333, 0.333333334, 0.4, 0.5, 0.75, 0.000000001, 0.999999999,
+]
+
+const thresholds: List<Burn> = [1, 1.000001, 1.25, 1.333333, 1.333334, 1.5, 1.999999, 2, 2.5, 3.7]
+
+fn random_objective(edit rng: random.Rng) -> Objective {
+  bucket = 1us * (1 + rng.below(5))
+  buckets = 1 + rng.below(8)
+  var rules = List<Rule>()
+  for index in 0..rng.below(5) {
+    long = 1 + rng.below(buckets)
+    rules.push(Rule {
+      name: "rule {index}",
+      long: bucket * long,
+      short: bucket * (1 + rng.below(long)),
+      threshold: thresholds[rng.below(thresholds.size)],
+    })
+  }
+
+  Objective {
+    permitted: rates[rng.below(rates.size)],
+    period: bucket * buckets,
+    bucket,
+    pace_window: bucket * (1 + rng.below(buckets)),
+    rules,
+  }
+}
+
 data Outcome { at: Int, is_failure: Bool }
 
 type Model {
+  objective: Objective,
   now: Int = -30,  // Runs start before 1970, and cross it.
   forgotten_before: Int = -1_000_000,
   outcomes: List<Outcome> = [],
@@ -31,7 +57,9 @@ type Model {
 }
 
 fn moment(micros: Int) -> Moment { Moment.epoch() + 1us * micros }
-fn rounded(time: Int) -> Int { time - time.floor_mod(bucket) }
+fn Model.bucket(self) -> Int { @objective.bucket.micros() }
+fn Model.period(self) -> Int { @objective.period.micros() }
+fn Model.rounded(self, time: Int) -> Int { time - time.floor_mod(@bucket()) }
 
 fn Model.is_maintenance(self, time: Int) -> Bool {
   @maintenance.any(((start, end)) => start <= time < end)
@@ -41,41 +69,53 @@ fn Model.counted(self, from: Int, to: Int) -> List<Outcome> {
   @outcomes.filter(outcome => from <= outcome.at < to and not @is_maintenance(outcome.at))
 }
 
-fn Model.since(self) -> Int { max(rounded(@now) - period, @forgotten_before) }
-fn Model.in_period(self) -> List<Outcome> { @counted(@since(), rounded(@now) + bucket) }
+fn Model.since(self) -> Int { max(@rounded(@now) - @period(), @forgotten_before) }
+fn Model.in_period(self) -> List<Outcome> { @counted(@since(), @rounded(@now) + @bucket()) }
 fn failures(outcomes: [Outcome]) -> Int { outcomes.count(outcome => outcome.is_failure) }
 
-// What's left of the allowance, in quarters of a failure.
-fn spare(outcomes: [Outcome]) -> Int { outcomes.size - 4 * failures(outcomes) }
+// What's left of the allowance, in billionths of a failure.
+fn Model.spare(self, outcomes: [Outcome]) -> Int {
+  outcomes.size * @objective.permitted.units - failures(outcomes) * 1_000_000_000
+}
+
+fn Model.burn(self, outcomes: [Outcome]) -> F64 {
+  if outcomes.is_empty() { return 0.0 }
+  F64(failures(outcomes)) / F64(outcomes.size) / F64(@objective.permitted)
+}
+
+fn Model.window(self, length: Duration) -> List<Outcome> {
+  @counted(@rounded(@now) - length.micros(), @rounded(@now))
+}
 
 fn Model.fires(self, rule: Rule) -> Bool {
   [rule.long, rule.short].all(length => {
-    from = rounded(@now) - length.micros()
-    outcomes = @counted(from, rounded(@now))
-    from >= @forgotten_before
-      and 4 * failures(outcomes) > rule.threshold.to_int(:down) * outcomes.size
+    outcomes = @window(length)
+    tolerated = i128(outcomes.size) * @objective.permitted.units * rule.threshold.units
+    @rounded(@now) - length.micros() >= @forgotten_before
+      and failures(outcomes) > tolerated / 1_000_000_000 / 1_000_000
   })
 }
 
 // Steps through the future, until the budget is overspent within the next microsecond.
 fn Model.forecast(self) -> Forecast {
   outcomes = @in_period()
-  if spare(outcomes) < 0 { return :overspent }
-  recent = @counted(max(rounded(@now) - pace_window, @since()), rounded(@now))
+  if @spare(outcomes) < 0 { return :overspent }
+  pace_start = @rounded(@now) - @objective.pace_window.micros()
+  recent = @counted(max(pace_start, @since()), @rounded(@now))
   if recent.is_empty() { return :no_recent_traffic }
 
   first = outcomes.map(outcome => outcome.at).min() else panic("the recent ones are among them")
   var measured = 0, elapsed = 0
-  for time in max(rounded(@now) - pace_window, rounded(first))..rounded(@now) {
+  for time in max(pace_start, @rounded(first))..@rounded(@now) {
     if not @is_maintenance(time) { measured += 1 }
   }
 
   for time in @now..@now + 1000 {
-    left = spare(outcomes.filter(outcome => outcome.at >= rounded(time) - period)) * measured
-    if left + spare(recent) * elapsed < 0 { return :runs_out(moment(time)) }
+    left = @spare(outcomes.filter(outcome => outcome.at >= @rounded(time) - @period())) * measured
+    if left + @spare(recent) * elapsed < 0 { return :runs_out(moment(time)) }
     if not @is_maintenance(time) { elapsed += 1 }
-    if left + spare(recent) * elapsed < 0 { return :runs_out(moment(time)) }
-    if time > @now + 2 * period and spare(recent) >= 0 { break }
+    if left + @spare(recent) * elapsed < 0 { return :runs_out(moment(time)) }
+    if time > @now + 2 * @period() and @spare(recent) >= 0 { break }
   }
 
   :lasts
@@ -85,7 +125,13 @@ type Offset = Int where -30 <= it <= 3
 type Length = Int where 0 <= it <= 12
 
 // Offsets are from the time now.
-type Step = report(Offset, Verdict) | maintain(Offset, Length) | wait(Length) | step_back(Length)
+type Step =
+  | report(Offset, Verdict)
+  | maintain(Offset, Length, IfRefused)
+  | wait(Length)
+  | step_back(Length)
+
+type IfRefused = give_up | take_offer
 
 fn report(edit tracker: Tracker<Verdict>, edit model: Model, at: Int, verdict: Verdict) {
   now = moment(model.now)
@@ -104,64 +150,118 @@ fn report(edit tracker: Tracker<Verdict>, edit model: Model, at: Int, verdict: V
   }
 }
 
-fn maintain(edit tracker: Tracker<Verdict>, edit model: Model, start: Int, end: Int) {
+fn maintain(
+  edit tracker: Tracker<Verdict>,
+  edit model: Model,
+  start: Int,
+  end: Int,
+  if_refused: IfRefused,
+) {
   tracker.add_maintenance(Interval {
     start: moment(start),
     end: moment(end),
   }) catch :splits_bucket(wider) {
     // A refusal needs a bucket with outcomes on both sides of the interval's start or its end.
     expect [start, end].any(
-      edge => model.counted(rounded(edge), edge).size > 0
-        and model.counted(edge, rounded(edge) + bucket).size > 0
+      edge => model.counted(model.rounded(edge), edge).size > 0
+        and model.counted(edge, model.rounded(edge) + model.bucket()).size > 0
     )
-    expect wider
-      == Interval { start: moment(rounded(start)), end: moment(rounded(end + bucket - 1)) }
+    expect wider == Interval {
+      start: moment(model.rounded(start)),
+      end: moment(model.rounded(end + model.bucket() - 1)),
+    }
+
+    if if_refused == :take_offer {
+      expect tracker.add_maintenance(wider) succeeds
+      model.maintenance.push((wider.start.micros(), wider.end.micros()))
+    }
+
     return
   }
 
   model.maintenance.push((start, end))
 }
 
-fn compare(steps: [Step]) {
-  var tracker = tracker_for(objective), model = Model {}
+// The model divides in another order, so its floats may differ in the last few bits.
+fn is_close(actual: F64, expected: F64) -> Bool {
+  (actual - expected).abs() <= 8.0 * F64.epsilon() * max(1.0, expected.abs())
+}
+
+fn compare_answers(tracker: Tracker<Verdict>, model: Model) {
+  now = moment(model.now)
+  budget = tracker.budget(now)
+  outcomes = model.in_period()
+  spare = model.spare(outcomes)
+  expect budget.since == moment(model.since())
+  expect budget.outcomes == outcomes.size and budget.failures == failures(outcomes)
+  expect budget.remaining_failures == spare.floor_div(1_000_000_000)
+  expect is_close(budget.remaining_share, 1.0 - model.burn(outcomes))
+  expect (budget.remaining_share == 1.0) == (failures(outcomes) == 0)
+  expect (budget.remaining_share == 0.0) == (spare == 0 and outcomes.size > 0)
+  expect (budget.remaining_share < 0.0) == (spare < 0)
+
+  alerts = tracker.alerts(now)
+  expect alerts.map(alert => alert.rule) == model.objective.rules.filter(rule => model.fires(rule))
+  for alert in alerts {
+    expect is_close(alert.long_burn, model.burn(model.window(alert.rule.long)))
+    expect is_close(alert.short_burn, model.burn(model.window(alert.rule.short)))
+  }
+
+  expect tracker.forecast(now) == model.forecast()
+}
+
+fn compare(objective: Objective, steps: [Step]) {
+  var tracker = tracker_for(objective), model = Model { objective }
   for step in steps {
     match step {
       :report(offset, verdict) => report(edit tracker, edit model, model.now + offset, verdict)
-      :maintain(offset, length) => {
+      :maintain(offset, length, if_refused) => {
         start = model.now + offset + 10
-        maintain(edit tracker, edit model, start, start + length)
+        maintain(edit tracker, edit model, start, start + length, if_refused)
       }
       :wait(length) => model.now += length
       :step_back(length) => model.now -= length
     }
 
-    now = moment(model.now)
-    budget = tracker.budget(now)
-    outcomes = model.in_period()
-    expect budget.since == moment(model.since())
-    expect budget.outcomes == outcomes.size and budget.failures == failures(outcomes)
-    expect budget.remaining_failures == spare(outcomes).floor_div(4)
-    expect tracker.alerts(now).map(alert => alert.rule)
-      == objective.rules.filter(rule => model.fires(rule))
-    expect tracker.forecast(now) == model.forecast()
+    compare_answers(tracker, model)
   }
 }
 
-test "a tracker agrees with the model" (steps: List<Step>) { compare(steps) }
-
 // Generated lists are short, and seldom fill a period with traffic that's near the permitted rate.
-test "a tracker agrees with the model on long, busy runs" {
-  var rng = random.new(each(0..60)), steps = List<Step>()
+fn busy_steps(edit rng: random.Rng, percent_bad: Int) -> List<Step> {
+  var steps = List<Step>()
   for _ in 0..400 {
-    verdict: Verdict = if rng.below(5) == 0 { :bad } else { :good }
+    verdict: Verdict = if rng.below(100) < percent_bad { :bad } else { :good }
     steps.push(match rng.below(50) {
       0 => :step_back(rng.below(13))
-      1..=2 => :maintain(rng.below(34) - 30, rng.below(9))
+      1 => :maintain(rng.below(34) - 30, rng.below(9), :give_up)
+      2 => :maintain(rng.below(34) - 30, rng.below(9), :take_offer)
       3..=9 => :report(rng.below(34) - 30, verdict)
       10..=21 => :wait(rng.below(4))
       else => :report(0, verdict)
     })
   }
 
-  compare(steps)
+  steps
+}
+
+test "a tracker agrees with the model" (steps: List<Step>, seed: Int) {
+  var rng = random.new(seed)
+  compare(one_in_four, steps)
+  compare(random_objective(edit rng), steps)
+}
+
+test "a tracker agrees with the model on long, busy runs" {
+  var rng = random.new(each(0..60))
+  compare(one_in_four, busy_steps(edit rng, percent_bad: 20))
+}
+
+test "a tracker agrees with the model on long, busy runs of other objectives" {
+  set_time_limit(120s)
+  var rng = random.new(each(0..150))
+  objective = random_objective(edit rng)
+
+  // Failures come at between half the permitted rate and twice it, so that every answer comes up.
+  percent_permitted = objective.permitted.units / 10_000_000
+  compare(objective, busy_steps(edit rng, 1 + percent_permitted * (1 + rng.below(4)) / 2))
 }
