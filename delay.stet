@@ -19,22 +19,40 @@ pub fn worst_delay(
   spec rate = failure_rate.units * burn_scale
   spec trigger = rule.threshold.units * objective.permitted.units
   spec bucket = objective.bucket.micros()
+  spec gap = outcome_every.micros()
+  spec long = rule.long.micros()
+  spec short = rule.short.micros()
+  spec longest = long + bucket + check_every.micros()
 
+  // A delay has the fewest whole buckets of failures that tip both windows.
   claim if result is :within(delay) {
     failing = delay.micros() - check_every.micros() - bucket
     failing >= bucket
       and failing % bucket == 0
-      and tips(rate, trigger, outcome_every.micros(), rule.long.micros(), failing)
-      and tips(rate, trigger, outcome_every.micros(), rule.short.micros(), rule.short.micros())
+      and tips(rate, trigger, gap, long, failing)
+      and tips(rate, trigger, gap, short, short)
+      and not tips(rate, trigger, gap, long, failing - bucket)
   }
+
+  claim if longest <= 1 << 60 {
+    (result is :within(_)) == tips(rate, trigger, gap, short, short)
+  }
+
+  // The rest don't rely on `tips`, so a margin that grew too wide would break them.
+  claim if result is :within(delay) { delay.micros() <= longest }
 
   // In heavy traffic, every rate above the threshold has a delay, and it isn't padded.
-  claim if outcome_every == 0s and rule.long.micros() + bucket + check_every.micros() <= 1 << 60 {
-    (result is :within(_)) == (rate > trigger)
+  claim if gap == 0 and longest <= 1 << 60 { (result is :within(_)) == (rate > trigger) }
+
+  // Thin traffic costs a window at most three more failures than its threshold allows.
+  spec three_failures = 3 * gap * rate_scale * burn_scale
+
+  claim if longest <= 1 << 60 and rate * short > trigger * short + three_failures {
+    result is :within(_)
   }
 
-  claim if outcome_every == 0s and result is :within(delay) {
-    rate * (delay.micros() - check_every.micros() - 2 * bucket) <= trigger * rule.long.micros()
+  claim if result is :within(delay) {
+    rate * (delay.micros() - check_every.micros() - 2 * bucket) <= trigger * long + three_failures
   }
 
   buckets =
