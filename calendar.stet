@@ -16,8 +16,13 @@ pub spec fn Calendar.lists(self, time: Moment) -> Bool {
   any known in @intervals { known.start <= time < known.end }
 }
 
+pub spec fn Calendar.ends_after(self, time: Moment) -> Bool {
+  every known in @intervals { known.end > time }
+}
+
 pub fn Calendar.new() -> Calendar {
   claim every time: Moment { not result.lists(time) }
+  claim result.intervals.size == 0
 
   Calendar {}
 }
@@ -27,6 +32,11 @@ pub fn Calendar.add(edit self, added: Interval) {
 
   claim every time: Moment {
     @lists(time) == ((old self).lists(time) or added.start <= time < added.end)
+  }
+
+  claim @intervals.size <= (old @intervals).size + 1
+  claim every time: Moment {
+    if (old self).ends_after(time) and added.end > time { @ends_after(time) }
   }
 
   from = @intervals.partition_point(known => known.end < added.start)
@@ -75,7 +85,8 @@ pub fn Calendar.after(self, from: Moment, wait: Duration) -> Moment {
 
 pub fn Calendar.forget_before(edit self, time: Moment) {
   claim every later: Moment { later < time or @lists(later) == (old self).lists(later) }
-  claim every known in @intervals { known.end > time }
+  claim @ends_after(time)
+  claim @intervals.size <= (old @intervals).size
 
   @intervals.remove_range(0, @ended_by(time))
 }

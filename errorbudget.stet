@@ -81,6 +81,9 @@ pub type Tracker<Outcome> {
   claim @history.ends_by(@history.kept_from + @objective.period / @objective.bucket)
   claim @history.buckets.size <= @objective.period / @objective.bucket + 1
 
+  // It holds no maintenance that ended before those buckets.
+  claim @maintenance.ends_after(@objective.start_of(@history.kept_from))
+
 pub fn Tracker.new(
   take objective: Objective,
   take judge: fn(Outcome) -> Verdict,
@@ -103,6 +106,7 @@ pub fn Tracker.record(edit self, outcome: Outcome, at: Moment, now: Moment) -> i
   claim is_counted
     == (succeeds and not (old @maintenance).lists(at) and @judge(outcome) != :ignored)
   claim is_counted or identical(self, old self)
+  claim if is_counted { @history.kept_from == (old self).oldest_bucket(now) }
 
   // It's counted once, in its own bucket, and no other count in the period changes.
   claim every from: Int {
@@ -121,6 +125,8 @@ pub fn Tracker.record(edit self, outcome: Outcome, at: Moment, now: Moment) -> i
     @objective.bucket_at(time) < @history.kept_from
       or @maintenance.lists(time) == (old @maintenance).lists(time)
   }
+
+  claim @maintenance.intervals.size <= (old @maintenance).intervals.size
 
   // Only `now` moves the period on, so one wrong timestamp can't wipe out the history.
   if at > now { fail :in_future }
@@ -148,13 +154,19 @@ pub fn Tracker.add_maintenance(edit self, interval: Interval) fails BadMaintenan
   claim succeeds or identical(self, old self)
   claim if succeeds {
     every time: Moment {
-      @maintenance.lists(time)
-        == ((old @maintenance).lists(time) or interval.start <= time < interval.end)
+      time < @objective.start_of(@history.kept_from)
+        or @maintenance.lists(time)
+          == ((old @maintenance).lists(time) or interval.start <= time < interval.end)
     }
   }
 
+  claim @maintenance.intervals.size <= (old @maintenance).intervals.size + 1
+
   if interval.end < interval.start { fail :ends_before_start }
   if interval.end == interval.start { return }
+
+  // Its outcomes are forgotten, and no more can be accepted, so it would only take up memory.
+  if interval.end <= @objective.start_of(@history.kept_from) { return }
 
   // A bucket keeps only totals. Keeping it would count outcomes from the maintenance, and dropping
   // it would hide failures from outside it.

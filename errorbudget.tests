@@ -16,3 +16,20 @@ test "memory stops growing once a period has passed" {
   expect tracker.history.buckets.size == 61
   expect tracker.maintenance.intervals.size == 6
 }
+
+test "maintenance takes no memory if it's repeated, or has already left the period" {
+  var tracker = Tracker<Bool>.new(Objective { permitted: 0.01, period: 1h }, is_ok)
+  now = Moment.epoch() + 1h
+  tracker.record(true, now, now)
+  for days_ago in 0..1000 {
+    end = Moment.epoch() - 24h * days_ago
+    tracker.add_maintenance(Interval { start: end - 1h, end })
+    tracker.add_maintenance(Interval { start: now + 1h, end: now + 2h })
+  }
+
+  expect tracker.maintenance.intervals.size == 1
+
+  // This reaches a microsecond into the period, so it's still needed.
+  tracker.add_maintenance(Interval { start: Moment.epoch() - 1h, end: Moment.epoch() + 1us })
+  expect tracker.record(false, Moment.epoch(), now) == :in_maintenance
+}
