@@ -9,7 +9,7 @@ must only panic explicitly
 import ./calendar { Calendar }
 import ./delay
 import ./forecast
-import ./history { Bucket, History }
+import ./history { Bucket, Entry, History }
 import ./objective as objectives
 import ./tally { Tally }
 
@@ -77,6 +77,11 @@ pub type Tracker<Outcome> {
 }
   claim @objective.is_valid()
 
+  // Each counted outcome is in the bucket of its own time, and none is in maintenance.
+  claim every entry in @history.entries {
+    entry.number == @objective.bucket_at(entry.at) and not @maintenance.lists(entry.at)
+  }
+
   // It holds at most a period's buckets, and the one that's open.
   claim @history.ends_by(@history.kept_from + @objective.period / @objective.bucket)
   claim @history.buckets.size <= @objective.period / @objective.bucket + 1
@@ -90,7 +95,10 @@ pub fn Tracker.new(
 ) -> Tracker<Outcome> fails InvalidObjective {
   claim succeeds == (old objective).is_valid()
   claim if succeeds {
-    result.objective == old objective and result.history.buckets.size == 0
+    result.objective == old objective
+      and result.history.buckets.size == 0
+      and result.history.entries.size == 0
+      and result.maintenance.intervals.size == 0
   }
 
   objective.check()
@@ -109,6 +117,12 @@ pub fn Tracker.record(edit self, outcome: Outcome, at: Moment, now: Moment) -> i
   claim if is_counted { @history.kept_from == (old self).oldest_bucket(now) }
 
   // It's counted once, in its own bucket, and no other count in the period changes.
+  claim if is_counted {
+    @history.entries
+      == (old @history.entries).filter(entry => entry.number >= (old self).oldest_bucket(now))
+        + [Entry { number: @objective.bucket_at(at), at, is_failure: @judge(outcome) == :bad }]
+  }
+
   claim every from: Int {
     every to: Int {
       if is_counted and from >= (old self).oldest_bucket(now) {
@@ -152,6 +166,13 @@ pub fn Tracker.record(edit self, outcome: Outcome, at: Moment, now: Moment) -> i
 // can't be done exactly, it fails and changes nothing.
 pub fn Tracker.add_maintenance(edit self, interval: Interval) fails BadMaintenance {
   claim succeeds or identical(self, old self)
+  claim @objective == old @objective and @history.kept_from == old @history.kept_from
+
+  // It takes back every outcome in the interval, and no other.
+  claim if succeeds {
+    @history.entries == (old @history.entries).filter(entry => not interval.has(entry.at))
+  }
+
   claim if succeeds {
     every time: Moment {
       time < @objective.start_of(@history.kept_from)

@@ -11,18 +11,28 @@ pub fn Bucket.is_within(self, interval: Interval) -> Bool {
   interval.has(@earliest) and interval.has(@latest)
 }
 
+// One counted outcome, and the number of its bucket.
+pub data Entry { number: BucketNumber, at: Moment, is_failure: Bool }
+
 // The buckets are in order. Those before `kept_from` have been forgotten, for good.
 pub type History {
   pub readonly buckets: Deque<Bucket> = Deque(),
   pub readonly kept_from: Int = Int.min_value(),
+  // The outcomes that the buckets stand for. Only proofs see them, so they take no memory.
+  pub readonly entries: ProofOnly<List<Entry>> = proof_only([]),
 }
   claim every bucket in @buckets.items() { bucket.number >= @kept_from }
   claim every i in 0..@buckets.size {
     every j in 0..i { @buckets.items()[j].number < @buckets.items()[i].number }
   }
 
+  claim every bucket in @buckets.items() { bucket.sums_up(@entries) }
+  claim every entry in @entries {
+    any bucket in @buckets.items() { bucket.number == entry.number }
+  }
+
 pub fn History.new() -> History {
-  claim result.buckets.size == 0
+  claim result.buckets.size == 0 and result.entries.size == 0
 
   History {}
 }
@@ -31,6 +41,7 @@ pub fn History.add(edit self, number: BucketNumber, at: Moment, is_failure: Bool
   require number >= @kept_from
 
   claim @kept_from == old @kept_from
+  claim @entries == old @entries + [Entry { number, at, is_failure }]
   claim every last: Int {
     if (old self).ends_by(last) and number <= last { @ends_by(last) }
   }
@@ -58,10 +69,13 @@ pub fn History.add(edit self, number: BucketNumber, at: Moment, is_failure: Bool
   } else {
     @buckets.insert(place, Bucket { number, tally, earliest: at, latest: at })
   }
+
+  @entries = proof_only(@entries + [Entry { number, at, is_failure }])
 }
 
 pub fn History.forget_before(edit self, number: Int) {
   claim @kept_from == max(old @kept_from, number)
+  claim @entries == (old @entries).filter(entry => entry.number >= number)
   claim every from: Int {
     every to: Int {
       from < number
@@ -76,10 +90,26 @@ pub fn History.forget_before(edit self, number: Int) {
 
     @buckets.pop_front()
   }
+
+  @entries = proof_only(@entries.filter(entry => entry.number >= number))
 }
 
 pub fn History.remove_within(edit self, interval: Interval) {
+  proved require @can_remove(interval)
+
+  claim @kept_from == old @kept_from
+  claim @entries == (old @entries).filter(entry => not interval.has(entry.at))
+
+  prove every bucket in @buckets.items() {
+    if not bucket.is_within(interval) {
+      bucket.sums_up(@entries.filter(entry => not interval.has(entry.at)))
+    }
+  } by {
+    is_untouched(bucket, @entries, interval)
+  }
+
   @buckets.retain(bucket => not bucket.is_within(interval))
+  @entries = proof_only(@entries.filter(entry => not interval.has(entry.at)))
 }
 
 // Copies the buckets in from..to.
@@ -118,6 +148,24 @@ fn History.position(self, number: Int) -> Size {
   low
 }
 
+// Whether a bucket has the totals, the first time and the last time of its entries.
+spec fn Bucket.sums_up(self, entries: [Entry]) -> Bool {
+  @tally.outcomes == entries.count(entry => entry.number == @number)
+    and @tally.failures == entries.count(entry => entry.number == @number and entry.is_failure)
+    and (every entry in entries { entry.number != @number or @earliest <= entry.at <= @latest })
+    and (any entry in entries { entry.number == @number and entry.at == @earliest })
+    and (any entry in entries { entry.number == @number and entry.at == @latest })
+}
+
+// Whether an interval holds all of each bucket's outcomes, or none of them.
+pub spec fn History.can_remove(self, interval: Interval) -> Bool {
+  every one in @entries {
+    every other in @entries {
+      one.number != other.number or interval.has(one.at) == interval.has(other.at)
+    }
+  }
+}
+
 // The claims measure a history by what it has counted in the buckets from..to.
 
 pub spec fn History.outcomes_in(self, from: Int, to: Int) -> Int {
@@ -151,4 +199,11 @@ pub proof fn size_is_limited(history: History, span: Int) {
     history.kept_from,
     history.kept_from + span + 1,
   )
+}
+
+proof fn is_untouched(bucket: Bucket, entries: [Entry], interval: Interval) {
+  require bucket.sums_up(entries)
+  require every entry in entries { entry.number != bucket.number or not interval.has(entry.at) }
+
+  claim bucket.sums_up(entries.filter(entry => not interval.has(entry.at)))
 }
