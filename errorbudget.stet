@@ -219,6 +219,11 @@ pub fn Tracker.budget(self, now: Moment) -> Budget {
   claim result.failures == @history.failures_in(@oldest_bucket(now), end)
   claim allowed == result.outcomes * @objective.permitted.units / 1_000_000_000
 
+  // `since` divides the outcomes that are in the period from those that have left it.
+  claim every entry in @history.entries {
+    entry.number >= end or (entry.at >= result.since) == (entry.number >= @oldest_bucket(now))
+  }
+
   oldest = @oldest_bucket(now)
   tally = @history.total(oldest, @objective.bucket_at(now) + 1)
   Budget {

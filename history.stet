@@ -123,8 +123,8 @@ pub fn History.total(self, from: Int, to: Int) -> Tally {
 
   var total = Tally {}
   for place in @position(from)..@position(to) {
-    invariant total.outcomes == outcomes_of(@buckets.items()[..place], from, to)
-    invariant total.failures == failures_of(@buckets.items()[..place], from, to)
+    invariant total.outcomes == @outcomes_in(from, min(@number_at(place), to))
+    invariant total.failures == @failures_in(from, min(@number_at(place), to))
 
     total = total.plus(@buckets[place].tally)
   }
@@ -166,22 +166,18 @@ pub spec fn History.can_remove(self, interval: Interval) -> Bool {
   }
 }
 
-// The claims measure a history by what it has counted in the buckets from..to.
+// The claims measure a history by its entries in the buckets from..to.
 
 pub spec fn History.outcomes_in(self, from: Int, to: Int) -> Int {
-  outcomes_of(@buckets.items(), from, to)
+  @entries.count(entry => from <= entry.number < to)
 }
 
 pub spec fn History.failures_in(self, from: Int, to: Int) -> Int {
-  failures_of(@buckets.items(), from, to)
+  @entries.count(entry => from <= entry.number < to and entry.is_failure)
 }
 
-spec fn outcomes_of(buckets: [Bucket], from: Int, to: Int) -> Int {
-  buckets.sum(bucket => if from <= bucket.number < to { bucket.tally.outcomes } else { 0 })
-}
-
-spec fn failures_of(buckets: [Bucket], from: Int, to: Int) -> Int {
-  buckets.sum(bucket => if from <= bucket.number < to { bucket.tally.failures } else { 0 })
+spec fn History.number_at(self, place: Int) -> Int {
+  if 0 <= place < @buckets.size { @buckets.items()[place].number } else { Int.max_value() }
 }
 
 pub spec fn History.ends_by(self, last: Int) -> Bool {

@@ -80,9 +80,12 @@ fn Objective.is_window(self, length: Duration) -> Bool {
   0s < @bucket <= length <= @period and length % @bucket == 0s
 }
 
+// The last Moment, in microseconds. Arithmetic on times stops there, some 18,000 years from now.
+internal const end_of_time = 1 << 59
+
 // Buckets are numbered from the start of 1970, so those of a minute or an hour follow the UTC
 // clock.
-internal type BucketNumber = Int where -(1 << 59) <= it <= 1 << 59
+internal type BucketNumber = Int where -end_of_time <= it <= end_of_time
 
 internal fn Objective.bucket_at(self, time: Moment) -> BucketNumber {
   require @bucket > 0s
@@ -92,7 +95,11 @@ internal fn Objective.bucket_at(self, time: Moment) -> BucketNumber {
   time.micros().floor_div(@bucket.micros())
 }
 
-internal fn Objective.start_of(self, bucket: Int) -> Moment { Moment.epoch() + @bucket * bucket }
+internal fn Objective.start_of(self, bucket: Int) -> Moment {
+  claim result.micros() == min(max(bucket * @bucket.micros(), -end_of_time), end_of_time)
+
+  Moment.epoch() + @bucket * bucket
+}
 
 // The first bucket of a window that ends where the bucket of `now` begins.
 internal fn Objective.window_start(self, length: Duration, now: Moment) -> Int {
