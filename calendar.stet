@@ -58,6 +58,10 @@ pub fn Calendar.has(self, time: Moment) -> Bool {
 
 // Whether it's maintenance all the way from `first` through `last`.
 pub fn Calendar.covers(self, first: Moment, last: Moment) -> Bool {
+  claim if first <= last {
+    result == every time: Moment { time < first or time > last or @lists(time) }
+  }
+
   @intervals.get(@ended_by(first)) is some(next) and next.start <= first and last < next.end
 }
 

@@ -10,7 +10,7 @@ import ./calendar { Calendar }
 import ./delay
 import ./forecast
 import ./history { Bucket, Entry, History }
-import ./objective as objectives
+import ./objective as objectives { end_of_time }
 import ./tally { Tally }
 
 pub type Rate = objectives.Rate
@@ -114,6 +114,7 @@ pub fn Tracker.record(edit self, outcome: Outcome, at: Moment, now: Moment) -> i
   claim is_counted
     == (succeeds and not (old @maintenance).lists(at) and @judge(outcome) != :ignored)
   claim is_counted or identical(self, old self)
+  claim @objective == old @objective
   claim if is_counted { @history.kept_from == (old self).oldest_bucket(now) }
 
   // It's counted once, in its own bucket, and no other count in the period changes.
@@ -182,6 +183,28 @@ pub fn Tracker.add_maintenance(edit self, interval: Interval) fails BadMaintenan
   }
 
   claim @maintenance.intervals.size <= (old @maintenance).intervals.size + 1
+
+  // It's refused only if it's backward, or one of its ends falls among a bucket's outcomes.
+  claim (fails :ends_before_start) == (interval.end < interval.start)
+  claim if fails :splits_bucket(_) {
+    (old @history).straddles(interval.start) or (old @history).straddles(interval.end)
+  }
+
+  // So it's accepted if it's declared ahead of its outcomes, or again, or in whole buckets.
+  spec is_ahead = every entry in old @history.entries { entry.at < interval.start }
+  spec is_repeated = every time: Moment { not interval.has(time) or (old @maintenance).lists(time) }
+  spec is_whole =
+    (old @objective).is_boundary(interval.start) and (old @objective).is_boundary(interval.end)
+
+  claim if interval.start <= interval.end and (is_ahead or is_repeated or is_whole) { succeeds }
+
+  // The offer is whole buckets, unless time ends before the last of them does.
+  claim if fails :splits_bucket(wider) {
+    0s <= interval.start - wider.start < @objective.bucket
+      and 0s <= wider.end - interval.end < @objective.bucket
+      and @objective.is_boundary(wider.start)
+      and (@objective.is_boundary(wider.end) or wider.end.micros() == end_of_time)
+  }
 
   if interval.end < interval.start { fail :ends_before_start }
   if interval.end == interval.start { return }

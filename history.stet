@@ -166,6 +166,13 @@ pub spec fn History.can_remove(self, interval: Interval) -> Bool {
   }
 }
 
+// Whether some bucket has an outcome before this time, and another at it or later.
+pub spec fn History.straddles(self, time: Moment) -> Bool {
+  any one in @entries {
+    any other in @entries { one.number == other.number and one.at < time <= other.at }
+  }
+}
+
 // The claims measure a history by its entries in the buckets from..to.
 
 pub spec fn History.outcomes_in(self, from: Int, to: Int) -> Int {

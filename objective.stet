@@ -101,6 +101,11 @@ internal fn Objective.start_of(self, bucket: Int) -> Moment {
   Moment.epoch() + @bucket * bucket
 }
 
+// Whether a bucket begins at this time. The first one is cut short by the start of time.
+internal spec fn Objective.is_boundary(self, time: Moment) -> Bool {
+  @bucket > 0s and (time.micros() % @bucket.micros() == 0 or time.micros() == -end_of_time)
+}
+
 // The first bucket of a window that ends where the bucket of `now` begins.
 internal fn Objective.window_start(self, length: Duration, now: Moment) -> Int {
   require @bucket > 0s

@@ -1,7 +1,28 @@
-// The law that ties a stated delay to the alerts. This file is only here for its proofs.
+// The laws that take several calls to state. This file is only here for its proofs.
 import ./delay { tips, worst_delay }
 import ./history { History }
-import ./errorbudget { Rate, Rule, Spacing, Tracker }
+import ./errorbudget { Interval, Rate, Rule, Spacing, Tracker }
+import ./objective { end_of_time }
+
+// The interval that a refusal offers is accepted, whatever has been recorded in the meantime.
+pub fn offer_is_accepted(
+  take earlier: Tracker<Int>,
+  take later: Tracker<Int>,
+  interval: Interval,
+) -> Bool {
+  require later.objective == earlier.objective
+  require interval.end.micros() + earlier.objective.bucket.micros() <= end_of_time
+
+  claim result
+
+  earlier.add_maintenance(interval) catch refusal {
+    if refusal is :splits_bucket(wider) {
+      later.add_maintenance(wider) catch _ { return false }
+    }
+  }
+
+  true
+}
 
 // Steady traffic brings `outcomes` in each `per` microseconds. A stretch of buckets may be off that
 // pace by `slack`, which is 1 outcome in thin traffic and 0 in heavy.

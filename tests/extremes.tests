@@ -45,3 +45,22 @@ test "nothing panics at the ends of time, with tiny or huge buckets" (
     }
   }
 }
+
+// An interval leaves out its end, so none can hold the last Moment.
+test "an offer is refused only if its bucket has an outcome at the very end of time" {
+  last = Moment.epoch() + 1us * (1 << 59)
+  var tracker = tracker_for(Objective { permitted: 0.5, period: 1h })
+  for early in [3us, 1us] { tracker.record(:bad, last - early, last) }
+  offer = Interval { start: last.round_down(1m), end: last }
+  var offered: Interval? = none
+  tracker.add_maintenance(Interval { start: last - 2us, end: last }) catch :splits_bucket(wider) {
+    offered = wider
+  }
+
+  expect offered == offer
+
+  var with_last = copy tracker
+  with_last.record(:bad, last, last)
+  expect tracker.add_maintenance(offer) succeeds
+  expect with_last.add_maintenance(offer) fails :splits_bucket(_)
+}
