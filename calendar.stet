@@ -1,4 +1,5 @@
 // The times that are set aside for maintenance.
+import ./objective { end_of_time }
 
 // It includes its start, and not its end.
 pub data Interval { start: Moment, end: Moment }
@@ -14,6 +15,17 @@ pub type Calendar { pub readonly intervals: List<Interval> = [] }
 
 pub spec fn Calendar.lists(self, time: Moment) -> Bool {
   any known in @intervals { known.start <= time < known.end }
+}
+
+// How many of the microseconds in from..to aren't maintenance.
+pub spec fn Calendar.uptime(self, from: Moment, to: Moment) -> Int {
+  range_list(from.micros(), to.micros()).count(micros => @is_up(micros))
+}
+
+spec fn Calendar.is_up(self, micros: Int) -> Bool {
+  every known in @intervals {
+    micros < known.start.micros() or micros >= known.end.micros()
+  }
 }
 
 pub spec fn Calendar.ends_after(self, time: Moment) -> Bool {
@@ -67,23 +79,49 @@ pub fn Calendar.covers(self, first: Moment, last: Moment) -> Bool {
 
 // How much of from..to isn't maintenance.
 pub fn Calendar.time_outside(self, from: Moment, to: Moment) -> Duration {
+  proved require from <= to
+
+  claim result.micros() == @uptime(from, to)
+
   var outside = to - from
-  for known in @intervals[@ended_by(from)..] {
+  spec var reached = from
+  for index, known in @intervals[@ended_by(from)..] {
+    invariant reached == min(@past(from, index), to)
+    invariant outside.micros() == @uptime(from, reached) + (to - reached).micros()
+
     if known.start >= to { break }
     outside -= min(known.end, to) - max(known.start, from)
+    proof up_then_down(self, from, reached, max(known.start, from), min(known.end, to))
+    spec reached = min(known.end, to)
   }
 
+  proof up_then_down(self, from, reached, to, to)
   outside
 }
 
 // The time that's `wait` after `from`, on a clock that skips maintenance.
 pub fn Calendar.after(self, from: Moment, wait: Duration) -> Moment {
+  proved require wait >= 0s
+
+  claim result >= from and @uptime(from, result) <= wait.micros()
+  claim result.micros() == end_of_time
+    or (@uptime(from, result) == wait.micros() and @uptime(from, result + 1us) > wait.micros())
+
   var time = from + wait
-  for known in @intervals[@ended_by(from)..] {
+  spec var reached = from
+  for index, known in @intervals[@ended_by(from)..] {
+    invariant reached == @past(from, index) and reached <= time
+    invariant time.micros()
+      == min(reached.micros() + wait.micros() - @uptime(from, reached), end_of_time)
+
     if known.start > time { break }
     time += known.end - max(known.start, from)
+    proof up_then_down(self, from, reached, max(known.start, from), known.end)
+    spec reached = known.end
   }
 
+  proof up_then_down(self, from, reached, time, time)
+  proof up_then_down(self, from, time, time + 1us, time + 1us)
   time
 }
 
@@ -101,4 +139,40 @@ fn Calendar.ended_by(self, time: Moment) -> Size {
   claim every i, known in @intervals { (i < result) == (known.end <= time) }
 
   @intervals.partition_point(known => known.end <= time)
+}
+
+// The time when the next `count` intervals after `from` are over.
+spec fn Calendar.past(self, from: Moment, count: Int) -> Moment {
+  if count > 0 and @intervals.get(@ended_by(from) + count - 1) is some(last) {
+    last.end
+  } else {
+    from
+  }
+}
+
+// Uptime grows with a stretch outside maintenance, and not with the maintenance that follows it.
+proof fn up_then_down(calendar: Calendar, from: Moment, up: Moment, down: Moment, to: Moment) {
+  require from <= up <= down <= to
+  require every micros in up.micros()..down.micros() { calendar.is_up(micros) }
+  require every micros in down.micros()..to.micros() { not calendar.is_up(micros) }
+
+  claim calendar.uptime(from, to) == calendar.uptime(from, up) + (down - up).micros()
+
+  uptime_adds_up(calendar, from, up, down)
+  uptime_adds_up(calendar, from, down, to)
+}
+
+pub proof fn uptime_adds_up(calendar: Calendar, from: Moment, middle: Moment, to: Moment) {
+  require from <= middle <= to
+
+  claim calendar.uptime(from, to) == calendar.uptime(from, middle) + calendar.uptime(middle, to)
+}
+
+pub proof fn has_uptime(calendar: Calendar, from: Moment, time: Moment, to: Moment) {
+  require from <= time < to, not calendar.lists(time)
+
+  claim calendar.uptime(from, to) > 0
+
+  up_then_down(calendar, from, time, time + 1us, time + 1us)
+  uptime_adds_up(calendar, from, time + 1us, to)
 }

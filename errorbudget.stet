@@ -78,9 +78,7 @@ pub type Tracker<Outcome> {
   claim @objective.is_valid()
 
   // Each counted outcome is in the bucket of its own time, and none is in maintenance.
-  claim every entry in @history.entries {
-    entry.number == @objective.bucket_at(entry.at) and not @maintenance.lists(entry.at)
-  }
+  claim @history.follows(@objective, @maintenance)
 
   // It holds at most a period's buckets, and the one that's open.
   claim @history.ends_by(@history.kept_from + @objective.period / @objective.bucket)
@@ -260,8 +258,18 @@ pub fn Tracker.budget(self, now: Moment) -> Budget {
 
 // When the budget would run out, if outcomes went on as they did in the objective's pace window.
 pub fn Tracker.forecast(self, now: Moment) -> Forecast {
-  buckets = @history.between(@oldest_bucket(now), @objective.bucket_at(now) + 1)
-  forecast.project(@objective, buckets, @window(@objective.pace_window, now), @maintenance, now)
+  spec open = @objective.bucket_at(now)
+  spec recent = @history.outcomes_in(open - @objective.pace_window / @objective.bucket, open)
+
+  claim never panics except [Tally.plus]
+  claim if @budget(now) returns budget { (result == :overspent) == (budget.remaining_failures < 0) }
+  claim (result == :no_recent_traffic) == (result != :overspent and recent == 0)
+  claim if result is :runs_out(time) { time >= now }
+
+  spec first = @objective.window_start(@objective.period, now)
+  prove @history.outcomes_in(first, open + 1) == @history.outcomes_in(@oldest_bucket(now), open + 1)
+  prove @history.failures_in(first, open + 1) == @history.failures_in(@oldest_bucket(now), open + 1)
+  forecast.project(@objective, @history, @maintenance, now)
 }
 
 // The rules that are firing, in the objective's order.

@@ -1,7 +1,7 @@
 // Projects a rolling budget forward. Traffic goes on at the recent pace, apart from a pause for
 // each maintenance, while the counted outcomes leave the period a bucket at a time.
-import ./calendar { Calendar }
-import ./history { Bucket }
+import ./calendar { Calendar, has_uptime, uptime_adds_up }
+import ./history { History, counts_start_with }
 import ./objective { Objective }
 import ./tally { Surplus, Tally }
 
@@ -14,56 +14,136 @@ pub type Forecast =
 // The budget changes by `surplus` in each `per` of time outside maintenance.
 data Pace { surplus: Surplus, per: Duration } where per > 0s
 
-// `buckets` are those in the period, oldest first, and `recent` is the pace window's tally.
 pub fn project(
   objective: Objective,
-  buckets: [Bucket],
-  recent: Tally,
+  history: History,
   maintenance: Calendar,
   now: Moment,
 ) -> Forecast {
-  proved require objective.is_valid()
+  require objective.bucket > 0s
+  proved require objective.is_valid() and history.follows(objective, maintenance)
+
+  spec open = objective.bucket_at(now)
+  spec first = objective.window_start(objective.period, now)
+
+  claim (result == :overspent) == (surplus_in(objective, history, first, open + 1) < 0)
+  claim (result == :no_recent_traffic)
+    == (result != :overspent
+      and history.outcomes_in(objective.window_start(objective.pace_window, now), open) == 0)
+  claim if result is :runs_out(time) { time >= now }
 
   permitted = objective.permitted
-  var counted = Tally {}
-  for bucket in buckets { counted = counted.plus(bucket.tally) }
+  from = objective.window_start(objective.period, now)
+  to = objective.bucket_at(now) + 1
+  var counted = history.total(from, to)
   if counted.surplus(permitted) < 0 { return :overspent }
+
+  pace_from = objective.window_start(objective.pace_window, now)
+  recent = history.total(pace_from, to - 1)
   if recent.outcomes == 0 { return :no_recent_traffic }
 
   // A tracker that's younger than the window would understate the pace if it divided by all of it.
+  buckets = history.between(from, to)
   oldest = buckets.first() else panic("the recent outcomes are in the period")
-  first = max(objective.window_start(objective.pace_window, now), oldest.number)
-  per = maintenance.time_outside(objective.start_of(first), now.round_down(objective.bucket))
+  pace_start = objective.start_of(max(pace_from, oldest.number))
+  per = maintenance.time_outside(pace_start, objective.start_of(to - 1))
+  prove every entry in history.entries {
+    if pace_from <= entry.number < to - 1 { per > 0s }
+  } by {
+    prove oldest.number <= entry.number
+    has_uptime(maintenance, pace_start, entry.at, objective.start_of(to - 1))
+  }
+
   if per <= 0s { panic("the recent outcomes happened outside maintenance") }
   pace = Pace { surplus: recent.surplus(permitted), per }
 
   var reached = now, elapsed = 0s
-  for bucket in buckets {
+  spec var kept_from = from
+  for index, bucket in buckets {
+    invariant kept_from == if index == 0 { from } else { buckets[index - 1].number + 1 }
+    invariant counted.outcomes == history.outcomes_in(kept_from, to)
+    invariant counted.failures == history.failures_in(kept_from, to)
+    invariant reached
+      == if index == 0 { now } else { objective.start_of(kept_from) + objective.period }
+    invariant reached >= now and elapsed.micros() == maintenance.uptime(now, reached)
+    invariant not pace.overspends(counted.surplus(permitted), elapsed)
+
     expiry = objective.start_of(bucket.number + 1) + objective.period
+    spec before = elapsed
+    proof uptime_adds_up(maintenance, now, reached, expiry)
     elapsed += maintenance.time_outside(reached, expiry)
     reached = expiry
 
-    gained = pace.gain_in(elapsed)
     surplus = counted.surplus(permitted)
-    if gained < -surplus {
+    if pace.overspends(surplus, elapsed) {
+      proof is_losing(pace, surplus, before, elapsed)
       return :runs_out(maintenance.after(now, pace.time_to_spend(surplus)))
     }
 
     // Old successes take their allowance with them, so even a good pace can end in overspending.
+    proof counts_start_with(history, bucket, kept_from, to)
     counted = counted.minus(bucket.tally) else panic("each bucket was added to the total")
-    if gained < -counted.surplus(permitted) { return :runs_out(expiry) }
+    spec kept_from = bucket.number + 1
+    if pace.overspends(counted.surplus(permitted), elapsed) { return :runs_out(expiry) }
   }
 
   // Only the pace is left. A losing one gets this far only if it has all been maintenance.
   if pace.surplus < 0 { :runs_out(maintenance.after(reached, 0s)) } else { :lasts }
 }
 
-fn Pace.gain_in(self, time: Duration) -> i128 {
+// Whether a surplus is below 0 after this much time outside maintenance.
+fn Pace.overspends(self, surplus: Surplus, time: Duration) -> Bool {
+  proved require time >= 0s
+
+  claim result == (surplus * @per.micros() + @surplus * time.micros() < 0)
+
+  // A change that's too large for an i128 outweighs any surplus.
+  prove -(1 << 93) * @per.micros() <= surplus * @per.micros() <= (1 << 93) * @per.micros()
+  gain = @gain_in(time) else return @surplus < 0
+  gain < -surplus
+}
+
+fn Pace.gain_in(self, time: Duration) -> i128? {
+  proved require time >= 0s
+
+  spec exact = @surplus * time.micros()
+
+  claim if result is some(gain) { gain * @per.micros() <= exact < (gain + 1) * @per.micros() }
+  claim if result is none and @surplus >= 0 { exact > (1 << 93) * @per.micros() }
+  claim if result is none and @surplus < 0 { exact < -(1 << 93) * @per.micros() }
+
   @surplus.mul_div(time.micros(), @per.micros(), :floor)
-    else panic("no real pace brings 2^97 outcomes in one period")
 }
 
 fn Pace.time_to_spend(self, surplus: Surplus) -> Duration {
+  proved require 0 <= surplus * @per.micros() < -@surplus * (1 << 60)
+
+  claim result >= 0s
+  claim -@surplus * result.micros() <= surplus * @per.micros() < -@surplus * (result.micros() + 1)
+
   micros = surplus.mul_div(@per.micros(), -@surplus, :floor) else panic("the pace is a losing one")
   1us * (Int.of(micros) else panic("the pace spends this surplus within the period"))
+}
+
+// What the outcomes in the buckets from..to leave of their allowance, in billionths of a failure.
+pub spec fn surplus_in(objective: Objective, history: History, from: Int, to: Int) -> Int {
+  history.outcomes_in(from, to) * objective.permitted.units
+    - history.failures_in(from, to) * 1_000_000_000
+}
+
+// A surplus that lasts for one time, and not for a longer one, is being spent.
+proof fn is_losing(pace: Pace, surplus: Surplus, shorter: Duration, longer: Duration) {
+  require 0s <= shorter <= longer
+  require surplus * pace.per.micros() + pace.surplus * shorter.micros() >= 0
+  require surplus * pace.per.micros() + pace.surplus * longer.micros() < 0
+
+  claim pace.surplus < 0
+  claim 0 <= surplus * pace.per.micros() < -pace.surplus * (1 << 60)
+
+  if pace.surplus >= 0 {
+    mul_monotonic(shorter.micros(), longer.micros(), pace.surplus)
+  } else {
+    mul_monotonic(0, shorter.micros(), -pace.surplus)
+    mul_monotonic(longer.micros(), 1 << 60, -pace.surplus)
+  }
 }

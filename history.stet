@@ -1,6 +1,6 @@
 // The counted outcomes, as one tally for each bucket that has any.
-import ./calendar { Interval }
-import ./objective { BucketNumber }
+import ./calendar { Calendar, Interval }
+import ./objective { BucketNumber, Objective }
 import ./tally { Tally }
 
 // The times of a bucket's earliest and latest outcomes show whether maintenance that's declared
@@ -114,6 +114,17 @@ pub fn History.remove_within(edit self, interval: Interval) {
 
 // Copies the buckets in from..to.
 pub fn History.between(self, from: Int, to: Int) -> List<Bucket> {
+  claim every bucket in result { from <= bucket.number < to and bucket.sums_up(@entries) }
+  claim every i in 0..result.size {
+    every j in 0..i { result[j].number < result[i].number }
+  }
+
+  claim every entry in @entries {
+    if from <= entry.number < to {
+      any bucket in result { bucket.number == entry.number }
+    }
+  }
+
   @buckets.filter(bucket => from <= bucket.number < to).into_list()
 }
 
@@ -149,12 +160,19 @@ fn History.position(self, number: Int) -> Size {
 }
 
 // Whether a bucket has the totals, the first time and the last time of its entries.
-spec fn Bucket.sums_up(self, entries: [Entry]) -> Bool {
+pub spec fn Bucket.sums_up(self, entries: [Entry]) -> Bool {
   @tally.outcomes == entries.count(entry => entry.number == @number)
     and @tally.failures == entries.count(entry => entry.number == @number and entry.is_failure)
     and (every entry in entries { entry.number != @number or @earliest <= entry.at <= @latest })
     and (any entry in entries { entry.number == @number and entry.at == @earliest })
     and (any entry in entries { entry.number == @number and entry.at == @latest })
+}
+
+// Whether each outcome is in the bucket of its own time, and none is in maintenance.
+pub spec fn History.follows(self, objective: Objective, maintenance: Calendar) -> Bool {
+  objective.bucket > 0s and every entry in @entries {
+    entry.number == objective.bucket_at(entry.at) and not maintenance.lists(entry.at)
+  }
 }
 
 // Whether an interval holds all of each bucket's outcomes, or none of them.
@@ -209,4 +227,16 @@ proof fn is_untouched(bucket: Bucket, entries: [Entry], interval: Interval) {
   require every entry in entries { entry.number != bucket.number or not interval.has(entry.at) }
 
   claim bucket.sums_up(entries.filter(entry => not interval.has(entry.at)))
+}
+
+// The counts in from..to are those of the first bucket there, and of what comes after it.
+pub proof fn counts_start_with(history: History, first: Bucket, from: Int, to: Int) {
+  require first.sums_up(history.entries), from <= first.number < to
+  require every entry in history.entries { entry.number < from or entry.number >= first.number }
+
+  spec next = first.number + 1
+
+  claim history.outcomes_in(from, to) == first.tally.outcomes + history.outcomes_in(next, to)
+  claim history.failures_in(from, to) == first.tally.failures + history.failures_in(next, to)
+  claim history.failures_in(next, to) <= history.outcomes_in(next, to)
 }
