@@ -11,6 +11,7 @@ import ./delay
 import ./forecast
 import ./history { Bucket, Entry, History }
 import ./objective as objectives { end_of_time }
+import ./outlook { Outlook }
 import ./tally { Tally }
 
 pub type Rate = objectives.Rate
@@ -264,7 +265,12 @@ pub fn Tracker.forecast(self, now: Moment) -> Forecast {
   claim never panics except [Tally.plus]
   claim if @budget(now) returns budget { (result == :overspent) == (budget.remaining_failures < 0) }
   claim (result == :no_recent_traffic) == (result != :overspent and recent == 0)
-  claim if result is :runs_out(time) { time >= now }
+  claim result.is_true_of(Outlook {
+    objective: @objective,
+    history: @history,
+    maintenance: @maintenance,
+    now,
+  })
 
   spec first = @objective.window_start(@objective.period, now)
   prove @history.outcomes_in(first, open + 1) == @history.outcomes_in(@oldest_bucket(now), open + 1)

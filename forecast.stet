@@ -2,7 +2,10 @@
 // each maintenance, while the counted outcomes leave the period a bucket at a time.
 import ./calendar { Calendar, has_uptime, uptime_adds_up }
 import ./history { History, counts_start_with }
-import ./objective { Objective }
+import ./objective { Objective, end_of_time }
+import ./outlook {
+  Outlook, lasts_between, only_pace_is_left, passes_empty, runs_out_between, starts_at,
+}
 import ./tally { Surplus, Tally }
 
 pub type Forecast =
@@ -10,6 +13,17 @@ pub type Forecast =
   | runs_out(Moment)
   | lasts              // It never runs out at this pace.
   | no_recent_traffic  // It hasn't run out, and there's no pace to go by.
+
+// The time is the first at which the budget is overspent, or the last Moment if that comes sooner.
+internal spec fn Forecast.is_true_of(self, future: Outlook) -> Bool {
+  match self {
+    :runs_out(time) => time >= future.now
+      and future.lasts_until(time)
+      and (future.is_overspent_at(time) or time.micros() == end_of_time)
+    :lasts => future.pace_surplus() >= 0 and future.lasts_until(Moment.epoch() + 1us * end_of_time)
+    :overspent | :no_recent_traffic => true
+  }
+}
 
 // The budget changes by `surplus` in each `per` of time outside maintenance.
 data Pace { surplus: Surplus, per: Duration } where per > 0s
@@ -23,14 +37,15 @@ pub fn project(
   require objective.bucket > 0s
   proved require objective.is_valid() and history.follows(objective, maintenance)
 
+  spec future = Outlook { objective, history, maintenance, now }
   spec open = objective.bucket_at(now)
   spec first = objective.window_start(objective.period, now)
 
-  claim (result == :overspent) == (surplus_in(objective, history, first, open + 1) < 0)
+  claim (result == :overspent) == (future.surplus_in(first, open + 1) < 0)
   claim (result == :no_recent_traffic)
     == (result != :overspent
       and history.outcomes_in(objective.window_start(objective.pace_window, now), open) == 0)
-  claim if result is :runs_out(time) { time >= now }
+  claim result.is_true_of(future)
 
   permitted = objective.permitted
   from = objective.window_start(objective.period, now)
@@ -56,6 +71,8 @@ pub fn project(
 
   if per <= 0s { panic("the recent outcomes happened outside maintenance") }
   pace = Pace { surplus: recent.surplus(permitted), per }
+  prove pace.surplus == future.pace_surplus()
+  prove per.micros() == future.pace_uptime()
 
   var reached = now, elapsed = 0s
   spec var kept_from = from
@@ -63,31 +80,39 @@ pub fn project(
     invariant kept_from == if index == 0 { from } else { buckets[index - 1].number + 1 }
     invariant counted.outcomes == history.outcomes_in(kept_from, to)
     invariant counted.failures == history.failures_in(kept_from, to)
-    invariant reached
-      == if index == 0 { now } else { objective.start_of(kept_from) + objective.period }
-    invariant reached >= now and elapsed.micros() == maintenance.uptime(now, reached)
-    invariant not pace.overspends(counted.surplus(permitted), elapsed)
+    invariant reached == future.reaches(kept_from) and future.lasts_until(reached)
+    invariant elapsed.micros() == maintenance.uptime(now, reached)
+    invariant not future.overspends(future.surplus_in(kept_from, to), elapsed.micros())
 
     expiry = objective.start_of(bucket.number + 1) + objective.period
+    prove expiry == future.reaches(bucket.number + 1)
     spec before = elapsed
     proof uptime_adds_up(maintenance, now, reached, expiry)
     elapsed += maintenance.time_outside(reached, expiry)
-    reached = expiry
 
     surplus = counted.surplus(permitted)
+    prove surplus == future.surplus_in(kept_from, to)
+    proof passes_empty(future, kept_from, bucket.number)
     if pace.overspends(surplus, elapsed) {
       proof is_losing(pace, surplus, before, elapsed)
-      return :runs_out(maintenance.after(now, pace.time_to_spend(surplus)))
+      wait = pace.time_to_spend(surplus)
+      proof runs_out_between(future, surplus, reached, expiry, wait)
+      return :runs_out(maintenance.after(now, wait))
     }
+
+    proof lasts_between(future, surplus, reached, expiry)
+    reached = expiry
 
     // Old successes take their allowance with them, so even a good pace can end in overspending.
     proof counts_start_with(history, bucket, kept_from, to)
     counted = counted.minus(bucket.tally) else panic("each bucket was added to the total")
     spec kept_from = bucket.number + 1
+    proof starts_at(future, kept_from)
     if pace.overspends(counted.surplus(permitted), elapsed) { return :runs_out(expiry) }
   }
 
   // Only the pace is left. A losing one gets this far only if it has all been maintenance.
+  proof only_pace_is_left(future, kept_from)
   if pace.surplus < 0 { :runs_out(maintenance.after(reached, 0s)) } else { :lasts }
 }
 
@@ -123,12 +148,6 @@ fn Pace.time_to_spend(self, surplus: Surplus) -> Duration {
 
   micros = surplus.mul_div(@per.micros(), -@surplus, :floor) else panic("the pace is a losing one")
   1us * (Int.of(micros) else panic("the pace spends this surplus within the period"))
-}
-
-// What the outcomes in the buckets from..to leave of their allowance, in billionths of a failure.
-pub spec fn surplus_in(objective: Objective, history: History, from: Int, to: Int) -> Int {
-  history.outcomes_in(from, to) * objective.permitted.units
-    - history.failures_in(from, to) * 1_000_000_000
 }
 
 // A surplus that lasts for one time, and not for a longer one, is being spent.

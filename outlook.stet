@@ -1,0 +1,201 @@
+// What a forecast means, a microsecond at a time. Only proofs use this file.
+import ./calendar { Calendar, uptime_adds_up }
+import ./history { History }
+import ./objective { Objective, end_of_time }
+
+// The future as it's seen from `now`, if traffic keeps the pace of the pace window.
+pub spec data Outlook { objective: Objective, history: History, maintenance: Calendar, now: Moment }
+  where objective.is_valid()
+
+// The budget isn't overspent at any time from now until `end`.
+pub spec fn Outlook.lasts_until(self, end: Moment) -> Bool {
+  every time: Moment { time < @now or time >= end or not @is_overspent_at(time) }
+}
+
+// Whether the budget is overspent by either end of the microsecond that begins at `time`.
+pub spec fn Outlook.is_overspent_at(self, time: Moment) -> Bool {
+  @overspends(@left_at(time), @maintenance.uptime(@now, time))
+    or @overspends(@left_at(time), @maintenance.uptime(@now, time + 1us))
+}
+
+// The surplus of the outcomes so far that will still be in the period at `time`.
+pub spec fn Outlook.left_at(self, time: Moment) -> Int {
+  @surplus_in(@objective.window_start(@objective.period, time), @objective.bucket_at(@now) + 1)
+}
+
+// Whether a surplus is below 0 after the pace has gone on for `uptime`.
+pub spec fn Outlook.overspends(self, surplus: Int, uptime: Int) -> Bool {
+  surplus * @pace_uptime() + @pace_surplus() * uptime < 0
+}
+
+pub spec fn Outlook.pace_surplus(self) -> Int {
+  @surplus_in(@objective.window_start(@objective.pace_window, @now), @objective.bucket_at(@now))
+}
+
+// The pace leaves out maintenance, and any time before the period's first bucket with outcomes.
+pub spec fn Outlook.pace_uptime(self) -> Int {
+  from = @objective.window_start(@objective.period, @now)
+  oldest = @history.buckets.items().first_where(bucket => bucket.number >= from) else return 0
+  first = max(@objective.window_start(@objective.pace_window, @now), oldest.number)
+  @maintenance.uptime(@objective.start_of(first), @objective.start_of(@objective.bucket_at(@now)))
+}
+
+// What the outcomes in the buckets from..to leave of their allowance, in billionths of a failure.
+pub spec fn Outlook.surplus_in(self, from: Int, to: Int) -> Int {
+  @history.outcomes_in(from, to) * @objective.permitted.units
+    - @history.failures_in(from, to) * 1_000_000_000
+}
+
+// No outcome leaves the period between these times, so what's left of them stays at `surplus`.
+pub spec fn Outlook.keeps(self, surplus: Int, from: Moment, to: Moment) -> Bool {
+  every time: Moment { time < from or time >= to or @left_at(time) == surplus }
+}
+
+// While no outcome leaves, the budget changes in one direction, so it's enough to look at the ends.
+pub proof fn lasts_between(outlook: Outlook, surplus: Int, from: Moment, to: Moment) {
+  spec maintenance = outlook.maintenance
+  spec least = maintenance.uptime(outlook.now, from)
+  spec most = maintenance.uptime(outlook.now, to)
+
+  require outlook.now <= from <= to, outlook.lasts_until(from), outlook.keeps(surplus, from, to)
+  require not outlook.overspends(surplus, least), not outlook.overspends(surplus, most)
+
+  claim outlook.lasts_until(to)
+
+  prove every time: Moment {
+    if from <= time < to { not outlook.is_overspent_at(time) }
+  } by {
+    lasts_at(outlook, surplus, from, time, to)
+    lasts_at(outlook, surplus, from, time + 1us, to)
+  }
+}
+
+proof fn lasts_at(outlook: Outlook, surplus: Int, from: Moment, time: Moment, to: Moment) {
+  spec least = outlook.maintenance.uptime(outlook.now, from)
+  spec uptime = outlook.maintenance.uptime(outlook.now, time)
+  spec most = outlook.maintenance.uptime(outlook.now, to)
+
+  require outlook.now <= from <= time <= to
+  require not outlook.overspends(surplus, least), not outlook.overspends(surplus, most)
+
+  claim not outlook.overspends(surplus, uptime)
+
+  uptime_adds_up(outlook.maintenance, outlook.now, from, time)
+  uptime_adds_up(outlook.maintenance, outlook.now, time, to)
+  if outlook.pace_surplus() >= 0 {
+    mul_monotonic(least, uptime, outlook.pace_surplus())
+  } else {
+    mul_monotonic(uptime, most, -outlook.pace_surplus())
+  }
+}
+
+// A surplus that's spent while no outcome leaves runs out at `time`, which is `wait` of uptime
+// away.
+pub proof fn runs_out_between(
+  outlook: Outlook,
+  surplus: Int,
+  from: Moment,
+  to: Moment,
+  wait: Duration,
+) {
+  spec maintenance = outlook.maintenance
+  spec least = maintenance.uptime(outlook.now, from)
+  spec most = maintenance.uptime(outlook.now, to)
+
+  require outlook.now <= from <= to, outlook.lasts_until(from), outlook.keeps(surplus, from, to)
+  require not outlook.overspends(surplus, least), outlook.overspends(surplus, most)
+  require wait >= 0s,
+    not outlook.overspends(surplus, wait.micros()),
+    outlook.overspends(surplus, wait.micros() + 1)
+
+  claim outlook.lasts_until(maintenance.after(outlook.now, wait))
+  claim outlook.is_overspent_at(maintenance.after(outlook.now, wait))
+
+  time = maintenance.after(outlook.now, wait)
+  prove outlook.pace_surplus() < 0
+  prove least <= wait.micros() < most by {
+    if least > wait.micros() {
+      mul_monotonic(wait.micros() + 1, least, -outlook.pace_surplus())
+    }
+
+    if most <= wait.micros() { mul_monotonic(most, wait.micros(), -outlook.pace_surplus()) }
+  }
+
+  prove time < to by {
+    if to <= time { uptime_adds_up(maintenance, outlook.now, to, time) }
+  }
+
+  prove from <= time by {
+    if time < from { uptime_adds_up(maintenance, outlook.now, time + 1us, from) }
+  }
+
+  lasts_between(outlook, surplus, from, time)
+}
+
+// When the period comes to start at this bucket, or now if it already does.
+pub spec fn Outlook.reaches(self, bucket: Int) -> Moment {
+  micros = bucket * @objective.bucket.micros() + @objective.period.micros()
+  Moment.epoch() + 1us * min(max(micros, @now.micros()), end_of_time)
+}
+
+// Nothing leaves the period while its start passes over the empty buckets from..to.
+pub proof fn passes_empty(outlook: Outlook, from: Int, to: Int) {
+  spec objective = outlook.objective
+  spec end = objective.bucket_at(outlook.now) + 1
+
+  require every entry in outlook.history.entries {
+    entry.number < from or entry.number >= min(to, end)
+  }
+
+  claim outlook.keeps(outlook.surplus_in(from, end), outlook.reaches(from), outlook.reaches(to + 1))
+
+  prove every time: Moment {
+    if outlook.reaches(from) <= time < outlook.reaches(to + 1) {
+      outlook.left_at(time) == outlook.surplus_in(from, end)
+    }
+  } by {
+    first = objective.window_start(objective.period, time)
+    prove from <= first <= to
+    prove outlook.history.outcomes_in(first, end) == outlook.history.outcomes_in(from, end)
+    prove outlook.history.failures_in(first, end) == outlook.history.failures_in(from, end)
+  }
+}
+
+pub proof fn starts_at(outlook: Outlook, bucket: Int) {
+  spec objective = outlook.objective
+
+  require bucket >= objective.window_start(objective.period, outlook.now)
+
+  claim outlook.reaches(bucket).micros() == end_of_time
+    or objective.window_start(objective.period, outlook.reaches(bucket)) == bucket
+}
+
+// Once every outcome so far has left, a losing pace overspends at once, and any other never does.
+pub proof fn only_pace_is_left(outlook: Outlook, bucket: Int) {
+  spec maintenance = outlook.maintenance
+  spec from = outlook.reaches(bucket)
+  spec last = Moment.epoch() + 1us * end_of_time
+  spec time = maintenance.after(from, 0s)
+  spec end = outlook.objective.bucket_at(outlook.now) + 1
+
+  require every entry in outlook.history.entries { entry.number < bucket or entry.number >= end }
+  require outlook.lasts_until(from),
+    not outlook.overspends(outlook.surplus_in(bucket, end), maintenance.uptime(outlook.now, from))
+
+  claim if outlook.pace_surplus() < 0 {
+    outlook.lasts_until(time) and (outlook.is_overspent_at(time) or time == last)
+  } else {
+    outlook.lasts_until(last)
+  }
+
+  prove outlook.surplus_in(bucket, end) == 0
+  prove outlook.reaches(end_of_time + 1) == last
+  passes_empty(outlook, bucket, end_of_time)
+  if outlook.pace_surplus() < 0 {
+    uptime_adds_up(maintenance, outlook.now, from, time)
+    uptime_adds_up(maintenance, outlook.now, from, time + 1us)
+    lasts_between(outlook, 0, from, time)
+  } else {
+    lasts_between(outlook, 0, from, last)
+  }
+}
