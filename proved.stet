@@ -3,6 +3,7 @@ import ./delay { tips, worst_delay }
 import ./history { History }
 import ./errorbudget { Interval, Rate, Rule, Spacing, Tracker }
 import ./objective { end_of_time }
+import ./traffic { Traffic }
 
 // The interval that a refusal offers is accepted, whatever has been recorded in the meantime.
 pub fn offer_is_accepted(
@@ -22,22 +23,6 @@ pub fn offer_is_accepted(
   }
 
   true
-}
-
-// Steady traffic brings `outcomes` in each `per` microseconds. A stretch of buckets may be off that
-// pace by `slack`, which is 1 outcome in thin traffic and 0 in heavy.
-pub data Traffic { outcomes: Int, per: Int, slack: Int }
-  where outcomes > 0 and per > 0 and 0 <= slack <= 1
-
-// A stretch has no more outcomes than the pace brings. It may have fewer, as it does in
-// maintenance.
-pub spec fn Traffic.limits(self, length: Int, outcomes: Int) -> Bool {
-  (outcomes - @slack) * @per <= @outcomes * length
-}
-
-// A stretch has at least the failures that the pace brings, at a rate that's in billionths.
-pub spec fn Traffic.fails_at(self, rate: Int, length: Int, failures: Int) -> Bool {
-  (failures + @slack) * @per * 1_000_000_000 >= rate * (@outcomes * length - @slack * @per)
 }
 
 // A rule is firing at every moment from `check_every` before its stated delay is up, for as long as

@@ -1,0 +1,182 @@
+// What a detection delay means by steady traffic. Only proofs use this file.
+
+// An outcome, when it happened, and the `now` at which it's recorded.
+pub data Report { outcome: Int, is_failure: Bool, at: Moment, recorded: Moment }
+
+// How many outcomes happened in the microseconds from..to.
+pub spec fn happened(reports: [Report], from: Int, to: Int) -> Int {
+  reports.count(report => from <= report.at.micros() < to)
+}
+
+pub spec fn failed(reports: [Report], from: Int, to: Int) -> Int {
+  reports.count(report => from <= report.at.micros() < to and report.is_failure)
+}
+
+// Steady traffic brings `outcomes` in each `per` microseconds. A stretch of buckets may be off that
+// pace by `slack`, which is 1 outcome in thin traffic and 0 in heavy.
+pub data Traffic { outcomes: Int, per: Int, slack: Int }
+  where outcomes > 0 and per > 0 and 0 <= slack <= 1
+
+// A stretch has no more outcomes than the pace brings. It may have fewer, as it does in
+// maintenance.
+pub spec fn Traffic.limits(self, length: Int, outcomes: Int) -> Bool {
+  (outcomes - @slack) * @per <= @outcomes * length
+}
+
+// A stretch has at least the failures that the pace brings, at a rate that's in billionths.
+pub spec fn Traffic.fails_at(self, rate: Int, length: Int, failures: Int) -> Bool {
+  (failures + @slack) * @per * 1_000_000_000 >= rate * (@outcomes * length - @slack * @per)
+}
+
+// The outcomes are evenly spaced, to the microsecond. They've begun by `onset`, and the next one
+// isn't due before `end`.
+pub spec fn Traffic.spaces(self, reports: [Report], onset: Int, end: Int) -> Bool {
+  first = reports.first() else return false
+  start = first.at.micros()
+  start <= onset
+    and (end - start) * @outcomes <= reports.size * @per
+    and every i, report in reports { report.at.micros() == start + i * @per / @outcomes }
+}
+
+// From the onset, no run of outcomes is more than one failure short of the rate.
+pub spec fn fail_evenly(reports: [Report], rate: Int, onset: Int) -> Bool {
+  every i, report in reports {
+    every j in i..reports.size + 1 {
+      report.at.micros() < onset
+        or (failures_among(reports, i, j) + 1) * 1_000_000_000 >= rate * (j - i)
+    }
+  }
+}
+
+spec fn failures_among(reports: [Report], from: Int, to: Int) -> Int {
+  if 0 <= from <= to <= reports.size {
+    reports[from..to].count(report => report.is_failure)
+  } else {
+    0
+  }
+}
+
+// Evenly spaced outcomes keep to their pace within a slack of 1.
+pub proof fn spaced_is_steady(
+  traffic: Traffic,
+  reports: [Report],
+  rate: Int,
+  onset: Int,
+  from: Int,
+  to: Int,
+) {
+  require traffic.slack == 1, rate >= 0, from <= to
+  require traffic.spaces(reports, onset, to), fail_evenly(reports, rate, onset)
+
+  claim traffic.limits(to - from, happened(reports, from, to))
+  claim if from >= onset { traffic.fails_at(rate, to - from, failed(reports, from, to)) }
+
+  start = reports[0].at.micros()
+  first = traffic.due_before(from - start)
+  end = traffic.due_before(to - start)
+  mul_monotonic(from - start, to - start, traffic.outcomes)
+  prove 0 <= first <= end <= reports.size
+  prove every i, report in reports { (from <= report.at.micros() < to) == (first <= i < end) } by {
+    is_due_before(traffic, i, from - start)
+    is_due_before(traffic, i, to - start)
+  }
+
+  counts_of_run(reports, from, to, first, end)
+  if from >= onset {
+    prove (failed(reports, from, to) + 1) * 1_000_000_000 >= rate * (end - first)
+    mul_monotonic(
+      rate * (end - first),
+      (failed(reports, from, to) + 1) * 1_000_000_000,
+      traffic.per,
+    )
+    mul_monotonic(traffic.outcomes * (to - from) - traffic.per, (end - first) * traffic.per, rate)
+  }
+}
+
+// How many evenly spaced outcomes come before this many microseconds have passed.
+spec fn Traffic.due_before(self, time: Int) -> Int {
+  claim if time < 0 {
+    result == 0
+  } else {
+    result >= 0 and (result - 1) * @per < time * @outcomes <= result * @per
+  }
+
+  if time < 0 { 0 } else { (time * @outcomes + @per - 1) / @per }
+}
+
+proof fn is_due_before(traffic: Traffic, index: Int, time: Int) {
+  require index >= 0
+
+  claim (index * traffic.per / traffic.outcomes < time) == (index < traffic.due_before(time))
+
+  prove (index * traffic.per / traffic.outcomes < time)
+    == (index * traffic.per < time * traffic.outcomes)
+}
+
+proof fn counts_of_run(reports: [Report], from: Int, to: Int, first: Int, end: Int) {
+  require 0 <= first <= end <= reports.size
+  require every i, report in reports { (from <= report.at.micros() < to) == (first <= i < end) }
+
+  claim happened(reports, from, to) == end - first
+  claim failed(reports, from, to) == failures_among(reports, first, end)
+
+  prove reports == reports[..first] + reports[first..end] + reports[end..]
+}
+
+// Each of the buckets from..to has the same number of outcomes, and those after the onset each show
+// the failure rate by themselves. A bucket is `per` long.
+pub spec fn Traffic.fills(
+  self,
+  reports: [Report],
+  rate: Int,
+  onset: Int,
+  from: Int,
+  to: Int,
+) -> Bool {
+  every bucket in from..to { @fills_one(reports, rate, onset, bucket) }
+}
+
+spec fn Traffic.fills_one(self, reports: [Report], rate: Int, onset: Int, bucket: Int) -> Bool {
+  start = bucket * @per
+  happened(reports, start, start + @per) == @outcomes
+    and (start < onset or failed(reports, start, start + @per) * 1_000_000_000 >= rate * @outcomes)
+}
+
+// Such buckets keep to their pace with no slack.
+pub proof fn filled_is_steady(
+  traffic: Traffic,
+  reports: [Report],
+  rate: Int,
+  onset: Int,
+  from: Int,
+  to: Int,
+) {
+  spec start = from * traffic.per
+  spec end = to * traffic.per
+
+  require traffic.slack == 0, from <= to, traffic.fills(reports, rate, onset, from, to)
+
+  claim traffic.limits(end - start, happened(reports, start, end))
+  claim if start >= onset {
+    traffic.fails_at(rate, end - start, failed(reports, start, end))
+  }
+
+  decreases to - from
+
+  if from < to {
+    next = start + traffic.per
+    prove traffic.fills_one(reports, rate, onset, from)
+    filled_is_steady(traffic, reports, rate, onset, from + 1, to)
+    mul_monotonic(from + 1, to, traffic.per)
+    prove happened(reports, start, end)
+      == happened(reports, start, next) + happened(reports, next, end)
+    prove failed(reports, start, end) == failed(reports, start, next) + failed(reports, next, end)
+    if start >= onset {
+      mul_monotonic(
+        rate * traffic.outcomes,
+        failed(reports, start, next) * 1_000_000_000,
+        traffic.per,
+      )
+    }
+  }
+}
