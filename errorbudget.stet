@@ -72,9 +72,9 @@ pub data Detection { rule: Rule, delay: Delay }
 // Tracks one objective, for outcomes of the user's own type.
 pub type Tracker<Outcome> {
   pub readonly objective: Objective,
-  judge: fn(Outcome) -> Verdict,
+  internal readonly judge: fn(Outcome) -> Verdict,
   internal readonly history: History,
-  maintenance: Calendar,
+  internal readonly maintenance: Calendar,
 }
   claim @objective.is_valid()
 
@@ -113,7 +113,7 @@ pub fn Tracker.record(edit self, outcome: Outcome, at: Moment, now: Moment) -> i
   claim is_counted
     == (succeeds and not (old @maintenance).lists(at) and @judge(outcome) != :ignored)
   claim is_counted or identical(self, old self)
-  claim @objective == old @objective
+  claim @objective == old @objective and identical(@judge, old @judge)
   claim if is_counted { @history.kept_from == (old self).oldest_bucket(now) }
 
   // It's counted once, in its own bucket, and no other count in the period changes.

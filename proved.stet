@@ -1,9 +1,11 @@
 // The laws that take several calls to state. This file is only here for its proofs.
 import ./delay { tips, worst_delay }
 import ./history { History }
-import ./errorbudget { Interval, Rate, Rule, Spacing, Tracker }
+import ./errorbudget { Alert, Interval, Rate, Rule, Spacing, Tracker, Verdict }
 import ./objective { end_of_time }
-import ./traffic { Traffic }
+import ./traffic {
+  Report, Traffic, fail_evenly, failed, filled_is_steady, happened, spaced_is_steady,
+}
 
 // The interval that a refusal offers is accepted, whatever has been recorded in the meantime.
 pub fn offer_is_accepted(
@@ -25,8 +27,181 @@ pub fn offer_is_accepted(
   true
 }
 
-// A rule is firing at every moment from `check_every` before its stated delay is up, for as long as
-// the incident goes on. So one of the caller's checks sees it in time.
+// Records an incident's `outcomes` in the order of `reports`, and then asks for the alerts. A rule
+// is firing at every moment from `check_every` before its stated delay is up, for as long as the
+// incident goes on. So one of the caller's checks sees it in time.
+pub fn incident_is_detected(
+  before: Tracker<Int>,
+  index: Size,
+  rate: Rate,
+  check_every: Spacing,
+  outcome_every: Spacing,
+  traffic: Traffic,
+  outcomes: [Report],
+  reports: [Report],
+  onset: Moment,
+  now: Moment,
+) -> List<Alert> {
+  spec objective = before.objective
+  spec bucket = objective.bucket.micros()
+  spec to = objective.bucket_at(now)
+
+  proved require index < objective.rules.size
+
+  spec first = objective.window_start(objective.rules[index].long, now)
+
+  proved require before.detection_delays(rate, check_every, outcome_every)[index].delay
+      is :within(delay)
+    and now.micros() >= onset.micros() + delay.micros() - check_every.micros()
+
+  // The clock hasn't stepped back, and there's been no maintenance since the onset.
+  proved require before.history.kept_from <= first
+  proved require every time: Moment {
+    time < onset or time >= now or not before.maintenance.lists(time)
+  }
+
+  // The reports are all of the long window's traffic. Any of them may be late, but not after `now`.
+  proved require before.history.outcomes_in(first, to) == 0 and is_permutation(reports, outcomes)
+  proved require every report in reports {
+    is_on_time(report, now) and before.judge(report.outcome) == verdict_of(report)
+  }
+
+  // Outcomes are evenly spaced and as frequent as the caller said, or else every bucket is alike.
+  proved require if traffic.slack == 1 {
+    traffic.per <= traffic.outcomes * outcome_every.micros()
+      and traffic.spaces(outcomes, onset.micros(), to * bucket)
+      and fail_evenly(outcomes, rate.units, onset.micros())
+  } else {
+    traffic.per == bucket and traffic.fills(outcomes, rate.units, onset.micros(), first, to)
+  }
+
+  claim result.map(alert => alert.rule).has(objective.rules[index])
+
+  var tracker = copy before
+  record_all(edit tracker, reports, now)
+  prove every from in first..to {
+    traffic.limits((to - from) * bucket, tracker.history.outcomes_in(from, to))
+      and (from * bucket < onset.micros()
+        or traffic.fails_at(
+          rate.units,
+          (to - from) * bucket,
+          tracker.history.failures_in(from, to),
+        ))
+  } by {
+    mul_monotonic(from, to, bucket)
+    prove before.history.outcomes_in(from, to) == 0
+    prove before.history.failures_in(from, to) == 0
+    counts_follow_outcomes(before, reports, outcomes, onset, now, from)
+    if traffic.slack == 1 {
+      spaced_is_steady(traffic, outcomes, rate.units, onset.micros(), from * bucket, to * bucket)
+    } else {
+      filled_is_steady(traffic, outcomes, rate.units, onset.micros(), from, to)
+    }
+
+    mul_monotonic(
+      tracker.history.outcomes_in(from, to),
+      happened(outcomes, from * bucket, to * bucket),
+      traffic.per,
+    )
+    prove from * bucket < onset.micros()
+      or tracker.history.failures_in(from, to) == failed(outcomes, from * bucket, to * bucket)
+  }
+
+  proof delays_are_met(tracker, index, rate, check_every, outcome_every, traffic, onset, now)
+  tracker.alerts(now)
+}
+
+spec fn is_on_time(report: Report, now: Moment) -> Bool { report.at <= report.recorded <= now }
+
+spec fn verdict_of(report: Report) -> Verdict {
+  if report.is_failure { :bad } else { :good }
+}
+
+// Whether a report is in the buckets from..to, and outside maintenance.
+spec fn counts_in(tracker: Tracker<Int>, report: Report, from: Int, to: Int) -> Bool {
+  from <= tracker.objective.bucket_at(report.at) < to and not tracker.maintenance.lists(report.at)
+}
+
+// In whatever order reports come, each one that's in the period and outside maintenance counts
+// once.
+fn record_all(edit tracker: Tracker<Int>, reports: [Report], now: Moment) {
+  proved require every report in reports {
+    is_on_time(report, now) and tracker.judge(report.outcome) == verdict_of(report)
+  }
+
+  claim has_added(old tracker, tracker, reports, now)
+
+  for index, report in reports {
+    invariant has_added(old tracker, tracker, reports[..index], now)
+
+    _ = tracker.record(report.outcome, report.at, report.recorded) catch _ {}
+  }
+}
+
+spec fn has_added(
+  before: Tracker<Int>,
+  after: Tracker<Int>,
+  reports: [Report],
+  now: Moment,
+) -> Bool {
+  objective = before.objective
+  oldest = max(before.history.kept_from, objective.window_start(objective.period, now))
+  after.objective == objective
+    and identical(after.judge, before.judge)
+    and after.history.kept_from <= oldest
+    and (every time: Moment {
+      objective.bucket_at(time) < oldest
+        or after.maintenance.lists(time) == before.maintenance.lists(time)
+    })
+    and every from: Int {
+      every to: Int {
+        if from >= oldest {
+          after.history.outcomes_in(from, to)
+              == before.history.outcomes_in(from, to)
+                + reports.count(report => counts_in(before, report, from, to))
+            and after.history.failures_in(from, to)
+              == before.history.failures_in(from, to)
+                + reports.count(report => counts_in(before, report, from, to) and report.is_failure)
+        }
+      }
+    }
+}
+
+// Maintenance before the onset only takes outcomes away, and none of the incident's failures.
+proof fn counts_follow_outcomes(
+  tracker: Tracker<Int>,
+  reports: [Report],
+  outcomes: [Report],
+  onset: Moment,
+  now: Moment,
+  from: Int,
+) {
+  spec bucket = tracker.objective.bucket.micros()
+  spec to = tracker.objective.bucket_at(now)
+
+  require is_permutation(reports, outcomes)
+  require every time: Moment {
+    time < onset or time >= now or not tracker.maintenance.lists(time)
+  }
+
+  claim reports.count(report => counts_in(tracker, report, from, to))
+    <= happened(outcomes, from * bucket, to * bucket)
+  claim if from * bucket >= onset.micros() {
+    reports.count(report => counts_in(tracker, report, from, to) and report.is_failure)
+      == failed(outcomes, from * bucket, to * bucket)
+  }
+
+  prove every report in reports {
+    (from <= tracker.objective.bucket_at(report.at) < to)
+      == (from * bucket <= report.at.micros() < to * bucket)
+  }
+
+  prove happened(reports, from * bucket, to * bucket)
+    == happened(outcomes, from * bucket, to * bucket)
+  prove failed(reports, from * bucket, to * bucket) == failed(outcomes, from * bucket, to * bucket)
+}
+
+// The same promise, for any tracker whose counts are those of steady traffic.
 pub proof fn delays_are_met(
   tracker: Tracker<Int>,
   index: Size,

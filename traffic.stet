@@ -56,6 +56,39 @@ spec fn failures_among(reports: [Report], from: Int, to: Int) -> Int {
   }
 }
 
+// That doesn't ask too much: it's met at any rate, even if each failure comes as late as it may.
+pub proof fn late_failures_are_even(reports: [Report], rate: Int, onset: Int) {
+  require 0 <= rate <= 1_000_000_000, fail_late(reports, rate)
+
+  claim fail_evenly(reports, rate, onset)
+
+  prove every i in 0..reports.size {
+    every j in i..reports.size + 1 {
+      (failures_among(reports, i, j) + 1) * 1_000_000_000 >= rate * (j - i)
+    }
+  } by {
+    late_failures_add_up(reports, rate, i, j)
+  }
+}
+
+pub spec fn fail_late(reports: [Report], rate: Int) -> Bool {
+  every i, report in reports {
+    report.is_failure == (failures_due(rate, i + 1) > failures_due(rate, i))
+  }
+}
+
+spec fn failures_due(rate: Int, outcomes: Int) -> Int { outcomes * rate / 1_000_000_000 }
+
+proof fn late_failures_add_up(reports: [Report], rate: Int, from: Int, to: Int) {
+  require 0 <= rate <= 1_000_000_000, fail_late(reports, rate), 0 <= from <= to <= reports.size
+
+  claim failures_among(reports, from, to) == failures_due(rate, to) - failures_due(rate, from)
+
+  decreases to - from
+
+  if from < to { late_failures_add_up(reports, rate, from, to - 1) }
+}
+
 // Evenly spaced outcomes keep to their pace within a slack of 1.
 pub proof fn spaced_is_steady(
   traffic: Traffic,
