@@ -60,7 +60,7 @@ demo/main.stet is a longer example, which follows a service through maintenance 
 - **A delay** runs from the start of the failures to the check that sees the alert. It assumes steady
   traffic, evenly spread failures, outcomes that are recorded before the next check, and no maintenance
   in that time. `outcome_every` is the longest gap between outcomes. Leave it out only if every bucket
-  has enough of them to show the failure rate by itself.
+  has the same number of them, and enough to show the failure rate by itself.
 
 A 30-day objective with one-minute buckets takes a few megabytes. Recording took about 0.2 µs in
 test/year.stet, and a forecast, which visits every bucket, about 2 ms.

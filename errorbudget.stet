@@ -300,7 +300,7 @@ pub fn Tracker.alerts(self, now: Moment) -> List<Alert> {
 // in that time.
 //
 // `outcome_every` is the longest time between two outcomes. Leave it out only if traffic is so
-// heavy that every bucket shows the failure rate by itself.
+// heavy that every bucket has the same number of them, and shows the failure rate by itself.
 pub fn Tracker.detection_delays(
   self,
   failure_rate: Rate,

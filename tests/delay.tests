@@ -121,3 +121,20 @@ test "the delay is met after the onset or the end of maintenance, whichever is l
 }
 
 expect first_alert(Incident { percent: 10, onset: 130, check_every: 1, check_offset: 0 }) is none
+
+// In a total outage every bucket shows the rate, but with an outcome every 7s they hold 1 or 2.
+test "the delay needs outcome_every if buckets differ in size, even when each shows the rate" {
+  rule = Rule { name: "page", long: 2m, short: 30s, threshold: 1.66 }
+  objective = Objective { ..small, rules: [rule] }
+  onset = 148s
+  var tracker = tracker_for(objective)
+  for second in 0..170 by 7 {
+    at = 1s * second
+    tracker.record(if at >= onset { :bad } else { :good }, time(at), time(at))
+  }
+
+  expect firing(tracker, onset + 21s) == []
+  expect firing(tracker, onset + 22s) == ["page"]
+  expect stated(objective, 1, 0s) == :within(20s)
+  expect stated(objective, 1, 0s, outcome_every: 7s) == :within(40s)
+}
