@@ -121,7 +121,6 @@ pub fn Calendar.after(self, from: Moment, wait: Duration) -> Moment {
   }
 
   proof up_then_down(self, from, reached, time, time)
-  proof up_then_down(self, from, time, time + 1us, time + 1us)
   time
 }
 
@@ -174,5 +173,4 @@ pub proof fn has_uptime(calendar: Calendar, from: Moment, time: Moment, to: Mome
   claim calendar.uptime(from, to) > 0
 
   up_then_down(calendar, from, time, time + 1us, time + 1us)
-  uptime_adds_up(calendar, from, time + 1us, to)
 }

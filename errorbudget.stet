@@ -272,9 +272,9 @@ pub fn Tracker.forecast(self, now: Moment) -> Forecast {
     now,
   })
 
+  // The budget starts later if the clock has stepped back, but what it leaves out is forgotten.
   spec first = @objective.window_start(@objective.period, now)
   prove @history.outcomes_in(first, open + 1) == @history.outcomes_in(@oldest_bucket(now), open + 1)
-  prove @history.failures_in(first, open + 1) == @history.failures_in(@oldest_bucket(now), open + 1)
   forecast.project(@objective, @history, @maintenance, now)
 }
 

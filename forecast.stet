@@ -62,6 +62,8 @@ pub fn project(
   oldest = buckets.first() else panic("the recent outcomes are in the period")
   pace_start = objective.start_of(max(pace_from, oldest.number))
   per = maintenance.time_outside(pace_start, objective.start_of(to - 1))
+
+  // Any recent outcome shows that its own microsecond wasn't maintenance.
   prove every entry in history.entries {
     if pace_from <= entry.number < to - 1 { per > 0s }
   } by {
@@ -74,15 +76,16 @@ pub fn project(
   prove pace.surplus == future.pace_surplus()
   prove per.micros() == future.pace_uptime()
 
+  // Each pass follows the budget until the next bucket leaves the period.
   var reached = now, elapsed = 0s
-  spec var kept_from = from
+  spec var left_from = from
   for index, bucket in buckets {
-    invariant kept_from == if index == 0 { from } else { buckets[index - 1].number + 1 }
-    invariant counted.outcomes == history.outcomes_in(kept_from, to)
-    invariant counted.failures == history.failures_in(kept_from, to)
-    invariant reached == future.reaches(kept_from) and future.lasts_until(reached)
+    invariant left_from == if index == 0 { from } else { buckets[index - 1].number + 1 }
+    invariant counted.outcomes == history.outcomes_in(left_from, to)
+    invariant counted.failures == history.failures_in(left_from, to)
+    invariant reached == future.reaches(left_from) and future.lasts_until(reached)
     invariant elapsed.micros() == maintenance.uptime(now, reached)
-    invariant not future.overspends(future.surplus_in(kept_from, to), elapsed.micros())
+    invariant not future.overspends(future.surplus_in(left_from, to), elapsed.micros())
 
     expiry = objective.start_of(bucket.number + 1) + objective.period
     prove expiry == future.reaches(bucket.number + 1)
@@ -91,8 +94,8 @@ pub fn project(
     elapsed += maintenance.time_outside(reached, expiry)
 
     surplus = counted.surplus(permitted)
-    prove surplus == future.surplus_in(kept_from, to)
-    proof passes_empty(future, kept_from, bucket.number)
+    prove surplus == future.surplus_in(left_from, to)
+    proof passes_empty(future, left_from, bucket.number)
     if pace.overspends(surplus, elapsed) {
       proof is_losing(pace, surplus, before, elapsed)
       wait = pace.time_to_spend(surplus)
@@ -104,15 +107,15 @@ pub fn project(
     reached = expiry
 
     // Old successes take their allowance with them, so even a good pace can end in overspending.
-    proof counts_start_with(history, bucket, kept_from, to)
+    proof counts_start_with(history, bucket, left_from, to)
     counted = counted.minus(bucket.tally) else panic("each bucket was added to the total")
-    spec kept_from = bucket.number + 1
-    proof starts_at(future, kept_from)
+    spec left_from = bucket.number + 1
+    proof starts_at(future, left_from)
     if pace.overspends(counted.surplus(permitted), elapsed) { return :runs_out(expiry) }
   }
 
   // Only the pace is left. A losing one gets this far only if it has all been maintenance.
-  proof only_pace_is_left(future, kept_from)
+  proof only_pace_is_left(future, left_from)
   if pace.surplus < 0 { :runs_out(maintenance.after(reached, 0s)) } else { :lasts }
 }
 
@@ -158,11 +161,4 @@ proof fn is_losing(pace: Pace, surplus: Surplus, shorter: Duration, longer: Dura
 
   claim pace.surplus < 0
   claim 0 <= surplus * pace.per.micros() < -pace.surplus * (1 << 60)
-
-  if pace.surplus >= 0 {
-    mul_monotonic(shorter.micros(), longer.micros(), pace.surplus)
-  } else {
-    mul_monotonic(0, shorter.micros(), -pace.surplus)
-    mul_monotonic(longer.micros(), 1 << 60, -pace.surplus)
-  }
 }

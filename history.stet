@@ -100,12 +100,11 @@ pub fn History.remove_within(edit self, interval: Interval) {
   claim @kept_from == old @kept_from
   claim @entries == (old @entries).filter(entry => not interval.has(entry.at))
 
+  // A bucket that stays loses none of its entries.
   prove every bucket in @buckets.items() {
     if not bucket.is_within(interval) {
       bucket.sums_up(@entries.filter(entry => not interval.has(entry.at)))
     }
-  } by {
-    is_untouched(bucket, @entries, interval)
   }
 
   @buckets.retain(bucket => not bucket.is_within(interval))
@@ -220,13 +219,6 @@ pub proof fn size_is_limited(history: History, span: Int) {
     history.kept_from,
     history.kept_from + span + 1,
   )
-}
-
-proof fn is_untouched(bucket: Bucket, entries: [Entry], interval: Interval) {
-  require bucket.sums_up(entries)
-  require every entry in entries { entry.number != bucket.number or not interval.has(entry.at) }
-
-  claim bucket.sums_up(entries.filter(entry => not interval.has(entry.at)))
 }
 
 // The counts in from..to are those of the first bucket there, and of what comes after it.

@@ -65,6 +65,7 @@ pub proof fn lasts_between(outlook: Outlook, surplus: Int, from: Moment, to: Mom
   prove every time: Moment {
     if from <= time < to { not outlook.is_overspent_at(time) }
   } by {
+    // Both ends of the microsecond count.
     lasts_at(outlook, surplus, from, time, to)
     lasts_at(outlook, surplus, from, time + 1us, to)
   }
@@ -80,13 +81,7 @@ proof fn lasts_at(outlook: Outlook, surplus: Int, from: Moment, time: Moment, to
 
   claim not outlook.overspends(surplus, uptime)
 
-  uptime_adds_up(outlook.maintenance, outlook.now, from, time)
   uptime_adds_up(outlook.maintenance, outlook.now, time, to)
-  if outlook.pace_surplus() >= 0 {
-    mul_monotonic(least, uptime, outlook.pace_surplus())
-  } else {
-    mul_monotonic(uptime, most, -outlook.pace_surplus())
-  }
 }
 
 // A surplus that's spent while no outcome leaves runs out at `time`, which is `wait` of uptime
@@ -112,14 +107,7 @@ pub proof fn runs_out_between(
   claim outlook.is_overspent_at(maintenance.after(outlook.now, wait))
 
   time = maintenance.after(outlook.now, wait)
-  prove outlook.pace_surplus() < 0
-  prove least <= wait.micros() < most by {
-    if least > wait.micros() {
-      mul_monotonic(wait.micros() + 1, least, -outlook.pace_surplus())
-    }
-
-    if most <= wait.micros() { mul_monotonic(most, wait.micros(), -outlook.pace_surplus()) }
-  }
+  prove least <= wait.micros() < most
 
   prove time < to by {
     if to <= time { uptime_adds_up(maintenance, outlook.now, to, time) }
@@ -157,7 +145,6 @@ pub proof fn passes_empty(outlook: Outlook, from: Int, to: Int) {
     first = objective.window_start(objective.period, time)
     prove from <= first <= to
     prove outlook.history.outcomes_in(first, end) == outlook.history.outcomes_in(from, end)
-    prove outlook.history.failures_in(first, end) == outlook.history.failures_in(from, end)
   }
 }
 
@@ -193,9 +180,9 @@ pub proof fn only_pace_is_left(outlook: Outlook, bucket: Int) {
   passes_empty(outlook, bucket, end_of_time)
   if outlook.pace_surplus() < 0 {
     uptime_adds_up(maintenance, outlook.now, from, time)
-    uptime_adds_up(maintenance, outlook.now, from, time + 1us)
     lasts_between(outlook, 0, from, time)
   } else {
+    // Nothing is left to leave, and the pace spends nothing.
     lasts_between(outlook, 0, from, last)
   }
 }

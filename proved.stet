@@ -247,7 +247,6 @@ pub proof fn delays_are_met(
     short = rule.short / objective.bucket
     prove failing >= 1 and failing * bucket == stated.micros() - check_every.micros() - bucket
     prove long * bucket == rule.long.micros() and short * bucket == rule.short.micros()
-    prove 1 <= short <= long
 
     // The last `failing` buckets all come after the onset, and they're enough to tip both windows.
     prove (to - failing) * bucket >= onset.micros()
@@ -345,7 +344,5 @@ proof fn counts_tip(
 
   claim failures * 1_000_000_000_000_000 > outcomes * trigger
 
-  weight = trigger + rate * 1_000_000 + 1_000_000_000_000_000
-  mul_monotonic(traffic.slack * traffic.per, traffic.outcomes * outcome_every, weight)
   mul_monotonic((outcomes - traffic.slack) * traffic.per, traffic.outcomes * window, trigger)
 }

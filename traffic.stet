@@ -109,20 +109,16 @@ pub proof fn spaced_is_steady(
   end = traffic.due_before(to - start)
   mul_monotonic(from - start, to - start, traffic.outcomes)
   prove 0 <= first <= end <= reports.size
-  prove every i, report in reports { (from <= report.at.micros() < to) == (first <= i < end) } by {
-    is_due_before(traffic, i, from - start)
-    is_due_before(traffic, i, to - start)
-  }
 
+  // The stretch holds just the outcomes first..end.
+  prove every i, report in reports { (from <= report.at.micros() < to) == (first <= i < end) }
   counts_of_run(reports, from, to, first, end)
   if from >= onset {
-    prove (failed(reports, from, to) + 1) * 1_000_000_000 >= rate * (end - first)
     mul_monotonic(
       rate * (end - first),
       (failed(reports, from, to) + 1) * 1_000_000_000,
       traffic.per,
     )
-    mul_monotonic(traffic.outcomes * (to - from) - traffic.per, (end - first) * traffic.per, rate)
   }
 }
 
@@ -137,23 +133,12 @@ spec fn Traffic.due_before(self, time: Int) -> Int {
   if time < 0 { 0 } else { (time * @outcomes + @per - 1) / @per }
 }
 
-proof fn is_due_before(traffic: Traffic, index: Int, time: Int) {
-  require index >= 0
-
-  claim (index * traffic.per / traffic.outcomes < time) == (index < traffic.due_before(time))
-
-  prove (index * traffic.per / traffic.outcomes < time)
-    == (index * traffic.per < time * traffic.outcomes)
-}
-
 proof fn counts_of_run(reports: [Report], from: Int, to: Int, first: Int, end: Int) {
   require 0 <= first <= end <= reports.size
   require every i, report in reports { (from <= report.at.micros() < to) == (first <= i < end) }
 
   claim happened(reports, from, to) == end - first
   claim failed(reports, from, to) == failures_among(reports, first, end)
-
-  prove reports == reports[..first] + reports[first..end] + reports[end..]
 }
 
 // Each of the buckets from..to has the same number of outcomes, and those after the onset each show
@@ -198,18 +183,9 @@ pub proof fn filled_is_steady(
 
   if from < to {
     next = start + traffic.per
-    prove traffic.fills_one(reports, rate, onset, from)
     filled_is_steady(traffic, reports, rate, onset, from + 1, to)
-    mul_monotonic(from + 1, to, traffic.per)
     prove happened(reports, start, end)
       == happened(reports, start, next) + happened(reports, next, end)
     prove failed(reports, start, end) == failed(reports, start, next) + failed(reports, next, end)
-    if start >= onset {
-      mul_monotonic(
-        rate * traffic.outcomes,
-        failed(reports, start, next) * 1_000_000_000,
-        traffic.per,
-      )
-    }
   }
 }
