@@ -10,6 +10,9 @@
 - **Should a delay depend on how much traffic there is?** The spec gives only a failure rate, but with
   thin traffic a short window may hold no failure at all. So a caller may also give the gap between
   outcomes. The bound for that is safe but not tight, and may say "may never fire" of a rule that would.
+  Without the gap, the bound holds only if every bucket has the same number of outcomes and shows the
+  rate. tests/delay.tests has a total outage that takes 22s where 20s is stated, since its buckets hold
+  1 or 2 outcomes. Should the gap be required, then? That would break callers who leave it out.
 
 ## Rules that must always hold
 1. Nobody is alerted while failures in a rule's windows stay at or below the permitted rate, and a
@@ -19,7 +22,11 @@
 3. What happens during maintenance never changes my budget or my alerts.
 4. Every other outcome that's accepted counts once, at its own time, until it leaves the period.
 5. If a rule says that it detects a failure rate within some delay, it does.
-6. Memory depends on the number of buckets, and never on the number of outcomes.
+6. Memory depends on the number of buckets, and of separate maintenance intervals that haven't left
+   the period, and never on the number of outcomes.
+7. Maintenance that's declared ahead of time, or again, or in whole buckets is accepted.
+8. A forecast agrees with the budget on being overspent, and never says that it lasts longer than it
+   would at the recent pace.
 
 ## Other rules
 - The permitted rate is above 0 and below 1. A short window may equal its long one, and no window is
@@ -29,6 +36,9 @@
 - There's no minimum traffic for an alert, so one failure in otherwise empty windows can fire a rule.
 - Windows go on moving during maintenance, so an alert stops once its short window is empty.
 - Maintenance may overlap, repeat or be empty. It can't be canceled or shortened.
+- Only counting an outcome moves the period on, so a tracker that counts none forgets no maintenance.
+- No interval can hold the last Moment, so maintenance can't take back a bucket with an outcome there,
+  even by the interval that a refusal offers.
 - A forecast's pace leaves out maintenance, and any time before the period's first bucket with outcomes.
 - Counting an outcome forgets, for good, what's older than the period at that call's `now`. If the
   clock then steps back, a budget's `since` says what it still covers, and older outcomes are refused.

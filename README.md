@@ -66,23 +66,56 @@ A 30-day objective with one-minute buckets takes a few megabytes. Recording took
 test/year.stet, and a forecast, which visits every bucket, about 2 ms.
 
 ## What's proved
+The claims are about the outcomes themselves, which a tracker lists for the proofs alone.
+
+**Objectives, budgets and alerts**
 - An objective is accepted exactly when it's sound, so no tracker has a threshold below 1.
+- Every outcome that's accepted, not ignored and outside maintenance is counted once, in its own bucket.
+- The budget's counts, and its remaining failures, are exact for the outcomes in the period.
 - A rule fires exactly when both its windows burn faster than its threshold, and neither has been
   partly forgotten. No rule fires while either window's failures are within the permitted rate.
-- An outcome in maintenance that's already been declared changes nothing at all. Every other one that's
-  accepted and not ignored is counted once, in its own bucket.
-- The budget's counts, and its remaining failures, are exact for the buckets in the period.
-- A rule fires within its stated delay, if the counts in its long window are those of steady traffic
-  that has been failing at that rate (proved.stet). Without `outcome_every`, every rate above the
-  threshold gets a delay, unless that would be some 36,000 years.
-- A tracker never holds more than a period's buckets and one more.
 
-The proofs are checked with Int as the outcome type, and are about calls that return. No sum or index
-can fail, but seven assumptions, such as that there are fewer than 2^63 outcomes, are checked as it runs.
+**Maintenance**
+- An outcome in maintenance that's already been declared changes nothing at all. Declaring it afterward
+  takes back every outcome in the interval, and no other. A refusal changes nothing.
+- An interval is refused only if it's backward, or some bucket has outcomes on both sides of its start
+  or its end. So it's accepted if it's declared ahead of time, or again, or in whole buckets.
+- The interval that a refusal offers is less than a bucket wider at each end, and is accepted whatever
+  has been recorded since. That leaves out the bucket in which a Moment's range ends, in 18,000 years.
+
+**Forecasts**
+- A forecast says `:overspent` exactly when the budget does. Otherwise it says `:no_recent_traffic`
+  exactly when the pace window is empty.
+- `:runs_out` gives the first microsecond, from now on, in which the recent pace overspends the rolling
+  budget, or the last Moment if that's sooner. `:lasts` means that there's none. outlook.stet defines
+  that future. Whether real traffic keeps its pace is, of course, not promised.
+
+**Delays**
+- If steady traffic is recorded, in any order, and has been failing at a rate with no maintenance since
+  the failures began, a rule fires within the delay that it stated for that rate (proved.stet). Steady
+  means one of two things (traffic.stet), and nothing is promised for other traffic:
+  - Outcomes are evenly spaced, at most `outcome_every` apart, and no run of them is more than one
+    failure short of the rate.
+  - Every bucket has the same number of outcomes, and each whole bucket of the incident shows the rate.
+- A rule states a delay if the rate brings its short window over three failures more than its threshold
+  allows. Without `outcome_every`, any rate above the threshold will do. Neither holds if the long
+  window and the checking interval come to some 36,000 years.
+- A delay is at most the time to bring the long window what its threshold allows (and three more
+  failures, with `outcome_every`), two buckets and a checking interval. It's also at most the long
+  window, one bucket and a checking interval.
+
+**Memory and panics**
+- A tracker never holds more than a period's buckets and one more.
+- It holds no maintenance that had left the period when it last counted an outcome. Intervals that
+  overlap or touch are held as one, a declaration adds at most one, and an outcome adds none. There's
+  no limit on how many separate intervals you may declare.
+- No sum or index can fail, and the one panic that a call can reach takes 2^63 outcomes.
+
+The proofs are checked for Int and for the demo's outcome type, and are about calls that return.
 
 ## What's only tested
-- Forecasts, and taking back outcomes for maintenance that's declared afterward. Both are compared
-  with a model that keeps every outcome, as are the budget and the alerts.
-- That evenly spaced outcomes give the counts that the delay's proof assumes, and that the delay holds
-  around maintenance. Incidents are played through a tracker at each alignment of buckets and checks.
-- That old maintenance is forgotten, and the floats in a Budget or an Alert, which decide nothing.
+- `remaining_share` and an alert's burn rates, which are floats and decide nothing. Like the budget, the
+  alerts and the forecast, they're compared with a model that keeps every outcome, on random objectives.
+- That a delay holds from the end of maintenance that interrupts an incident. Random incidents are
+  played through random objectives with several rules each.
+- Which reason is given for an unsound objective.
