@@ -112,6 +112,7 @@ The claims are about the outcomes themselves, which a tracker lists for the proo
 - No sum or index can fail, and the one panic that a call can reach takes 2^63 outcomes.
 
 The proofs are checked for Int and for the demo's outcome type, and are about calls that return.
+An importer repeats some of them, so after changing one, run slow/importer.sh, which tries that.
 
 ## What's only tested
 - `remaining_share` and an alert's burn rates, which are floats and decide nothing. Like the budget, the

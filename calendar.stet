@@ -4,7 +4,12 @@ import ./objective { end_of_time }
 // It includes its start, and not its end.
 pub data Interval { start: Moment, end: Moment }
 
-internal fn Interval.has(self, time: Moment) -> Bool { @start <= time < @end }
+internal fn Interval.has(self, time: Moment) -> Bool {
+  // The claims about maintenance rely on this.
+  claim result == (@start.micros() <= time.micros() <= @end.micros() - 1)
+
+  @start <= time < @end
+}
 
 // The intervals are in order, and any that overlap or touch have been merged.
 pub type Calendar { pub readonly intervals: List<Interval> = [] }
@@ -79,10 +84,9 @@ pub fn Calendar.covers(self, first: Moment, last: Moment) -> Bool {
 
 // How much of from..to isn't maintenance.
 pub fn Calendar.time_outside(self, from: Moment, to: Moment) -> Duration {
-  proved require from <= to
-
   claim result.micros() == @uptime(from, to)
 
+  if to <= from { return 0s }
   var outside = to - from
   spec var reached = from
   for index, known in @intervals[@ended_by(from)..] {
@@ -99,10 +103,10 @@ pub fn Calendar.time_outside(self, from: Moment, to: Moment) -> Duration {
   outside
 }
 
-// The time that's `wait` after `from`, on a clock that skips maintenance.
-pub fn Calendar.after(self, from: Moment, wait: Duration) -> Moment {
-  proved require wait >= 0s
+pub type Wait = Duration where it >= 0s
 
+// The time that's `wait` after `from`, on a clock that skips maintenance.
+pub fn Calendar.after(self, from: Moment, wait: Wait) -> Moment {
   claim result >= from and @uptime(from, result) <= wait.micros()
   claim result.micros() == end_of_time
     or (@uptime(from, result) == wait.micros() and @uptime(from, result + 1us) > wait.micros())

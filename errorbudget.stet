@@ -166,7 +166,8 @@ pub fn Tracker.record(edit self, outcome: Outcome, at: Moment, now: Moment) -> i
 // can't be done exactly, it fails and changes nothing.
 pub fn Tracker.add_maintenance(edit self, interval: Interval) fails BadMaintenance {
   claim succeeds or identical(self, old self)
-  claim @objective == old @objective and @history.kept_from == old @history.kept_from
+  claim @objective == old @objective and identical(@judge, old @judge)
+  claim @history.kept_from == old @history.kept_from
 
   // It takes back every outcome in the interval, and no other.
   claim if succeeds {

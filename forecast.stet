@@ -1,6 +1,6 @@
 // Projects a rolling budget forward. Traffic goes on at the recent pace, apart from a pause for
 // each maintenance, while the counted outcomes leave the period a bucket at a time.
-import ./calendar { Calendar, has_uptime, uptime_adds_up }
+import ./calendar { Calendar, Wait, has_uptime, uptime_adds_up }
 import ./history { History, counts_start_with }
 import ./objective { Objective, end_of_time }
 import ./outlook {
@@ -121,36 +121,59 @@ pub fn project(
 
 // Whether a surplus is below 0 after this much time outside maintenance.
 fn Pace.overspends(self, surplus: Surplus, time: Duration) -> Bool {
-  proved require time >= 0s
+  claim if time >= 0s {
+    result == (surplus * @per.micros() + @surplus * time.micros() < 0)
+  }
 
-  claim result == (surplus * @per.micros() + @surplus * time.micros() < 0)
-
-  // A change that's too large for an i128 outweighs any surplus.
-  prove -(1 << 93) * @per.micros() <= surplus * @per.micros() <= (1 << 93) * @per.micros()
-  gain = @gain_in(time) else return @surplus < 0
-  gain < -surplus
+  if time <= 0s { return surplus < 0 }
+  if @surplus < 0 {
+    surplus < 0 or is_product_less(surplus, @per.micros(), -@surplus, time.micros())
+  } else {
+    surplus < 0 and is_product_less(@surplus, time.micros(), -surplus, @per.micros())
+  }
 }
 
-fn Pace.gain_in(self, time: Duration) -> i128? {
-  proved require time >= 0s
+// Whether a * x < b * y. The products may not fit an i128, so it divides by the larger of x and y.
+fn is_product_less(a: i128, x: Int, b: i128, y: Int) -> Bool {
+  require a >= 0, b >= 0, x > 0, y > 0
 
-  spec exact = @surplus * time.micros()
+  claim result == (a * x < b * y)
 
-  claim if result is some(gain) { gain * @per.micros() <= exact < (gain + 1) * @per.micros() }
-  claim if result is none and @surplus >= 0 { exact > (1 << 93) * @per.micros() }
-  claim if result is none and @surplus < 0 { exact < -(1 << 93) * @per.micros() }
-
-  @surplus.mul_div(time.micros(), @per.micros(), :floor)
+  if x <= y {
+    (a.mul_div(x, y, :floor) else never) < b
+  } else {
+    a < (b.mul_div(y, x, :ceiling) else never)
+  }
 }
 
-fn Pace.time_to_spend(self, surplus: Surplus) -> Duration {
-  proved require 0 <= surplus * @per.micros() < -@surplus * (1 << 60)
+fn Pace.time_to_spend(self, surplus: Surplus) -> Wait {
+  spec spent = surplus * @per.micros()
 
-  claim result >= 0s
-  claim -@surplus * result.micros() <= surplus * @per.micros() < -@surplus * (result.micros() + 1)
+  claim if spent < -@surplus * (1 << 60) {
+    -@surplus * result.micros() <= spent < -@surplus * (result.micros() + 1)
+  }
 
-  micros = surplus.mul_div(@per.micros(), -@surplus, :floor) else panic("the pace is a losing one")
-  1us * (Int.of(micros) else panic("the pace spends this surplus within the period"))
+  loss = -@surplus
+  if loss <= 0 or surplus < 0 { panic("the pace is a losing one, with a surplus to lose") }
+
+  // Once the whole `per`s are taken out, the rest can't overflow.
+  whole = Int.of(surplus / loss) else panic("the pace spends this surplus within the period")
+  rest = i128(@per.micros()).mul_div(surplus % loss, loss, :floor) else never
+  proof divides_in_parts(surplus, loss, @per.micros(), rest)
+  @per * whole + 1us * Int(rest)
+}
+
+proof fn divides_in_parts(surplus: Int, loss: Int, per: Int, rest: Int) {
+  require surplus >= 0, loss > 0, per > 0
+  require rest * loss <= per * (surplus % loss) < (rest + 1) * loss
+
+  spec time = per * (surplus / loss) + rest
+
+  claim loss * time <= surplus * per < loss * (time + 1)
+  claim 0 <= rest <= time
+  claim if surplus * per < loss * (1 << 60) { time < 1 << 60 }
+
+  prove surplus * per == (surplus / loss * loss + surplus % loss) * per
 }
 
 // A surplus that lasts for one time, and not for a longer one, is being spent.
@@ -161,4 +184,5 @@ proof fn is_losing(pace: Pace, surplus: Surplus, shorter: Duration, longer: Dura
 
   claim pace.surplus < 0
   claim 0 <= surplus * pace.per.micros() < -pace.surplus * (1 << 60)
+  claim surplus >= 0 and surplus / -pace.surplus < 1 << 60
 }

@@ -1,5 +1,5 @@
 // What a forecast means, a microsecond at a time. Only proofs use this file.
-import ./calendar { Calendar, uptime_adds_up }
+import ./calendar { Calendar, Wait, uptime_adds_up }
 import ./history { History }
 import ./objective { Objective, end_of_time }
 
@@ -91,7 +91,7 @@ pub proof fn runs_out_between(
   surplus: Int,
   from: Moment,
   to: Moment,
-  wait: Duration,
+  wait: Wait,
 ) {
   spec maintenance = outlook.maintenance
   spec least = maintenance.uptime(outlook.now, from)
@@ -99,8 +99,7 @@ pub proof fn runs_out_between(
 
   require outlook.now <= from <= to, outlook.lasts_until(from), outlook.keeps(surplus, from, to)
   require not outlook.overspends(surplus, least), outlook.overspends(surplus, most)
-  require wait >= 0s,
-    not outlook.overspends(surplus, wait.micros()),
+  require not outlook.overspends(surplus, wait.micros()),
     outlook.overspends(surplus, wait.micros() + 1)
 
   claim outlook.lasts_until(maintenance.after(outlook.now, wait))
