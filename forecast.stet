@@ -172,8 +172,6 @@ proof fn divides_in_parts(surplus: Int, loss: Int, per: Int, rest: Int) {
   claim loss * time <= surplus * per < loss * (time + 1)
   claim 0 <= rest <= time
   claim if surplus * per < loss * (1 << 60) { time < 1 << 60 }
-
-  prove surplus * per == (surplus / loss * loss + surplus % loss) * per
 }
 
 // A surplus that lasts for one time, and not for a longer one, is being spent.

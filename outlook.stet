@@ -80,8 +80,6 @@ proof fn lasts_at(outlook: Outlook, surplus: Int, from: Moment, time: Moment, to
   require not outlook.overspends(surplus, least), not outlook.overspends(surplus, most)
 
   claim not outlook.overspends(surplus, uptime)
-
-  uptime_adds_up(outlook.maintenance, outlook.now, time, to)
 }
 
 // A surplus that's spent while no outcome leaves runs out at `time`, which is `wait` of uptime
