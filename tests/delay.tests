@@ -138,3 +138,24 @@ test "the delay needs outcome_every if buckets differ in size, even when each sh
   expect stated(objective, 1, 0s) == :within(20s)
   expect stated(objective, 1, 0s, outcome_every: 7s) == :within(40s)
 }
+
+// A request comes each second, so every bucket has 60, but it can't hold 1.6% of them.
+test "a delay that's stated for a request each second is met" {
+  per_thousand = each(15, 16, 100)
+  var tracker = tracker_for(service)
+  detections = tracker.detection_delays(Rate.units(per_thousand * 1_000_000), check_every: 1m)
+  :within(bound) = detections[0].delay else {
+    expect per_thousand < 100
+    return
+  }
+
+  onset = 3600 + 10 * each(0..6)
+  var was_seen = false
+  for second in 0..=onset + bound / 1s {
+    if second % 60 == 0 and firing(tracker, 1s * second) == ["page"] { was_seen = true }
+    is_failure = second >= onset and (second - onset + 1) * per_thousand % 1000 < per_thousand
+    tracker.record(if is_failure { :bad } else { :good }, time(1s * second), time(1s * second))
+  }
+
+  expect was_seen
+}
