@@ -5,6 +5,10 @@ import ./tally { burn_scale, rate_scale }
 // The time between one thing and the next.
 pub type Spacing = Duration where it >= 0s
 
+// The longest time between two outcomes. It can't be 0s, since a delay has to allow for the wait
+// until the next one.
+pub type Gap = Duration where it > 0s
+
 pub type Delay = within(Duration) | may_never_fire
 
 pub fn worst_delay(

@@ -22,6 +22,7 @@ pub type InvalidObjective = objectives.InvalidObjective
 pub type Interval = calendar.Interval
 pub type Forecast = forecast.Forecast
 pub type Spacing = delay.Spacing
+pub type Gap = delay.Gap
 pub type Delay = delay.Delay
 
 // What a judge says of an outcome. One that's `ignored` counts neither way.
@@ -306,7 +307,7 @@ pub fn Tracker.detection_delays(
   self,
   failure_rate: Rate,
   check_every: Spacing,
-  outcome_every: Spacing = 0s,
+  outcome_every: Gap = 0s,
 ) -> List<Detection> {
   claim result.size == @objective.rules.size
   claim every index, rule in @objective.rules {
