@@ -8,11 +8,9 @@
   keeps only totals, so part of one can't be taken back. Whole buckets are taken back, and an interval
   that would split a bucket's outcomes is refused, with a wider one that would be accepted.
 - **Should a delay depend on how much traffic there is?** The spec gives only a failure rate, but with
-  thin traffic a short window may hold no failure at all. So a caller may also give the gap between
-  outcomes. The bound for that is safe but not tight, and may say "may never fire" of a rule that would.
-  Without the gap, the bound holds only if every bucket has the same number of outcomes and shows the
-  rate. tests/delay.tests has a total outage that takes 22s where 20s is stated, since its buckets hold
-  1 or 2 outcomes. Should the gap be required, then? That would break callers who leave it out.
+  thin traffic a short window may hold no failure at all. So a caller has to give the gap between
+  outcomes, or ask for the ideal delay by name. The bound for a gap is safe but not tight. With a 5m short
+  window and an outcome every 3m, it says "may never fire" of a total outage that's seen in 4m.
 
 ## Rules that must always hold
 1. Nobody is alerted while failures in a rule's windows stay at or below the permitted rate, and a

@@ -47,7 +47,8 @@ demo/main.stet is a longer example, which follows a service through maintenance 
 | `budget(now)` | Gives the period's outcomes and failures, and what remains as a count and as a share. |
 | `forecast(now)` | Gives `:runs_out(time)`, `:lasts`, `:overspent` or `:no_recent_traffic`. |
 | `alerts(now)` | Lists the rules that are firing, with both burn rates. |
-| `detection_delays(rate, check_every, outcome_every)` | Gives each rule's `:within(delay)` or `:may_never_fire`. |
+| `detection_delays(rate, check_every, outcome_every)` | Gives each rule's `:within(delay)` or `:may_never_fire`. `outcome_every` is the longest gap between outcomes, and has to be above 0s. |
+| `ideal_detection_delays(rate, check_every)` | Gives the same for ideal traffic, where every bucket has the same number of outcomes and shows the rate by itself. Real traffic can take much longer, or never fire the rule. |
 
 ## How it measures
 - **Buckets** are a minute long, unless you set the objective's `bucket`. The period and all windows
@@ -59,8 +60,7 @@ demo/main.stet is a longer example, which follows a service through maintenance 
   you set it. It pauses for maintenance, and lets old outcomes leave the period as they really will.
 - **A delay** runs from the start of the failures to the check that sees the alert. It assumes steady
   traffic, evenly spread failures, outcomes that are recorded before the next check, and no maintenance
-  in that time. `outcome_every` is the longest gap between outcomes. Leave it out only if every bucket
-  has the same number of them, and enough to show the failure rate by itself.
+  in that time.
 
 A 30-day objective with one-minute buckets takes a few megabytes. Recording took about 0.2 µs in
 test/year.stet, and a forecast, which visits every bucket, about 2 ms.
@@ -94,14 +94,15 @@ The claims are about the outcomes themselves, which a tracker lists for the proo
 - If steady traffic is recorded, in any order, and has been failing at a rate with no maintenance since
   the failures began, a rule fires within the delay that it stated for that rate (proved.stet). Steady
   means one of two things (traffic.stet), and nothing is promised for other traffic:
-  - Outcomes are evenly spaced, at most `outcome_every` apart, and no run of them is more than one
-    failure short of the rate.
-  - Every bucket has the same number of outcomes, and each whole bucket of the incident shows the rate.
+  - For `detection_delays`, outcomes are evenly spaced, at most `outcome_every` apart, and no run of
+    them is more than one failure short of the rate.
+  - For `ideal_detection_delays`, every bucket has the same number of outcomes, and each whole bucket
+    of the incident shows the rate.
 - A rule states a delay if the rate brings its short window over three failures more than its threshold
-  allows. Without `outcome_every`, any rate above the threshold will do. Neither holds if the long
+  allows. In ideal traffic, any rate above the threshold will do. Neither holds if the long
   window and the checking interval come to some 36,000 years.
 - A delay is at most the time to bring the long window what its threshold allows (and three more
-  failures, with `outcome_every`), two buckets and a checking interval. It's also at most the long
+  failures, unless it's ideal), two buckets and a checking interval. It's also at most the long
   window, one bucket and a checking interval.
 
 **Memory and panics**

@@ -45,10 +45,11 @@ pub fn worst_delay(
   // The rest don't rely on `tips`, so a margin that grew too wide would break them.
   claim if result is :within(delay) { delay.micros() <= longest }
 
-  // In heavy traffic, every rate above the threshold has a delay, and it isn't padded.
+  // In ideal traffic, which has no gap, every rate above the threshold has a delay, and it isn't
+  // padded.
   claim if gap == 0 and longest <= 1 << 60 { (result is :within(_)) == (rate > trigger) }
 
-  // Thin traffic costs a window at most three more failures than its threshold allows.
+  // A gap costs a window at most three more failures than its threshold allows.
   spec three_failures = 3 * gap * rate_scale * burn_scale
 
   claim if longest <= 1 << 60 and rate * short > trigger * short + three_failures {

@@ -301,13 +301,33 @@ pub fn Tracker.alerts(self, now: Moment) -> List<Alert> {
 // asks for alerts every `check_every` sees it fire. It assumes steady traffic, and no maintenance
 // in that time.
 //
-// `outcome_every` is the longest time between two outcomes. Leave it out only if traffic is so
-// heavy that every bucket has the same number of them, and shows the failure rate by itself.
+// `outcome_every` is the longest time between two outcomes. It has no default, since no delay holds
+// for all traffic.
 pub fn Tracker.detection_delays(
   self,
   failure_rate: Rate,
   check_every: Spacing,
-  outcome_every: Gap = 0s,
+  outcome_every: Gap,
+) -> List<Detection> {
+  @detections(failure_rate, check_every, outcome_every)
+}
+
+// The delays in ideal traffic, where every bucket has the same number of outcomes and shows the
+// failure rate by itself. Real traffic can take much longer, or never fire the rule.
+pub fn Tracker.ideal_detection_delays(
+  self,
+  failure_rate: Rate,
+  check_every: Spacing,
+) -> List<Detection> {
+  @detections(failure_rate, check_every, 0s)
+}
+
+// An `outcome_every` of 0s stands for ideal traffic.
+fn Tracker.detections(
+  self,
+  failure_rate: Rate,
+  check_every: Spacing,
+  outcome_every: Spacing,
 ) -> List<Detection> {
   claim result.size == @objective.rules.size
   claim every index, rule in @objective.rules {

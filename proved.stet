@@ -1,5 +1,5 @@
 // The laws that take several calls to state. This file is only here for its proofs.
-import ./delay { tips, worst_delay }
+import ./delay { Delay, tips, worst_delay }
 import ./history { History }
 import ./errorbudget { Alert, Interval, Rate, Rule, Spacing, Tracker, Verdict }
 import ./objective { end_of_time }
@@ -50,8 +50,7 @@ pub fn incident_is_detected(
 
   spec first = objective.window_start(objective.rules[index].long, now)
 
-  proved require before.detection_delays(rate, check_every, outcome_every)[index].delay
-      is :within(delay)
+  proved require stated(before, index, rate, check_every, outcome_every) is :within(delay)
     and now.micros() >= onset.micros() + delay.micros() - check_every.micros()
 
   // The clock hasn't stepped back, and there's been no maintenance since the onset.
@@ -109,6 +108,23 @@ pub fn incident_is_detected(
 
   proof delays_are_met(tracker, index, rate, check_every, outcome_every, traffic, onset, now)
   tracker.alerts(now)
+}
+
+// What a caller is told of a rule. An `outcome_every` of 0s stands for ideal traffic.
+fn stated(
+  tracker: Tracker<Int>,
+  index: Size,
+  rate: Rate,
+  check_every: Spacing,
+  outcome_every: Spacing,
+) -> Delay {
+  require index < tracker.objective.rules.size
+
+  if outcome_every > 0s {
+    tracker.detection_delays(rate, check_every, outcome_every)[index].delay
+  } else {
+    tracker.ideal_detection_delays(rate, check_every)[index].delay
+  }
 }
 
 spec fn is_on_time(report: Report, now: Moment) -> Bool { report.at <= report.recorded <= now }
@@ -217,7 +233,7 @@ pub proof fn delays_are_met(
   spec to = objective.bucket_at(now)
 
   require index < objective.rules.size
-  require tracker.detection_delays(rate, check_every, outcome_every)[index].delay is :within(delay)
+  require stated(tracker, index, rate, check_every, outcome_every) is :within(delay)
     and now.micros() >= onset.micros() + delay.micros() - check_every.micros()
 
   // Outcomes come at least as often as the caller said, and the clock hasn't stepped back.
@@ -238,14 +254,14 @@ pub proof fn delays_are_met(
   }
 
   rule = objective.rules[index]
-  prove tracker.detection_delays(rate, check_every, outcome_every)[index].delay
+  prove stated(tracker, index, rate, check_every, outcome_every)
     == worst_delay(objective, rule, rate, check_every, outcome_every)
-  if worst_delay(objective, rule, rate, check_every, outcome_every) is :within(stated) {
-    failing = (stated.micros() - check_every.micros() - bucket) / bucket
+  if worst_delay(objective, rule, rate, check_every, outcome_every) is :within(delay) {
+    failing = (delay.micros() - check_every.micros() - bucket) / bucket
     trigger = rule.threshold.units * objective.permitted.units
     long = rule.long / objective.bucket
     short = rule.short / objective.bucket
-    prove failing >= 1 and failing * bucket == stated.micros() - check_every.micros() - bucket
+    prove failing >= 1 and failing * bucket == delay.micros() - check_every.micros() - bucket
     prove long * bucket == rule.long.micros() and short * bucket == rule.short.micros()
 
     // The last `failing` buckets all come after the onset, and they're enough to tip both windows.

@@ -13,7 +13,7 @@ pub spec fn failed(reports: [Report], from: Int, to: Int) -> Int {
 }
 
 // Steady traffic brings `outcomes` in each `per` microseconds. A stretch of buckets may be off that
-// pace by `slack`, which is 1 outcome in thin traffic and 0 in heavy.
+// pace by `slack`, which is 1 outcome in real traffic and 0 in ideal.
 pub data Traffic { outcomes: Int, per: Int, slack: Int }
   where outcomes > 0 and per > 0 and 0 <= slack <= 1
 

@@ -1,4 +1,4 @@
-import errorbudget { Delay, Objective, Rate, Rule, Spacing, Verdict }
+import errorbudget { Delay, Gap, Objective, Rate, Rule, Spacing, Verdict }
 import ./helpers { between, firing, time, tracker_for }
 
 const service = Objective {
@@ -7,22 +7,21 @@ const service = Objective {
   rules: [Rule { name: "page", long: 1h, short: 5m, threshold: 14.4 }],
 }
 
-fn stated(
-  objective: Objective,
-  rate: Rate,
-  check_every: Spacing,
-  outcome_every: Spacing = 0s,
-) -> Delay {
+fn stated(objective: Objective, rate: Rate, check_every: Spacing, outcome_every: Gap) -> Delay {
   tracker_for(objective).detection_delays(rate, check_every, outcome_every)[0].delay
 }
 
+fn ideal(objective: Objective, rate: Rate, check_every: Spacing) -> Delay {
+  tracker_for(objective).ideal_detection_delays(rate, check_every)[0].delay
+}
+
 // A total outage needs 52s, which is 1 bucket, and 10% needs 8.64m, which is 9.
-expect stated(service, 1, 30s) == :within(2m + 30s)
-expect stated(service, 0.1, 30s) == :within(10m + 30s)
-expect stated(service, 0.014400001, 0s) == :within(61m)
+expect ideal(service, 1, 30s) == :within(2m + 30s)
+expect ideal(service, 0.1, 30s) == :within(10m + 30s)
+expect ideal(service, 0.014400001, 0s) == :within(61m)
 
 test "a rate at or below the threshold may never fire" {
-  expect stated(service, each(0, 0.001, 0.0144), 30s) == :may_never_fire
+  expect ideal(service, each(0, 0.001, 0.0144), 30s) == :may_never_fire
 }
 
 test "thin traffic takes longer, and may never show the rate in the short window" {
@@ -34,7 +33,8 @@ test "the largest inputs don't overflow" {
   longest = 1us * (1 << 60)
   rule = Rule { name: "", long: longest, short: longest, threshold: each(1, 9_000_000_000_000) }
   objective = Objective { permitted: 0.5, period: longest, bucket: 1us, rules: [rule] }
-  expect stated(objective, 1, longest, each(0s, longest)) == :may_never_fire
+  expect ideal(objective, 1, longest) == :may_never_fire
+  expect stated(objective, 1, longest, longest) == :may_never_fire
 }
 
 const small = Objective {
@@ -95,8 +95,7 @@ fn slowest(percent: Int, check_every: Int, outcome_every: Int) -> Duration {
 test "when every bucket shows the rate, the delay is met, with under two buckets to spare" {
   percent = each(20, 30, 50, 100)
   check_every = each(1, 7, 25)
-  :within(bound) =
-    stated(small, percent_rate(percent), 1s * check_every) else panic("it's over 10%")
+  :within(bound) = ideal(small, percent_rate(percent), 1s * check_every) else panic("it's over 10%")
   expect bound - 20s < slowest(percent, check_every, 1) <= bound
 }
 
@@ -123,7 +122,7 @@ test "the delay is met after the onset or the end of maintenance, whichever is l
 expect first_alert(Incident { percent: 10, onset: 130, check_every: 1, check_offset: 0 }) is none
 
 // In a total outage every bucket shows the rate, but with an outcome every 7s they hold 1 or 2.
-test "the delay needs outcome_every if buckets differ in size, even when each shows the rate" {
+test "the ideal delay is missed if buckets differ in size, even when each shows the rate" {
   rule = Rule { name: "page", long: 2m, short: 30s, threshold: 1.66 }
   objective = Objective { ..small, rules: [rule] }
   onset = 148s
@@ -135,17 +134,16 @@ test "the delay needs outcome_every if buckets differ in size, even when each sh
 
   expect firing(tracker, onset + 21s) == []
   expect firing(tracker, onset + 22s) == ["page"]
-  expect stated(objective, 1, 0s) == :within(20s)
+  expect ideal(objective, 1, 0s) == :within(20s)
   expect stated(objective, 1, 0s, outcome_every: 7s) == :within(40s)
 }
 
 // A request comes each second, so every bucket has 60, but it can't hold 1.6% of them.
 test "a delay that's stated for a request each second is met" {
-  per_thousand = each(15, 16, 100)
+  per_thousand = each(15, 16, 19, 100)
   var tracker = tracker_for(service)
-  detections = tracker.detection_delays(Rate.units(per_thousand * 1_000_000), check_every: 1m)
-  :within(bound) = detections[0].delay else {
-    expect per_thousand < 100
+  :within(bound) = stated(service, Rate.units(per_thousand * 1_000_000), 1m, 1s) else {
+    expect per_thousand < 19
     return
   }
 

@@ -1,6 +1,6 @@
 // Plays random incidents through trackers with several random rules, and holds each rule to the
 // delay that it states. Times are in microseconds, so that every moment can be looked at.
-import errorbudget { Burn, Objective, Rate, Rule, Spacing, Verdict }
+import errorbudget { Burn, Gap, Objective, Rate, Rule, Verdict }
 import random
 import ./helpers { between, firing, time, tracker_for }
 
@@ -8,7 +8,7 @@ data Incident {
   objective: Objective,
   outcomes: Int,  // This many are evenly spaced in each `per`.
   per: Int,
-  outcome_every: Spacing,  // What the caller says of that traffic.
+  outcome_every: Gap?,  // What the caller says of that traffic, or none if it's ideal.
   check_every: Int,
   onset: Int,
   percent: Int,
@@ -51,10 +51,10 @@ fn thin_incident(edit rng: random.Rng) -> Incident {
 }
 
 // Every bucket has 20 outcomes, and shows the failure rate by itself.
-fn heavy_incident(edit rng: random.Rng) -> Incident {
+fn ideal_incident(edit rng: random.Rng) -> Incident {
   thin = thin_incident(edit rng)
   per = thin.objective.bucket.micros()
-  Incident { ..thin, outcomes: 20, per, outcome_every: 0s, percent: thin.percent.round_up(5) }
+  Incident { ..thin, outcomes: 20, per, outcome_every: none, percent: thin.percent.round_up(5) }
 }
 
 // A rule has to be firing from a checking interval before its delay is up, or some caller's checks
@@ -65,12 +65,13 @@ fn play(incident: Incident) -> Int {
   rate = Rate.units(incident.percent * 10_000_000)
   begins = max(incident.onset, incident.maintenance.1)
 
+  detections = match incident.outcome_every {
+    some(gap) => tracker.detection_delays(rate, 1us * incident.check_every, gap)
+    none => tracker.ideal_detection_delays(rate, 1us * incident.check_every)
+  }
+
   var deadlines = List<(Text, Int)>(), end = 0
-  for detection in tracker.detection_delays(
-    rate,
-    1us * incident.check_every,
-    incident.outcome_every,
-  ) {
+  for detection in detections {
     :within(delay) = detection.delay else continue
     deadlines.push((detection.rule.name, begins + delay.micros() - incident.check_every))
     end = max(end, begins + (delay + detection.rule.long).micros())
@@ -104,8 +105,8 @@ test "every rule meets its delay in thin traffic" {
   expect stated > 25
 }
 
-test "every rule meets its delay in heavy traffic" {
+test "every rule meets its delay in ideal traffic" {
   var rng = random.new(each(0..20)), stated = 0
-  for _ in 0..25 { stated += play(heavy_incident(edit rng)) }
+  for _ in 0..25 { stated += play(ideal_incident(edit rng)) }
   expect stated > 50
 }
