@@ -65,6 +65,16 @@ test "a losing pace runs out after maintenance that outlasts the period" {
   expect tracker.forecast(time(10m + 1s)) == :runs_out(time(48h))
 }
 
+test "outcomes that the pace is yet to bring leave the period too" {
+  var tracker = tracker_for(Objective { permitted: 0.02, period: 24h, bucket: 1h })
+  tracker.add_maintenance(between(18h, 80h))  // It's closed for the weekend.
+  feed(edit tracker, 16h, good: 97, bad: 3)
+  feed(edit tracker, 17h, good: 90)
+
+  // The last 6 minutes before it closes leave with the rest of their bucket, at 42h.
+  expect tracker.forecast(time(17h + 54m)) == :runs_out(time(80h))
+}
+
 test "there's no forecast without a pace, or once the budget is overspent" {
   var tracker = tracker_for(objective)
   expect tracker.forecast(time(0s)) == :no_recent_traffic
