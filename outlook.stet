@@ -14,8 +14,14 @@ pub spec fn Outlook.lasts_until(self, end: Moment) -> Bool {
 
 // Whether the budget is overspent by either end of the microsecond that begins at `time`.
 pub spec fn Outlook.is_overspent_at(self, time: Moment) -> Bool {
-  @overspends(@left_at(time), @maintenance.uptime(@now, time))
-    or @overspends(@left_at(time), @maintenance.uptime(@now, time + 1us))
+  @overspends(@left_at(time), @maintenance.uptime(@paced_from(time), time))
+    or @overspends(@left_at(time), @maintenance.uptime(@paced_from(time), time + 1us))
+}
+
+// What the pace brings leaves the period too. At `time`, the part that's still in it begins here.
+pub spec fn Outlook.paced_from(self, time: Moment) -> Moment {
+  start = @objective.window_start(@objective.period, time) * @objective.bucket.micros()
+  Moment.epoch() + 1us * max(start, @now.micros())
 }
 
 // The surplus of the outcomes so far that will still be in the period at `time`.

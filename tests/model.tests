@@ -105,16 +105,18 @@ fn Model.forecast(self) -> Forecast {
   if recent.is_empty() { return :no_recent_traffic }
 
   first = outcomes.map(outcome => outcome.at).min() else panic("the recent ones are among them")
-  var measured = 0, elapsed = 0
+  var measured = 0, paced = List<Int>()  // The microseconds to come that bring traffic.
   for time in max(pace_start, @rounded(first))..@rounded(@now) {
     if not @is_maintenance(time) { measured += 1 }
   }
 
   for time in @now..@now + 1000 {
-    left = @spare(outcomes.filter(outcome => outcome.at >= @rounded(time) - @period())) * measured
-    if left + @spare(recent) * elapsed < 0 { return :runs_out(moment(time)) }
-    if not @is_maintenance(time) { elapsed += 1 }
-    if left + @spare(recent) * elapsed < 0 { return :runs_out(moment(time)) }
+    since = @rounded(time) - @period()
+    left = @spare(outcomes.filter(outcome => outcome.at >= since)) * measured
+    paced.retain(at => at >= since)
+    if left + @spare(recent) * paced.size < 0 { return :runs_out(moment(time)) }
+    if not @is_maintenance(time) { paced.push(time) }
+    if left + @spare(recent) * paced.size < 0 { return :runs_out(moment(time)) }
     if time > @now + 2 * @period() and @spare(recent) >= 0 { break }
   }
 
