@@ -1,5 +1,5 @@
 // Projects a rolling budget forward. Traffic goes on at the recent pace, apart from a pause for
-// each maintenance, while the counted outcomes leave the period a bucket at a time.
+// each maintenance, while outcomes leave the period a bucket at a time.
 import ./calendar { Calendar, Wait, has_uptime, uptime_adds_up }
 import ./history { History, counts_start_with }
 import ./objective { Objective, end_of_time }
@@ -85,7 +85,12 @@ pub fn project(
     invariant counted.failures == history.failures_in(left_from, to)
     invariant reached == future.reaches(left_from) and future.lasts_until(reached)
     invariant elapsed.micros() == maintenance.uptime(now, reached)
-    invariant not future.overspends(future.surplus_in(left_from, to), elapsed.micros())
+
+    // Old successes take their allowance with them, so even a good pace can end in overspending.
+    surplus = counted.surplus(permitted)
+    prove surplus == future.surplus_in(left_from, to)
+    proof starts_at(future, left_from)
+    if pace.overspends(surplus, elapsed) { return :runs_out(reached) }
 
     expiry = objective.start_of(bucket.number + 1) + objective.period
     prove expiry == future.reaches(bucket.number + 1)
@@ -93,8 +98,6 @@ pub fn project(
     proof uptime_adds_up(maintenance, now, reached, expiry)
     elapsed += maintenance.time_outside(reached, expiry)
 
-    surplus = counted.surplus(permitted)
-    prove surplus == future.surplus_in(left_from, to)
     proof passes_empty(future, left_from, bucket.number)
     if pace.overspends(surplus, elapsed) {
       proof is_losing(pace, surplus, before, elapsed)
@@ -105,18 +108,18 @@ pub fn project(
 
     proof lasts_between(future, surplus, reached, expiry)
     reached = expiry
-
-    // Old successes take their allowance with them, so even a good pace can end in overspending.
     proof counts_start_with(history, bucket, left_from, to)
     counted = counted.minus(bucket.tally) else panic("each bucket was added to the total")
     spec left_from = bucket.number + 1
-    proof starts_at(future, left_from)
-    if pace.overspends(counted.surplus(permitted), elapsed) { return :runs_out(expiry) }
   }
 
-  // Only the pace is left. A losing one gets this far only if it has all been maintenance.
+  // Only the pace is left, less any part of it that left with the open bucket. A losing one
+  // overspends as soon as it has brought anything.
   proof only_pace_is_left(future, left_from)
-  if pace.surplus < 0 { :runs_out(maintenance.after(reached, 0s)) } else { :lasts }
+  if pace.surplus >= 0 { return :lasts }
+  paced_from = max(now, objective.start_of(objective.window_start(objective.period, reached)))
+  prove paced_from == future.paced_from(reached)
+  :runs_out(max(reached, maintenance.after(paced_from, 0s)))
 }
 
 // Whether a surplus is below 0 after this much time outside maintenance.

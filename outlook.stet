@@ -54,7 +54,9 @@ pub spec fn Outlook.surplus_in(self, from: Int, to: Int) -> Int {
 
 // No outcome leaves the period between these times, so what's left of them stays at `surplus`.
 pub spec fn Outlook.keeps(self, surplus: Int, from: Moment, to: Moment) -> Bool {
-  every time: Moment { time < from or time >= to or @left_at(time) == surplus }
+  every time: Moment {
+    time < from or time >= to or (@left_at(time) == surplus and @paced_from(time) == @now)
+  }
 }
 
 // While no outcome leaves, the budget changes in one direction, so it's enough to look at the ends.
@@ -134,15 +136,15 @@ pub proof fn passes_empty(outlook: Outlook, from: Int, to: Int) {
   spec objective = outlook.objective
   spec end = objective.bucket_at(outlook.now) + 1
 
-  require every entry in outlook.history.entries {
-    entry.number < from or entry.number >= min(to, end)
-  }
+  require to < end
+  require every entry in outlook.history.entries { entry.number < from or entry.number >= to }
 
   claim outlook.keeps(outlook.surplus_in(from, end), outlook.reaches(from), outlook.reaches(to + 1))
 
   prove every time: Moment {
     if outlook.reaches(from) <= time < outlook.reaches(to + 1) {
       outlook.left_at(time) == outlook.surplus_in(from, end)
+        and outlook.paced_from(time) == outlook.now
     }
   } by {
     first = objective.window_start(objective.period, time)
@@ -158,34 +160,58 @@ pub proof fn starts_at(outlook: Outlook, bucket: Int) {
 
   claim outlook.reaches(bucket).micros() == end_of_time
     or objective.window_start(objective.period, outlook.reaches(bucket)) == bucket
+  claim if bucket <= objective.bucket_at(outlook.now) {
+    outlook.paced_from(outlook.reaches(bucket)) == outlook.now
+  }
 }
 
-// Once every outcome so far has left, a losing pace overspends at once, and any other never does.
+// Once every outcome so far has left, a losing pace overspends as soon as any of it is in the
+// period, and any other never does.
 pub proof fn only_pace_is_left(outlook: Outlook, bucket: Int) {
+  spec objective = outlook.objective
   spec maintenance = outlook.maintenance
   spec from = outlook.reaches(bucket)
+  spec since = outlook.paced_from(from)
   spec last = Moment.epoch() + 1us * end_of_time
-  spec time = maintenance.after(from, 0s)
-  spec end = outlook.objective.bucket_at(outlook.now) + 1
+  spec first_up = maintenance.after(since, 0s)
+  spec spent = max(from, first_up)
+  spec end = objective.bucket_at(outlook.now) + 1
 
   require every entry in outlook.history.entries { entry.number < bucket or entry.number >= end }
-  require outlook.lasts_until(from),
-    not outlook.overspends(outlook.surplus_in(bucket, end), maintenance.uptime(outlook.now, from))
+  require outlook.lasts_until(from)
 
   claim if outlook.pace_surplus() < 0 {
-    outlook.lasts_until(time) and (outlook.is_overspent_at(time) or time == last)
+    outlook.lasts_until(spent) and (outlook.is_overspent_at(spent) or spent == last)
   } else {
     outlook.lasts_until(last)
   }
 
-  prove outlook.surplus_in(bucket, end) == 0
-  prove outlook.reaches(end_of_time + 1) == last
-  passes_empty(outlook, bucket, end_of_time)
+  prove every time: Moment {
+    if from <= time < last {
+      outlook.left_at(time) == 0 and since <= outlook.paced_from(time) <= time
+    }
+  } by {
+    first = objective.window_start(objective.period, time)
+    prove bucket <= first
+    prove objective.window_start(objective.period, from) <= first
+    prove outlook.history.outcomes_in(first, end) == 0
+  }
+
   if outlook.pace_surplus() < 0 {
-    uptime_adds_up(maintenance, outlook.now, from, time)
-    lasts_between(outlook, 0, from, time)
-  } else {
-    // Nothing is left to leave, and the pace spends nothing.
-    lasts_between(outlook, 0, from, last)
+    prove every time: Moment {
+      if from <= time < spent { not outlook.is_overspent_at(time) }
+    } by {
+      uptime_adds_up(maintenance, since, outlook.paced_from(time), first_up)
+      uptime_adds_up(maintenance, outlook.paced_from(time), time + 1us, first_up)
+      uptime_adds_up(maintenance, outlook.paced_from(time), time, first_up)
+    }
+
+    if spent < last {
+      uptime_adds_up(maintenance, since, first_up + 1us, spent + 1us)
+      if from < first_up {
+        uptime_adds_up(maintenance, since, outlook.paced_from(spent), first_up)
+        uptime_adds_up(maintenance, since, outlook.paced_from(spent), spent + 1us)
+      }
+    }
   }
 }
