@@ -62,8 +62,9 @@ demo/main.stet is a longer example, which follows a service through maintenance 
   traffic, evenly spread failures, outcomes that are recorded before the next check, and no maintenance
   in that time.
 
-A 30-day objective with one-minute buckets takes a few megabytes. Recording took about 0.2 µs in
-test/year.stet, and a forecast, which visits every bucket, about 2 ms.
+A 30-day objective with one-minute buckets takes a few megabytes. Recording took about 0.1 µs in
+test/year.stet, and a forecast, which visits every bucket, about 1 ms. A tracker saves nothing, so after
+a restart, declare the maintenance and record the period's outcomes again, in any order.
 
 ## What's proved
 The claims are about the outcomes themselves, which a tracker lists for the proofs alone.
@@ -110,7 +111,8 @@ The claims are about the outcomes themselves, which a tracker lists for the proo
 - It holds no maintenance that had left the period when it last counted an outcome. Intervals that
   overlap or touch are held as one, a declaration adds at most one, and an outcome adds none. There's
   no limit on how many separate intervals you may declare.
-- No sum or index can fail, and the one panic that a call can reach takes 2^63 outcomes.
+- No sum or index can fail. The package's own panics take 2^63 outcomes, or more buckets than fit in
+  memory. An argument outside its type's range, such as a gap of 0s, panics at the call.
 
 The proofs are checked for Int and for the demo's outcome type, and are about calls that return.
 An importer repeats some of them, so after changing one, run slow/importer.sh, which tries that.

@@ -215,7 +215,9 @@ pub fn Tracker.add_maintenance(edit self, interval: Interval) fails BadMaintenan
 
   // A bucket keeps only totals. Keeping it would count outcomes from the maintenance, and dropping
   // it would hide failures from outside it.
-  if @history.buckets.any(bucket => splits(interval, bucket, @maintenance)) {
+  touched =
+    @history.between(@objective.bucket_at(interval.start), @objective.bucket_at(interval.end) + 1)
+  if touched.any(bucket => splits(interval, bucket, @maintenance)) {
     fail :splits_bucket(Interval {
       start: interval.start.round_down(@objective.bucket),
       end: interval.end.round_up(@objective.bucket),
@@ -274,9 +276,6 @@ pub fn Tracker.forecast(self, now: Moment) -> Forecast {
     now,
   })
 
-  // The budget starts later if the clock has stepped back, but what it leaves out is forgotten.
-  spec first = @objective.window_start(@objective.period, now)
-  prove @history.outcomes_in(first, open + 1) == @history.outcomes_in(@oldest_bucket(now), open + 1)
   forecast.project(@objective, @history, @maintenance, now)
 }
 

@@ -1,4 +1,5 @@
 // The counted outcomes, as one tally for each bucket that has any.
+import sorted { SortedMap }
 import ./calendar { Calendar, Interval }
 import ./objective { BucketNumber, Objective }
 import ./tally { Tally }
@@ -14,21 +15,21 @@ pub fn Bucket.is_within(self, interval: Interval) -> Bool {
 // One counted outcome, and the number of its bucket.
 pub data Entry { number: BucketNumber, at: Moment, is_failure: Bool }
 
-// The buckets are in order. Those before `kept_from` have been forgotten, for good.
+// The buckets are in a sorted map, since reports may open them in any order. Those before
+// `kept_from` have been forgotten, for good.
 pub type History {
-  pub readonly buckets: Deque<Bucket> = Deque(),
+  pub readonly buckets: SortedMap<Int, Bucket> = SortedMap.new(),
   pub readonly kept_from: Int = Int.min_value(),
   // The outcomes that the buckets stand for. Only proofs see them, so they take no memory.
   pub readonly entries: ProofOnly<List<Entry>> = proof_only([]),
 }
-  claim every bucket in @buckets.items() { bucket.number >= @kept_from }
-  claim every i in 0..@buckets.size {
-    every j in 0..i { @buckets.items()[j].number < @buckets.items()[i].number }
+  claim @buckets.is_valid()
+  claim every held in @buckets.entries() {
+    held.key == held.value.number and held.key >= @kept_from
   }
-
-  claim every bucket in @buckets.items() { bucket.sums_up(@entries) }
+  claim every held in @buckets.entries() { held.value.sums_up(@entries) }
   claim every entry in @entries {
-    any bucket in @buckets.items() { bucket.number == entry.number }
+    any held in @buckets.entries() { held.key == entry.number }
   }
 
 pub fn History.new() -> History {
@@ -61,19 +62,19 @@ pub fn History.add(edit self, number: BucketNumber, at: Moment, is_failure: Bool
   }
 
   tally = Tally.of_one(is_failure)
-  place = @position(number)
-  if edit @buckets.get(place) is some(bucket) and bucket.number == number {
+  if edit @buckets.get(number) is some(bucket) {
     bucket.tally = bucket.tally.plus(tally)
     bucket.earliest = min(bucket.earliest, at)
     bucket.latest = max(bucket.latest, at)
   } else {
-    @buckets.insert(place, Bucket { number, tally, earliest: at, latest: at })
+    _ = @buckets.put(number, Bucket { number, tally, earliest: at, latest: at })
   }
 
   @entries = proof_only(@entries + [Entry { number, at, is_failure }])
 }
 
 pub fn History.forget_before(edit self, number: Int) {
+  claim terminates
   claim @kept_from == max(old @kept_from, number)
   claim @entries == (old @entries).filter(entry => entry.number >= number)
   claim every from: Int {
@@ -85,10 +86,10 @@ pub fn History.forget_before(edit self, number: Int) {
   }
 
   @kept_from = max(@kept_from, number)
-  while @buckets.first() is some(oldest) and oldest.number < number {
+  while @buckets.first() is some(oldest) and oldest.key < number {
     decreases @buckets.size
 
-    @buckets.pop_front()
+    _ = @buckets.pop_first()
   }
 
   @entries = proof_only(@entries.filter(entry => entry.number >= number))
@@ -101,13 +102,13 @@ pub fn History.remove_within(edit self, interval: Interval) {
   claim @entries == (old @entries).filter(entry => not interval.has(entry.at))
 
   // A bucket that stays loses none of its entries.
-  prove every bucket in @buckets.items() {
-    if not bucket.is_within(interval) {
-      bucket.sums_up(@entries.filter(entry => not interval.has(entry.at)))
+  prove every held in @buckets.entries() {
+    if not held.value.is_within(interval) {
+      held.value.sums_up(@entries.filter(entry => not interval.has(entry.at)))
     }
   }
 
-  @buckets.retain(bucket => not bucket.is_within(interval))
+  @buckets.retain((_, bucket) => not bucket.is_within(interval))
   @entries = proof_only(@entries.filter(entry => not interval.has(entry.at)))
 }
 
@@ -124,7 +125,20 @@ pub fn History.between(self, from: Int, to: Int) -> List<Bucket> {
     }
   }
 
-  @buckets.filter(bucket => from <= bucket.number < to).into_list()
+  claim if result.first() is some(first) { @first_from(from) == first.number }
+
+  proof @buckets.is_ascending_when_valid()
+  range = @buckets.iter().at_least(from).less_than(to)
+  proof range.is_ascending_when_valid()
+  var copies = List<Bucket>()
+  for held in range {
+    invariant copies + _rest.remaining().map(rest => rest.value)
+      == range.entries().map(one => one.value)
+
+    copies.push(held.value)
+  }
+
+  copies
 }
 
 // Adds up the buckets in from..to.
@@ -132,30 +146,24 @@ pub fn History.total(self, from: Int, to: Int) -> Tally {
   claim result.outcomes == @outcomes_in(from, to) and result.failures == @failures_in(from, to)
 
   var total = Tally {}
-  for place in @position(from)..@position(to) {
-    invariant total.outcomes == @outcomes_in(from, min(@number_at(place), to))
-    invariant total.failures == @failures_in(from, min(@number_at(place), to))
+  spec var reached = from
+  for held in @buckets.iter().at_least(from).less_than(to) {
+    invariant from <= reached and (reached == from or reached <= to)
+    invariant every rest in _rest.remaining() { rest.key >= reached }
+    invariant every entry in @entries {
+      if reached <= entry.number < to {
+        any rest in _rest.remaining() { rest.key == entry.number }
+      }
+    }
 
-    total = total.plus(@buckets[place].tally)
+    invariant total.outcomes == @outcomes_in(from, reached)
+    invariant total.failures == @failures_in(from, reached)
+
+    total = total.plus(held.value.tally)
+    spec reached = held.key + 1
   }
 
   total
-}
-
-// How many buckets come before this one.
-fn History.position(self, number: Int) -> Size {
-  claim result <= @buckets.size
-  claim every i, bucket in @buckets.items() { (i < result) == (bucket.number < number) }
-
-  var low = 0, high = @buckets.size
-  while low < high {
-    decreases high - low
-
-    middle = low + (high - low) / 2
-    if @buckets[middle].number < number { low = middle + 1 } else { high = middle }
-  }
-
-  low
 }
 
 // Whether a bucket has the totals, the first time and the last time of its entries.
@@ -200,12 +208,14 @@ pub spec fn History.failures_in(self, from: Int, to: Int) -> Int {
   @entries.count(entry => from <= entry.number < to and entry.is_failure)
 }
 
-spec fn History.number_at(self, place: Int) -> Int {
-  if 0 <= place < @buckets.size { @buckets.items()[place].number } else { Int.max_value() }
+// The number of the first bucket with outcomes, from this one on.
+pub spec fn History.first_from(self, from: Int) -> Int? {
+  first = try @buckets.entries().first_where(held => held.key >= from)
+  first.key
 }
 
 pub spec fn History.ends_by(self, last: Int) -> Bool {
-  every bucket in @buckets.items() { bucket.number <= last }
+  every held in @buckets.entries() { held.key <= last }
 }
 
 pub proof fn size_is_limited(history: History, span: Int) {
@@ -214,8 +224,8 @@ pub proof fn size_is_limited(history: History, span: Int) {
   claim history.buckets.size <= span + 1
 
   pigeonhole_in_range(
-    history.buckets.items(),
-    bucket => bucket.number,
+    history.buckets.entries(),
+    held => held.key,
     history.kept_from,
     history.kept_from + span + 1,
   )

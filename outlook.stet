@@ -41,8 +41,8 @@ pub spec fn Outlook.pace_surplus(self) -> Int {
 // The pace leaves out maintenance, and any time before the period's first bucket with outcomes.
 pub spec fn Outlook.pace_uptime(self) -> Int {
   from = @objective.window_start(@objective.period, @now)
-  oldest = @history.buckets.items().first_where(bucket => bucket.number >= from) else return 0
-  first = max(@objective.window_start(@objective.pace_window, @now), oldest.number)
+  oldest = @history.first_from(from) else return 0
+  first = max(@objective.window_start(@objective.pace_window, @now), oldest)
   @maintenance.uptime(@objective.start_of(first), @objective.start_of(@objective.bucket_at(@now)))
 }
 
