@@ -67,7 +67,6 @@ pub fn project(
   prove every entry in history.entries {
     if pace_from <= entry.number < to - 1 { per > 0s }
   } by {
-    prove oldest.number <= entry.number
     has_uptime(maintenance, pace_start, entry.at, objective.start_of(to - 1))
   }
 
@@ -118,7 +117,6 @@ pub fn project(
   proof only_pace_is_left(future, left_from)
   if pace.surplus >= 0 { return :lasts }
   paced_from = max(now, objective.start_of(objective.window_start(objective.period, reached)))
-  prove paced_from == future.paced_from(reached)
   :runs_out(max(reached, maintenance.after(paced_from, 0s)))
 }
 

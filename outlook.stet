@@ -149,7 +149,6 @@ pub proof fn passes_empty(outlook: Outlook, from: Int, to: Int) {
   } by {
     first = objective.window_start(objective.period, time)
     prove from <= first <= to
-    prove outlook.history.outcomes_in(first, end) == outlook.history.outcomes_in(from, end)
   }
 }
 
@@ -193,8 +192,6 @@ pub proof fn only_pace_is_left(outlook: Outlook, bucket: Int) {
   } by {
     first = objective.window_start(objective.period, time)
     prove bucket <= first
-    prove objective.window_start(objective.period, from) <= first
-    prove outlook.history.outcomes_in(first, end) == 0
   }
 
   if outlook.pace_surplus() < 0 {

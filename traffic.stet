@@ -107,7 +107,6 @@ pub proof fn spaced_is_steady(
   start = reports[0].at.micros()
   first = traffic.due_before(from - start)
   end = traffic.due_before(to - start)
-  prove 0 <= first <= end <= reports.size
 
   // The stretch holds just the outcomes first..end.
   prove every i, report in reports { (from <= report.at.micros() < to) == (first <= i < end) }
