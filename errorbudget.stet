@@ -101,6 +101,11 @@ pub fn Tracker.new(
       and result.maintenance.intervals.size == 0
   }
 
+  // It uses the caller's judge, and has forgotten nothing, so it accepts any outcome in the period.
+  claim if succeeds {
+    identical(result.judge, old judge) and result.history.kept_from == Int.min_value()
+  }
+
   objective.check()
   Tracker { objective, judge, history: History.new(), maintenance: Calendar.new() }
 }
@@ -308,6 +313,8 @@ pub fn Tracker.detection_delays(
   check_every: Spacing,
   outcome_every: Gap,
 ) -> List<Detection> {
+  claim @are_worst_delays(result, failure_rate, check_every, outcome_every)
+
   @detections(failure_rate, check_every, outcome_every)
 }
 
@@ -318,6 +325,8 @@ pub fn Tracker.ideal_detection_delays(
   failure_rate: Rate,
   check_every: Spacing,
 ) -> List<Detection> {
+  claim @are_worst_delays(result, failure_rate, check_every, 0s)
+
   @detections(failure_rate, check_every, 0s)
 }
 
@@ -328,13 +337,6 @@ fn Tracker.detections(
   check_every: Spacing,
   outcome_every: Spacing,
 ) -> List<Detection> {
-  claim result.size == @objective.rules.size
-  claim every index, rule in @objective.rules {
-    result[index].rule == rule
-      and result[index].delay
-        == delay.worst_delay(@objective, rule, failure_rate, check_every, outcome_every)
-  }
-
   @objective.rules.map(rule => Detection {
     rule,
     delay: delay.worst_delay(@objective, rule, failure_rate, check_every, outcome_every),
@@ -374,6 +376,20 @@ fn Tracker.oldest_bucket(self, now: Moment) -> Int {
   claim result == @history.kept_from or span == @objective.period.micros()
 
   max(@objective.window_start(@objective.period, now), @history.kept_from)
+}
+
+pub spec fn Tracker.are_worst_delays(
+  self,
+  detections: [Detection],
+  failure_rate: Rate,
+  check_every: Spacing,
+  outcome_every: Spacing,
+) -> Bool {
+  detections.size == @objective.rules.size and every index, rule in @objective.rules {
+    detections[index].rule == rule
+      and detections[index].delay
+        == delay.worst_delay(@objective, rule, failure_rate, check_every, outcome_every)
+  }
 }
 
 pub spec fn Tracker.should_fire(self, rule: Rule, now: Moment) -> Bool {

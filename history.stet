@@ -34,6 +34,7 @@ pub type History {
 
 pub fn History.new() -> History {
   claim result.buckets.size == 0 and result.entries.size == 0
+  claim result.kept_from == Int.min_value()
 
   History {}
 }
