@@ -4,13 +4,27 @@
 - **What does "steady traffic outside maintenance" ask of a detection delay?** It's read here as: the
   delay is a stretch of steady traffic with no maintenance in it. Earlier maintenance never
   lengthens it, but maintenance that interrupts an incident starts the delay again when it ends.
+  With two hours of it starting 5m into an incident, a stated 10.5m takes 121m. Should a delay instead
+  include the maintenance that's been declared?
 - **What should happen to maintenance that's declared after its outcomes were counted?** A bucket
   keeps only totals, so part of one can't be taken back. Whole buckets are taken back, and an interval
   that would split a bucket's outcomes is refused, with a wider one that would be accepted.
+  With hour buckets, the offer for 00:55 to 01:05 is 00:00 to 02:00, which hides 110m of real outcomes.
 - **Should a delay depend on how much traffic there is?** The spec gives only a failure rate, but with
   thin traffic a short window may hold no failure at all. So a caller has to give the gap between
   outcomes, or ask for the ideal delay by name. The bound for a gap is safe but not tight. With a 5m short
   window and an outcome every 3m, it says "may never fire" of a total outage that's seen in 4m.
+- **Should alerts allow for reports that are always late?** An outcome counts at its own time, so if
+  every report is 6m late, a 5m window is always empty and a total outage never alerts. A caller can ask
+  about an earlier `now`, but that silences a rule whose long window then starts before the period, as
+  it does if it's as long as the period. The alternative is an objective's own allowance for lateness.
+- **Should one wrong `now` be able to erase the history?** Counting an outcome with a `now` that's a year
+  ahead forgets everything. From then on `record` fails, while the budget looks untouched and nothing
+  alerts. The alternative is to refuse a long jump, which would also refuse a real return from a pause.
+- **Should a forecast's pace include the open bucket?** It doesn't, so that a few outcomes can't tip it.
+  With hour buckets, it can say `:lasts` 40m into a total outage, with 3m of the budget left.
+- **Should there be a limit on separate maintenance intervals?** There's none, and each declaration
+  copies the rest. Declaring 10,000 takes 0.02s, and 100,000 takes 5s.
 
 ## Rules that must always hold
 1. Nobody is alerted while failures in a rule's windows stay at or below the permitted rate, and a

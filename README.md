@@ -42,7 +42,7 @@ demo/main.stet is a longer example, which follows a service through maintenance 
 | Call | What it does |
 |-|-|
 | `Tracker<T>.new(objective, judge)` | Tracks one objective. `judge` calls each T `:good`, `:bad` or `:ignored`. It fails if the objective is unsound, as with a threshold below 1. |
-| `record(outcome, at, now)` | Counts an outcome at the time that it happened. It fails if that's after `now` or has left the period, so catch that if times come from other machines. |
+| `record(outcome, at, now)` | Counts an outcome at the time that it happened. It fails if that's after `now` or has left the period, so catch that if times come from other machines. Take `now` from a clock that you trust, since what's older than the period at that time is forgotten for good. |
 | `add_maintenance(interval)` | Excludes an interval, which has its start but not its end, and takes back what was counted in it. If it may hold just some of a bucket's outcomes, it fails and offers a wider interval. |
 | `budget(now)` | Gives the period's outcomes and failures, and what remains as a count and as a share. |
 | `forecast(now)` | Gives `:runs_out(time)`, `:lasts`, `:overspent` or `:no_recent_traffic`. |
@@ -56,8 +56,12 @@ demo/main.stet is a longer example, which follows a service through maintenance 
 - **The budget** covers the open bucket, and a whole period before it.
 - **A rule's windows** end where the open bucket begins. A burn rate is the failure rate divided by the
   permitted one, and has to be strictly above the threshold. An empty window doesn't fire.
+- **A late report** counts at its own time, so it can't fire a rule whose short window has moved past it.
+  If reports always lag, ask for `alerts(now - lag)`, and keep each long window plus the lag within the
+  period. A window that reaches back into what's been forgotten never fires.
 - **A forecast** continues the traffic and failures of the last `pace_window`, which is an hour unless
-  you set it. It pauses for maintenance, and lets old outcomes leave the period as they really will.
+  you set it. That window also ends where the open bucket begins, so a new outage changes the pace only
+  once its bucket ends. It pauses for maintenance, and lets outcomes leave the period as they really will.
 - **A delay** runs from the start of the failures to the check that sees the alert. It assumes steady
   traffic, evenly spread failures, outcomes that are recorded before the next check, and no maintenance
   in that time.
@@ -93,7 +97,8 @@ The claims are about the outcomes themselves, which a tracker lists for the proo
 
 **Delays**
 - If steady traffic is recorded, in any order, and has been failing at a rate with no maintenance since
-  the failures began, a rule fires within the delay that it stated for that rate (proved.stet). Steady
+  the failures began, a rule fires within the delay that it stated for that rate (proved.stet). That
+  needs each outcome to be recorded before the check, and a clock that hasn't stepped back. Steady
   means one of two things (traffic.stet), and nothing is promised for other traffic:
   - For `detection_delays`, outcomes are evenly spaced, at most `outcome_every` apart, and no run of
     them is more than one failure short of the rate.
@@ -122,4 +127,5 @@ An importer repeats some of them, so after changing one, run slow/importer.sh, w
   alerts and the forecast, they're compared with a model that keeps every outcome, on random objectives.
 - That a delay holds from the end of maintenance that interrupts an incident. Random incidents are
   played through random objectives with several rules each.
-- Which reason is given for an unsound objective.
+- Which reason is given for an unsound objective, or for an outcome that's refused or isn't counted.
+- That a year of outcomes is recorded quickly in any order (test/replay.stet).
