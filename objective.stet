@@ -16,6 +16,7 @@ pub data Objective {
   bucket: Duration = 1m,       // The period and every window have to be multiples of this.
   pace_window: Duration = 1h,  // A forecast takes its pace from this much of the past.
   rules: List<Rule> = [],
+  lateness: Duration = 0s,  // How long a report may take to arrive.
 }
 
 // Why an objective was rejected. A Text is the name of the rule at fault.
@@ -27,6 +28,7 @@ pub type InvalidObjective =
   | bad_window(Text)
   | windows_swapped(Text)
   | threshold_too_low(Text)
+  | bad_lateness
 
 pub InvalidObjective is Shown {
   fn text(self) -> Text {
@@ -41,6 +43,7 @@ pub InvalidObjective is Shown {
       :windows_swapped(rule) => "rule {rule}: the short window is longer than the long one"
       :threshold_too_low(rule) =>
         "rule {rule}: a threshold below 1 would fire while failures are within the permitted rate"
+      :bad_lateness => "lateness has to be zero or more whole buckets, and fit within the period when it's added to pace_window or to any rule's long window"
     }
   }
 }
@@ -49,11 +52,20 @@ internal spec fn Objective.is_valid(self) -> Bool {
   0 < @permitted < 1
     and @fits(@period)
     and @fits(@pace_window)
+    and @allows_lateness(@pace_window)
     and every rule in @rules { @allows(rule) }
 }
 
 internal spec fn Objective.allows(self, rule: Rule) -> Bool {
-  rule.threshold >= 1 and rule.short <= rule.long and @fits(rule.short) and @fits(rule.long)
+  rule.threshold >= 1
+    and rule.short <= rule.long
+    and @fits(rule.short)
+    and @fits(rule.long)
+    and @allows_lateness(rule.long)
+}
+
+internal spec fn Objective.allows_lateness(self, window: Duration) -> Bool {
+  (@lateness == 0s or @fits(@lateness)) and window.micros() + @lateness.micros() <= @period.micros()
 }
 
 internal spec fn Objective.fits(self, length: Duration) -> Bool {
@@ -73,6 +85,12 @@ internal fn Objective.check(self) fails InvalidObjective {
     if rule.short > rule.long { fail :windows_swapped(rule.name) }
     if rule.threshold < 1 { fail :threshold_too_low(rule.name) }
   }
+
+  if @lateness != 0s and not @is_window(@lateness) { fail :bad_lateness }
+
+  // A window that reached back past the period would be partly forgotten, and could never fire.
+  room = @period - @lateness
+  if @pace_window > room or @rules.any(rule => rule.long > room) { fail :bad_lateness }
 }
 
 // A window isn't rounded to fit, since that would silently change what its threshold means.
