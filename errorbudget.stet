@@ -375,7 +375,7 @@ fn Tracker.oldest_bucket(self, now: Moment) -> Int {
   claim result >= @history.kept_from and span <= @objective.period.micros()
   claim result == @history.kept_from or span == @objective.period.micros()
 
-  max(@objective.window_start(@objective.period, now), @history.kept_from)
+  max(@objective.period_start(now), @history.kept_from)
 }
 
 pub spec fn Tracker.are_worst_delays(

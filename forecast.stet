@@ -39,7 +39,7 @@ pub fn project(
 
   spec future = Outlook { objective, history, maintenance, now }
   spec open = objective.bucket_at(now)
-  spec first = objective.window_start(objective.period, now)
+  spec first = objective.period_start(now)
 
   claim (result == :overspent) == (future.surplus_in(first, open + 1) < 0)
   claim (result == :no_recent_traffic)
@@ -48,7 +48,7 @@ pub fn project(
   claim result.is_true_of(future)
 
   permitted = objective.permitted
-  from = objective.window_start(objective.period, now)
+  from = objective.period_start(now)
   to = objective.bucket_at(now) + 1
   var counted = history.total(from, to)
   if counted.surplus(permitted) < 0 { return :overspent }
@@ -116,7 +116,7 @@ pub fn project(
   // overspends as soon as it has brought anything.
   proof only_pace_is_left(future, left_from)
   if pace.surplus >= 0 { return :lasts }
-  paced_from = max(now, objective.start_of(objective.window_start(objective.period, reached)))
+  paced_from = max(now, objective.start_of(objective.period_start(reached)))
   :runs_out(max(reached, maintenance.after(paced_from, 0s)))
 }
 

@@ -124,6 +124,17 @@ internal spec fn Objective.is_boundary(self, time: Moment) -> Bool {
   @bucket > 0s and (time.micros() % @bucket.micros() == 0 or time.micros() == -end_of_time)
 }
 
+// The first bucket of the period, which ends where the bucket of `now` begins.
+internal fn Objective.period_start(self, now: Moment) -> Int {
+  require @bucket > 0s
+
+  claim if @fits(@period) {
+    (@bucket_at(now) - result) * @bucket.micros() == @period.micros()
+  }
+
+  @bucket_at(now) - @period / @bucket
+}
+
 // The first bucket of a window that ends where the bucket of `now` begins.
 internal fn Objective.window_start(self, length: Duration, now: Moment) -> Int {
   require @bucket > 0s

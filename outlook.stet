@@ -20,13 +20,13 @@ pub spec fn Outlook.is_overspent_at(self, time: Moment) -> Bool {
 
 // What the pace brings leaves the period too. At `time`, the part that's still in it begins here.
 pub spec fn Outlook.paced_from(self, time: Moment) -> Moment {
-  start = @objective.window_start(@objective.period, time) * @objective.bucket.micros()
+  start = @objective.period_start(time) * @objective.bucket.micros()
   Moment.epoch() + 1us * max(start, @now.micros())
 }
 
 // The surplus of the outcomes so far that will still be in the period at `time`.
 pub spec fn Outlook.left_at(self, time: Moment) -> Int {
-  @surplus_in(@objective.window_start(@objective.period, time), @objective.bucket_at(@now) + 1)
+  @surplus_in(@objective.period_start(time), @objective.bucket_at(@now) + 1)
 }
 
 // Whether a surplus is below 0 after the pace has gone on for `uptime`.
@@ -40,7 +40,7 @@ pub spec fn Outlook.pace_surplus(self) -> Int {
 
 // The pace leaves out maintenance, and any time before the period's first bucket with outcomes.
 pub spec fn Outlook.pace_uptime(self) -> Int {
-  from = @objective.window_start(@objective.period, @now)
+  from = @objective.period_start(@now)
   oldest = @history.first_from(from) else return 0
   first = max(@objective.window_start(@objective.pace_window, @now), oldest)
   @maintenance.uptime(@objective.start_of(first), @objective.start_of(@objective.bucket_at(@now)))
@@ -147,7 +147,7 @@ pub proof fn passes_empty(outlook: Outlook, from: Int, to: Int) {
         and outlook.paced_from(time) == outlook.now
     }
   } by {
-    first = objective.window_start(objective.period, time)
+    first = objective.period_start(time)
     prove from <= first <= to
   }
 }
@@ -155,10 +155,10 @@ pub proof fn passes_empty(outlook: Outlook, from: Int, to: Int) {
 pub proof fn starts_at(outlook: Outlook, bucket: Int) {
   spec objective = outlook.objective
 
-  require bucket >= objective.window_start(objective.period, outlook.now)
+  require bucket >= objective.period_start(outlook.now)
 
   claim outlook.reaches(bucket).micros() == end_of_time
-    or objective.window_start(objective.period, outlook.reaches(bucket)) == bucket
+    or objective.period_start(outlook.reaches(bucket)) == bucket
   claim if bucket <= objective.bucket_at(outlook.now) {
     outlook.paced_from(outlook.reaches(bucket)) == outlook.now
   }
@@ -190,7 +190,7 @@ pub proof fn only_pace_is_left(outlook: Outlook, bucket: Int) {
       outlook.left_at(time) == 0 and since <= outlook.paced_from(time) <= time
     }
   } by {
-    first = objective.window_start(objective.period, time)
+    first = objective.period_start(time)
     prove bucket <= first
   }
 

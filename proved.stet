@@ -161,7 +161,7 @@ spec fn has_added(
   now: Moment,
 ) -> Bool {
   objective = before.objective
-  oldest = max(before.history.kept_from, objective.window_start(objective.period, now))
+  oldest = max(before.history.kept_from, objective.period_start(now))
   after.objective == objective
     and identical(after.judge, before.judge)
     and after.history.kept_from <= oldest
