@@ -26,11 +26,12 @@ pub fn worst_delay(
   spec gap = outcome_every.micros()
   spec long = rule.long.micros()
   spec short = rule.short.micros()
-  spec longest = long + bucket + check_every.micros()
+  spec waiting = objective.lateness.micros() + check_every.micros()
+  spec longest = long + bucket + waiting
 
   // A delay has the fewest whole buckets of failures that tip both windows.
   claim if result is :within(delay) {
-    failing = delay.micros() - check_every.micros() - bucket
+    failing = delay.micros() - waiting - bucket
     failing >= bucket
       and failing % bucket == 0
       and tips(rate, trigger, gap, long, failing)
@@ -57,7 +58,7 @@ pub fn worst_delay(
   }
 
   claim if result is :within(delay) {
-    rate * (delay.micros() - check_every.micros() - 2 * bucket) <= trigger * long + three_failures
+    rate * (delay.micros() - waiting - 2 * bucket) <= trigger * long + three_failures
   }
 
   buckets =

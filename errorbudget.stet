@@ -268,8 +268,8 @@ pub fn Tracker.budget(self, now: Moment) -> Budget {
 
 // When the budget would run out, if outcomes went on as they did in the objective's pace window.
 pub fn Tracker.forecast(self, now: Moment) -> Forecast {
-  spec open = @objective.bucket_at(now)
-  spec recent = @history.outcomes_in(open - @objective.pace_window / @objective.bucket, open)
+  spec end = @objective.bucket_at(now) - @objective.lateness / @objective.bucket
+  spec recent = @history.outcomes_in(end - @objective.pace_window / @objective.bucket, end)
 
   claim never panics except [Tally.plus]
   claim if @budget(now) returns budget { (result == :overspent) == (budget.remaining_failures < 0) }
@@ -400,7 +400,7 @@ pub spec fn Tracker.should_fire(self, rule: Rule, now: Moment) -> Bool {
 
 // Whether a window's failure rate is more than `burn` times the permitted one.
 pub spec fn Tracker.exceeds(self, length: Duration, burn: Burn, now: Moment) -> Bool {
-  to = @objective.bucket_at(now)
+  to = @objective.bucket_at(now) - @objective.lateness / @objective.bucket
   from = to - length / @objective.bucket
   @history.failures_in(from, to) * 1_000_000_000_000_000
     > @history.outcomes_in(from, to) * @objective.permitted.units * burn.units

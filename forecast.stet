@@ -44,7 +44,8 @@ pub fn project(
   claim (result == :overspent) == (future.surplus_in(first, open + 1) < 0)
   claim (result == :no_recent_traffic)
     == (result != :overspent
-      and history.outcomes_in(objective.window_start(objective.pace_window, now), open) == 0)
+      and history.outcomes_in(objective.window_start(objective.pace_window, now), future.pace_end())
+        == 0)
   claim result.is_true_of(future)
 
   permitted = objective.permitted

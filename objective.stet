@@ -135,12 +135,12 @@ internal fn Objective.period_start(self, now: Moment) -> Int {
   @bucket_at(now) - @period / @bucket
 }
 
-// The first bucket of a window that ends where the bucket of `now` begins.
+// The first bucket of a window that ends `lateness` before the bucket of `now` begins.
 internal fn Objective.window_start(self, length: Duration, now: Moment) -> Int {
   require @bucket > 0s
 
-  claim if @fits(length) {
-    (@bucket_at(now) - result) * @bucket.micros() == length.micros()
+  claim if @fits(length) and @allows_lateness(length) {
+    (@bucket_at(now) - result) * @bucket.micros() == length.micros() + @lateness.micros()
   }
 
   @bucket_at(now) - length / @bucket

@@ -27,9 +27,10 @@ pub fn offer_is_accepted(
   true
 }
 
-// Records an incident's `outcomes` in the order of `reports`, and then asks for the alerts. A rule
-// is firing at every moment from `check_every` before its stated delay is up, for as long as the
-// incident goes on. So one of the caller's checks sees it in time.
+// Records those of an incident's `outcomes` that have arrived by `now`, in the order of `reports`,
+// and then asks for the alerts. A rule is firing at every moment from `check_every` before its
+// stated delay is up, for as long as the incident goes on. So one of the caller's checks sees it in
+// time.
 pub fn incident_is_detected(
   before: Tracker<Int>,
   index: Size,
@@ -44,7 +45,7 @@ pub fn incident_is_detected(
 ) -> List<Alert> {
   spec objective = before.objective
   spec bucket = objective.bucket.micros()
-  spec to = objective.bucket_at(now)
+  spec to = objective.bucket_at(now) - objective.lateness / objective.bucket
 
   proved require index < objective.rules.size
 
@@ -59,10 +60,12 @@ pub fn incident_is_detected(
     time < onset or time >= now or not before.maintenance.lists(time)
   }
 
-  // The reports are all of the long window's traffic. Any of them may be late, but not after `now`.
+  // The reports are all of the long window's traffic. Each takes at most `lateness` to arrive, or
+  // has arrived anyway.
   proved require before.history.outcomes_in(first, to) == 0 and is_permutation(reports, outcomes)
   proved require every report in reports {
-    is_on_time(report, now) and before.judge(report.outcome) == verdict_of(report)
+    is_on_time(report, objective.lateness, now)
+      and before.judge(report.outcome) == verdict_of(report)
   }
 
   // Outcomes are evenly spaced and as frequent as the caller said, or else every bucket is alike.
@@ -127,22 +130,27 @@ fn stated(
   }
 }
 
-spec fn is_on_time(report: Report, now: Moment) -> Bool { report.at <= report.recorded <= now }
+spec fn is_on_time(report: Report, lateness: Duration, now: Moment) -> Bool {
+  report.at <= report.recorded
+    and (report.recorded - report.at <= lateness or report.recorded <= now)
+}
 
 spec fn verdict_of(report: Report) -> Verdict {
   if report.is_failure { :bad } else { :good }
 }
 
-// Whether a report is in the buckets from..to, and outside maintenance.
-spec fn counts_in(tracker: Tracker<Int>, report: Report, from: Int, to: Int) -> Bool {
-  from <= tracker.objective.bucket_at(report.at) < to and not tracker.maintenance.lists(report.at)
+// Whether a report has arrived, is in the buckets from..to, and is outside maintenance.
+spec fn counts_in(tracker: Tracker<Int>, report: Report, from: Int, to: Int, now: Moment) -> Bool {
+  report.recorded <= now
+    and from <= tracker.objective.bucket_at(report.at) < to
+    and not tracker.maintenance.lists(report.at)
 }
 
-// In whatever order reports come, each one that's in the period and outside maintenance counts
-// once.
+// In whatever order reports come, each one that has arrived counts once, if it's in the period and
+// outside maintenance.
 fn record_all(edit tracker: Tracker<Int>, reports: [Report], now: Moment) {
   proved require every report in reports {
-    is_on_time(report, now) and tracker.judge(report.outcome) == verdict_of(report)
+    report.at <= report.recorded and tracker.judge(report.outcome) == verdict_of(report)
   }
 
   claim has_added(old tracker, tracker, reports, now)
@@ -150,6 +158,7 @@ fn record_all(edit tracker: Tracker<Int>, reports: [Report], now: Moment) {
   for index, report in reports {
     invariant has_added(old tracker, tracker, reports[..index], now)
 
+    if report.recorded > now { continue }
     _ = tracker.record(report.outcome, report.at, report.recorded) catch _ {}
   }
 }
@@ -174,16 +183,18 @@ spec fn has_added(
         if from >= oldest {
           after.history.outcomes_in(from, to)
               == before.history.outcomes_in(from, to)
-                + reports.count(report => counts_in(before, report, from, to))
+                + reports.count(report => counts_in(before, report, from, to, now))
             and after.history.failures_in(from, to)
-              == before.history.failures_in(from, to)
-                + reports.count(report => counts_in(before, report, from, to) and report.is_failure)
+              == before.history.failures_in(from, to) + reports.count(
+                report => counts_in(before, report, from, to, now) and report.is_failure
+              )
         }
       }
     }
 }
 
-// Maintenance before the onset only takes outcomes away, and none of the incident's failures.
+// Maintenance before the onset only takes outcomes away, and none of the incident's failures. Nor
+// is any of them still on its way, since the windows end `lateness` ago.
 proof fn counts_follow_outcomes(
   tracker: Tracker<Int>,
   reports: [Report],
@@ -193,17 +204,18 @@ proof fn counts_follow_outcomes(
   from: Int,
 ) {
   spec bucket = tracker.objective.bucket.micros()
-  spec to = tracker.objective.bucket_at(now)
+  spec to = tracker.objective.bucket_at(now) - tracker.objective.lateness / tracker.objective.bucket
 
   require is_permutation(reports, outcomes)
+  require every report in reports { is_on_time(report, tracker.objective.lateness, now) }
   require every time: Moment {
     time < onset or time >= now or not tracker.maintenance.lists(time)
   }
 
-  claim reports.count(report => counts_in(tracker, report, from, to))
+  claim reports.count(report => counts_in(tracker, report, from, to, now))
     <= happened(outcomes, from * bucket, to * bucket)
   claim if from * bucket >= onset.micros() {
-    reports.count(report => counts_in(tracker, report, from, to) and report.is_failure)
+    reports.count(report => counts_in(tracker, report, from, to, now) and report.is_failure)
       == failed(outcomes, from * bucket, to * bucket)
   }
 
@@ -230,7 +242,7 @@ pub proof fn delays_are_met(
 ) {
   spec objective = tracker.objective
   spec bucket = objective.bucket.micros()
-  spec to = objective.bucket_at(now)
+  spec to = objective.bucket_at(now) - objective.lateness / objective.bucket
 
   require index < objective.rules.size
   require stated(tracker, index, rate, check_every, outcome_every) is :within(delay)
@@ -257,11 +269,12 @@ pub proof fn delays_are_met(
   prove stated(tracker, index, rate, check_every, outcome_every)
     == worst_delay(objective, rule, rate, check_every, outcome_every)
   if worst_delay(objective, rule, rate, check_every, outcome_every) is :within(delay) {
-    failing = (delay.micros() - check_every.micros() - bucket) / bucket
+    waiting = objective.lateness.micros() + check_every.micros()
+    failing = (delay.micros() - waiting - bucket) / bucket
     trigger = rule.threshold.units * objective.permitted.units
     long = rule.long / objective.bucket
     short = rule.short / objective.bucket
-    prove failing >= 1 and failing * bucket == delay.micros() - check_every.micros() - bucket
+    prove failing >= 1 and failing * bucket == delay.micros() - waiting - bucket
     prove long * bucket == rule.long.micros() and short * bucket == rule.short.micros()
 
     // The last `failing` buckets all come after the onset, and they're enough to tip both windows.

@@ -13,6 +13,7 @@ data Incident {
   onset: Int,
   percent: Int,
   maintenance: (Int, Int),
+  least_lag: Int = 0,  // A report takes from this long to arrive, up to the objective's lateness.
 }
 
 fn random_objective(edit rng: random.Rng) -> Objective {
@@ -57,6 +58,19 @@ fn ideal_incident(edit rng: random.Rng) -> Incident {
   Incident { ..thin, outcomes: 20, per, outcome_every: none, percent: thin.percent.round_up(5) }
 }
 
+// Every report is as late as it may be, or else they take any time up to that, and overtake others.
+fn reported_late(incident: Incident, edit rng: random.Rng) -> Incident {
+  prompt = incident.objective
+  lateness = prompt.bucket * (1 + rng.below(8))
+  Incident {
+    ..incident,
+    objective: Objective { ..prompt, period: prompt.period + lateness, lateness },
+    least_lag: rng.below(2) * lateness.micros(),
+  }
+}
+
+data Report { at: Int, arrives: Int, verdict: Verdict }
+
 // A rule has to be firing from a checking interval before its delay is up, or some caller's checks
 // would miss it. Returns how many rules stated a delay.
 fn play(incident: Incident) -> Int {
@@ -77,6 +91,8 @@ fn play(incident: Incident) -> Int {
     end = max(end, begins + (delay + detection.rule.long).micros())
   }
 
+  var on_the_way = List<Report>(), lags = random.new(incident.onset)
+  lag_spread = incident.objective.lateness.micros() - incident.least_lag
   for now in 0..end {
     names = firing(tracker, 1us * now)
     expect deadlines.all(((name, deadline)) => now < deadline or names.has(name))
@@ -90,8 +106,17 @@ fn play(incident: Incident) -> Int {
         if since_onset * incident.percent % 100 < incident.percent { verdict = :bad }
       }
 
-      tracker.record(verdict, time(1us * now), time(1us * now))
+      arrives = now + incident.least_lag + lags.below(lag_spread + 1)
+      on_the_way.push(Report { at: now, arrives, verdict })
     }
+
+    for report in on_the_way {
+      if report.arrives == now {
+        tracker.record(report.verdict, time(1us * report.at), time(1us * now))
+      }
+    }
+
+    on_the_way.retain(report => report.arrives > now)
   }
 
   deadlines.size
@@ -108,5 +133,24 @@ test "every rule meets its delay in thin traffic" {
 test "every rule meets its delay in ideal traffic" {
   var rng = random.new(each(0..20)), stated = 0
   for _ in 0..25 { stated += play(ideal_incident(edit rng)) }
+  expect stated > 50
+}
+
+test "every rule meets its delay in thin traffic that's reported late" {
+  var rng = random.new(each(0..20)), stated = 0
+  for _ in 0..25 {
+    stated += play(reported_late(thin_incident(edit rng), edit rng))
+  }
+
+  expect stated > 25
+}
+
+test "every rule meets its delay in ideal traffic that's reported late" {
+  set_time_limit(120s)
+  var rng = random.new(each(0..20)), stated = 0
+  for _ in 0..25 {
+    stated += play(reported_late(ideal_incident(edit rng), edit rng))
+  }
+
   expect stated > 50
 }

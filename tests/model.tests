@@ -37,12 +37,14 @@ fn random_objective(edit rng: random.Rng) -> Objective {
     })
   }
 
+  lateness = if rng.below(2) == 0 { 0s } else { bucket * (1 + rng.below(3)) }
   Objective {
     permitted: rates[rng.below(rates.size)],
-    period: bucket * buckets,
+    period: bucket * buckets + lateness,
     bucket,
     pace_window: bucket * (1 + rng.below(buckets)),
     rules,
+    lateness,
   }
 }
 
@@ -83,15 +85,17 @@ fn Model.burn(self, outcomes: [Outcome]) -> F64 {
   F64(failures(outcomes)) / F64(outcomes.size) / F64(@objective.permitted)
 }
 
+fn Model.window_end(self) -> Int { @rounded(@now) - @objective.lateness.micros() }
+
 fn Model.window(self, length: Duration) -> List<Outcome> {
-  @counted(@rounded(@now) - length.micros(), @rounded(@now))
+  @counted(@window_end() - length.micros(), @window_end())
 }
 
 fn Model.fires(self, rule: Rule) -> Bool {
   [rule.long, rule.short].all(length => {
     outcomes = @window(length)
     tolerated = i128(outcomes.size) * @objective.permitted.units * rule.threshold.units
-    @rounded(@now) - length.micros() >= @forgotten_before
+    @window_end() - length.micros() >= @forgotten_before
       and failures(outcomes) > tolerated / 1_000_000_000 / 1_000_000
   })
 }
@@ -100,13 +104,13 @@ fn Model.fires(self, rule: Rule) -> Bool {
 fn Model.forecast(self) -> Forecast {
   outcomes = @in_period()
   if @spare(outcomes) < 0 { return :overspent }
-  pace_start = @rounded(@now) - @objective.pace_window.micros()
-  recent = @counted(max(pace_start, @since()), @rounded(@now))
+  pace_start = @window_end() - @objective.pace_window.micros()
+  recent = @counted(max(pace_start, @since()), @window_end())
   if recent.is_empty() { return :no_recent_traffic }
 
   first = outcomes.map(outcome => outcome.at).min() else panic("the recent ones are among them")
   var measured = 0, paced = List<Int>()  // The microseconds to come that bring traffic.
-  for time in max(pace_start, @rounded(first))..@rounded(@now) {
+  for time in max(pace_start, @rounded(first))..@window_end() {
     if not @is_maintenance(time) { measured += 1 }
   }
 
@@ -260,7 +264,7 @@ test "a tracker agrees with the model on long, busy runs" {
 
 test "a tracker agrees with the model on long, busy runs of other objectives" {
   set_time_limit(120s)
-  var rng = random.new(each(0..150))
+  var rng = random.new(each(0..300))
   objective = random_objective(edit rng)
 
   // Failures come at between half the permitted rate and twice it, so that every answer comes up.
