@@ -14,10 +14,6 @@
   thin traffic a short window may hold no failure at all. So a caller has to give the gap between
   outcomes, or ask for the ideal delay by name. The bound for a gap is safe but not tight. With a 5m short
   window and an outcome every 3m, it says "may never fire" of a total outage that's seen in 4m.
-- **Should alerts allow for reports that are always late?** An outcome counts at its own time, so if
-  every report is 6m late, a 5m window is always empty and a total outage never alerts. A caller can ask
-  about an earlier `now`, but that silences a rule whose long window then starts before the period, as
-  it does if it's as long as the period. The alternative is an objective's own allowance for lateness.
 - **Should one wrong `now` be able to erase the history?** Counting an outcome with a `now` that's a year
   ahead forgets everything. From then on `record` fails, while the budget looks untouched and nothing
   alerts. The alternative is to refuse a long jump, which would also refuse a real return from a pause.
@@ -33,19 +29,22 @@
    stepped back to a window that's partly forgotten.
 3. What happens during maintenance never changes my budget or my alerts.
 4. Every other outcome that's accepted counts once, at its own time, until it leaves the period.
-5. If a rule says that it detects a failure rate within some delay, it does.
+5. If my reports arrive within `lateness`, a rule fires within the delay that it states.
 6. Memory depends on the number of buckets, and of separate maintenance intervals that haven't left
    the period, and never on the number of outcomes.
 7. Maintenance that's declared ahead of time, or again, or in whole buckets is accepted.
 8. A forecast agrees with the budget on being overspent, and never says that it lasts longer than it
-   would at the recent pace.
+   would at the recent pace, starting from what's been reported.
 
 ## Other rules
 - The permitted rate is above 0 and below 1. A short window may equal its long one, and no window is
   longer than the period.
+- An objective is rejected as `bad_lateness` only if its permitted rate, bucket, period, pace window and
+  rules are sound.
 - A threshold so high that no failure rate can pass it is accepted, and never fires.
 - A budget that's exactly spent isn't overspent. One with no outcomes has a remaining share of 1.
 - There's no minimum traffic for an alert, so one failure in otherwise empty windows can fire a rule.
+- An alert stops `lateness` later, just as it starts later.
 - Windows go on moving during maintenance, so an alert stops once its short window is empty.
 - Maintenance may overlap, repeat or be empty. It can't be canceled or shortened.
 - Only counting an outcome moves the period on, so a tracker that counts none forgets no maintenance.

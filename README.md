@@ -19,13 +19,14 @@ fn main() {
     permitted: 0.001,
     period: 30 * 24h,
     rules: [Rule { name: "page", long: 1h, short: 5m, threshold: 14.4 }],
+    lateness: 6m,  // A report may take this long to arrive.
   }
 
   var tracker = Tracker<Response>.new(objective, judge)
   now = Clock.now()
   tracker.add_maintenance(Interval { start: now + 2h, end: now + 3h })
-  tracker.record(Response { status: 200 }, at: now - 3m, now: now)
-  tracker.record(Response { status: 503 }, at: now - 2m, now: now)
+  tracker.record(Response { status: 200 }, at: now - 9m, now: now)
+  tracker.record(Response { status: 503 }, at: now - 8m, now: now)
 
   Console.print("{tracker.budget(now).remaining_failures} left, {tracker.forecast(now)}")
   for alert in tracker.alerts(now) { Console.print("{alert.rule.name} is firing") }
@@ -54,17 +55,20 @@ demo/main.stet is a longer example, which follows a service through maintenance 
 - **Buckets** are a minute long, unless you set the objective's `bucket`. The period and all windows
   have to be whole buckets. A parcel carrier might use `bucket: 1h, pace_window: 72h`.
 - **The budget** covers the open bucket, and a whole period before it.
-- **A rule's windows** end where the open bucket begins. A burn rate is the failure rate divided by the
-  permitted one, and has to be strictly above the threshold. An empty window doesn't fire.
-- **A late report** counts at its own time, so it can't fire a rule whose short window has moved past it.
-  If reports always lag, ask for `alerts(now - lag)`, and keep each long window plus the lag within the
-  period. A window that reaches back into what's been forgotten never fires.
-- **A forecast** continues the traffic and failures of the last `pace_window`, which is an hour unless
-  you set it. That window also ends where the open bucket begins, so a new outage changes the pace only
-  once its bucket ends. It pauses for maintenance, and lets outcomes leave the period as they really will.
-- **A delay** runs from the start of the failures to the check that sees the alert. It assumes steady
-  traffic, evenly spread failures, outcomes that are recorded before the next check, and no maintenance
-  in that time.
+- **A rule's windows** end `lateness` before the open bucket begins. A burn rate is the failure rate
+  divided by the permitted one, and has to be strictly above the threshold. An empty window doesn't fire.
+- **`lateness`** is how long a report may take to arrive, and is 0s unless you set it. It has to be whole
+  buckets, and fit within the period when it's added to the pace window or to any long window. It delays
+  alerts on prompt reports too, so set no more than you need. The budget counts every report at once.
+- **A report that's later than that** still counts at its own time, so it can't fire a rule whose short
+  window has moved past it. If they all are, even a total outage may raise no alert.
+- **A forecast** starts from the budget at `now`, which lacks any reports that are still on their way. It
+  continues the traffic and failures of `pace_window`, which is an hour unless you set it. That window
+  ends where a rule's do, so a new outage changes the pace only `lateness` after its bucket ends. It
+  pauses for maintenance, and lets outcomes leave the period as they really will.
+- **A delay** runs from the start of the failures to the check that sees the alert, and includes
+  `lateness`. It assumes steady traffic, evenly spread failures, outcomes that are recorded at most
+  `lateness` after they happen, and no maintenance in that time.
 
 A 30-day objective with one-minute buckets takes a few megabytes. Recording took about 0.1 µs in
 test/year.stet, and a forecast, which visits every bucket, about 1 ms. A tracker saves nothing, so after
@@ -98,18 +102,18 @@ The claims are about the outcomes themselves, which a tracker lists for the proo
 **Delays**
 - If steady traffic is recorded, in any order, and has been failing at a rate with no maintenance since
   the failures began, a rule fires within the delay that it stated for that rate (proved.stet). That
-  needs each outcome to be recorded before the check, and a clock that hasn't stepped back. Steady
-  means one of two things (traffic.stet), and nothing is promised for other traffic:
+  needs each outcome to be recorded within `lateness`, or else before the check, and a clock that hasn't
+  stepped back. Steady means one of two things (traffic.stet), and nothing is promised for other traffic:
   - For `detection_delays`, outcomes are evenly spaced, at most `outcome_every` apart, and no run of
     them is more than one failure short of the rate.
   - For `ideal_detection_delays`, every bucket has the same number of outcomes, and each whole bucket
     of the incident shows the rate.
 - A rule states a delay if the rate brings its short window over three failures more than its threshold
   allows. In ideal traffic, any rate above the threshold will do. Neither holds if the long
-  window and the checking interval come to some 36,000 years.
+  window, `lateness` and the checking interval come to some 36,000 years.
 - A delay is at most the time to bring the long window what its threshold allows (and three more
-  failures, unless it's ideal), two buckets and a checking interval. It's also at most the long
-  window, one bucket and a checking interval.
+  failures, unless it's ideal), two buckets, `lateness` and a checking interval. It's also at most the
+  long window, one bucket, `lateness` and a checking interval.
 
 **Memory and panics**
 - A tracker never holds more than a period's buckets and one more.
@@ -126,6 +130,6 @@ An importer repeats some of them, so after changing one, run slow/importer.sh, w
 - `remaining_share` and an alert's burn rates, which are floats and decide nothing. Like the budget, the
   alerts and the forecast, they're compared with a model that keeps every outcome, on random objectives.
 - That a delay holds from the end of maintenance that interrupts an incident. Random incidents are
-  played through random objectives with several rules each.
+  played through random objectives with several rules each, and with prompt or late reports.
 - Which reason is given for an unsound objective, or for an outcome that's refused or isn't counted.
 - That a year of outcomes is recorded quickly in any order (test/replay.stet).

@@ -65,8 +65,9 @@ pub fn worst_delay(
     failing_buckets_needed(objective, rule, failure_rate, outcome_every) else return :may_never_fire
 
   // The failures may begin just after a bucket does, and the last of the buckets that are needed
-  // may end just after a check.
-  micros = (buckets + 1) * objective.bucket.micros() + check_every.micros()
+  // may join the windows just after a check.
+  micros =
+    (buckets + 1) * objective.bucket.micros() + objective.lateness.micros() + check_every.micros()
 
   // A delay that's too long for a Duration is longer than any clock runs.
   :within(Duration.checked_from_micros(micros) else return :may_never_fire)

@@ -302,8 +302,8 @@ pub fn Tracker.alerts(self, now: Moment) -> List<Alert> {
 }
 
 // For each rule, the longest time from the start of a sustained failure rate until a caller who
-// asks for alerts every `check_every` sees it fire. It assumes steady traffic, and no maintenance
-// in that time.
+// asks for alerts every `check_every` sees it fire. It assumes steady traffic, reports that take
+// at most the objective's `lateness` to arrive, and no maintenance in that time.
 //
 // `outcome_every` is the longest time between two outcomes. It has no default, since no delay holds
 // for all traffic.
@@ -362,10 +362,10 @@ fn Tracker.alert(self, rule: Rule, now: Moment) -> Alert? {
   Alert { rule, long_burn: long.burn_rate(permitted), short_burn: short.burn_rate(permitted) }
 }
 
-// A window ends where the bucket of `now` begins. So it has exactly its stated length, and the
-// first few outcomes of an unfinished bucket can't tip it.
+// A window leaves out the bucket of `now`. So it has exactly its stated length, and the first few
+// outcomes of an unfinished bucket can't tip it.
 fn Tracker.window(self, length: Duration, now: Moment) -> Tally {
-  @history.total(@objective.window_start(length, now), @objective.bucket_at(now))
+  @history.total(@objective.window_start(length, now), @objective.window_end(now))
 }
 
 // Where the period starts. If the clock has stepped back, that leaves out what was forgotten.

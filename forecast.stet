@@ -55,20 +55,21 @@ pub fn project(
   if counted.surplus(permitted) < 0 { return :overspent }
 
   pace_from = objective.window_start(objective.pace_window, now)
-  recent = history.total(pace_from, to - 1)
+  pace_to = objective.window_end(now)
+  recent = history.total(pace_from, pace_to)
   if recent.outcomes == 0 { return :no_recent_traffic }
 
   // A tracker that's younger than the window would understate the pace if it divided by all of it.
   buckets = history.between(from, to)
   oldest = buckets.first() else panic("the recent outcomes are in the period")
   pace_start = objective.start_of(max(pace_from, oldest.number))
-  per = maintenance.time_outside(pace_start, objective.start_of(to - 1))
+  per = maintenance.time_outside(pace_start, objective.start_of(pace_to))
 
   // Any recent outcome shows that its own microsecond wasn't maintenance.
   prove every entry in history.entries {
-    if pace_from <= entry.number < to - 1 { per > 0s }
+    if pace_from <= entry.number < pace_to { per > 0s }
   } by {
-    has_uptime(maintenance, pace_start, entry.at, objective.start_of(to - 1))
+    has_uptime(maintenance, pace_start, entry.at, objective.start_of(pace_to))
   }
 
   if per <= 0s { panic("the recent outcomes happened outside maintenance") }

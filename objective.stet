@@ -135,7 +135,15 @@ internal fn Objective.period_start(self, now: Moment) -> Int {
   @bucket_at(now) - @period / @bucket
 }
 
-// The first bucket of a window that ends `lateness` before the bucket of `now` begins.
+// The first bucket after a window. Windows end `lateness` before the bucket of `now` begins, so
+// that their reports have had time to arrive.
+internal fn Objective.window_end(self, now: Moment) -> Int {
+  require @bucket > 0s
+
+  @bucket_at(now) - @lateness / @bucket
+}
+
+// The first bucket of a window of this length.
 internal fn Objective.window_start(self, length: Duration, now: Moment) -> Int {
   require @bucket > 0s
 
@@ -143,5 +151,5 @@ internal fn Objective.window_start(self, length: Duration, now: Moment) -> Int {
     (@bucket_at(now) - result) * @bucket.micros() == length.micros() + @lateness.micros()
   }
 
-  @bucket_at(now) - length / @bucket
+  @window_end(now) - length / @bucket
 }

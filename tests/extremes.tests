@@ -14,13 +14,16 @@ test "nothing panics at the ends of time, with tiny or huge buckets" (
   steps: List<Step>,
   now: Time,
 ) {
+  late_buckets = each(0, 2)
   for bucket in [1us, 3us, 1us * (1 << 57), 1us * ((1 << 58) - 1)] {
+    lateness = bucket * late_buckets
     var tracker = tracker_for(Objective {
       permitted: 0.6,
       period: bucket * 4,
       bucket,
       pace_window: bucket * 2,
-      rules: [Rule { name: "page", long: bucket * 4, short: bucket, threshold: 1 }],
+      rules: [Rule { name: "page", long: bucket * 4 - lateness, short: bucket, threshold: 1 }],
+      lateness,
     })
 
     for step in steps {

@@ -1,4 +1,4 @@
-import errorbudget { Objective, Rule, Tracker, Verdict }
+import errorbudget { Budget, Forecast, Objective, Rule, Tracker, Verdict }
 import ./helpers { firing, page, time, tracker_for, web }
 
 const late_web = Objective { ..web, lateness: 6m }
@@ -19,6 +19,51 @@ test "an outage fires a rule, though every report is later than its short window
   tracker = outage_as_of(late_web, now)
   expect tracker.budget(time(now)).failures == 3600
   expect firing(tracker, now) == ["page"]
+}
+
+test "a rule fires once the outage's first bucket has had time to be reported" {
+  expect firing(outage_as_of(late_web, 2h + 7m - 1s), 2h + 7m - 1s) == []
+
+  now = 2h + 7m
+  [alert] = outage_as_of(late_web, now).alerts(time(now)) else panic("one rule fires")
+  expect alert.rule == page and alert.long_burn.to_fixed(2) == "16.67" and alert.short_burn == 200.0
+  expect firing(outage_as_of(web, now), now) == []
+}
+
+test "the budget counts all that's been reported, whatever the lateness" {
+  now = 2h + 7m
+  expect outage_as_of(late_web, now).budget(time(now))
+    is Budget { outcomes: 7261, failures: 61, remaining_failures: -54, .. }
+  expect outage_as_of(late_web, now).budget(time(now)) == outage_as_of(web, now).budget(time(now))
+}
+
+test "a report that's later than the lateness still counts at its own time" {
+  var tracker = tracker_for(late_web)
+  expect tracker.record(:bad, at: time(0s), now: time(10m)) == :counted
+  expect firing(tracker, each(10m, 12m - 1us)) == ["page"]
+  expect firing(tracker, 12m) == []
+  expect tracker.budget(time(12m)).failures == 1
+}
+
+test "each delay is longer by exactly the lateness" {
+  (objective, expected) = each((web, 10m + 30s), (late_web, 16m + 30s))
+  tracker = tracker_for(objective)
+  expect tracker.detection_delays(0.1, 30s, outcome_every: 1s)[0].delay == :within(expected)
+  expect tracker.ideal_detection_delays(0.1, 30s)[0].delay == :within(expected)
+  expect tracker.detection_delays(0.01, 30s, outcome_every: 1s)[0].delay == :may_never_fire
+  expect tracker.ideal_detection_delays(0.01, 30s)[0].delay == :may_never_fire
+}
+
+test "a forecast takes its pace from before the lateness, and starts from the budget now" {
+  (lateness, expected) = each((2h, Forecast.runs_out(time(13h))), (0s, Forecast.no_recent_traffic))
+  var tracker = tracker_for(Objective { permitted: 0.1, period: 30 * 24h, bucket: 1h, lateness })
+  for _ in 0..1000 { tracker.record(:good, time(30m), time(4h)) }
+  for index in 0..100 {
+    tracker.record(if index < 80 { :good } else { :bad }, time(90m), time(4h))
+  }
+
+  expect tracker.budget(time(4h)).remaining_failures == 90
+  expect tracker.forecast(time(4h)) == expected
 }
 
 test "lateness is zero or more whole buckets" {
