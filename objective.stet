@@ -16,7 +16,8 @@ pub data Objective {
   bucket: Duration = 1m,       // The period and every window have to be multiples of this.
   pace_window: Duration = 1h,  // A forecast takes its pace from this much of the past.
   rules: List<Rule> = [],
-  lateness: Duration = 0s,  // How long a report may take to arrive.
+  lateness: Duration = 0s,      // How long a report may take to arrive.
+  max_pause: Duration? = none,  // A longer jump of the clock is refused, until it's confirmed.
 }
 
 // Why an objective was rejected. A Text is the name of the rule at fault.
@@ -29,6 +30,7 @@ pub type InvalidObjective =
   | windows_swapped(Text)
   | threshold_too_low(Text)
   | bad_lateness
+  | bad_max_pause
 
 pub InvalidObjective is Shown {
   fn text(self) -> Text {
@@ -44,6 +46,7 @@ pub InvalidObjective is Shown {
       :threshold_too_low(rule) =>
         "rule {rule}: a threshold below 1 would fire while failures are within the permitted rate"
       :bad_lateness => "lateness has to be zero or more whole buckets, and fit within the period when it's added to pace_window or to any rule's long window"
+      :bad_max_pause => "max_pause has to be longer than 0s, or left out"
     }
   }
 }
@@ -53,6 +56,7 @@ internal spec fn Objective.is_valid(self) -> Bool {
     and @fits(@period)
     and @fits(@pace_window)
     and @allows_lateness(@pace_window)
+    and (if @max_pause is some(pause) { pause > 0s } else { true })
     and every rule in @rules { @allows(rule) }
 }
 
@@ -91,6 +95,8 @@ internal fn Objective.check(self) fails InvalidObjective {
   // A window that reached back past the period would be partly forgotten, and could never fire.
   room = @period - @lateness
   if @pace_window > room or @rules.any(rule => rule.long > room) { fail :bad_lateness }
+
+  if @max_pause is some(pause) and pause <= 0s { fail :bad_max_pause }
 }
 
 // A window isn't rounded to fit, since that would silently change what its threshold means.
