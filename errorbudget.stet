@@ -76,6 +76,8 @@ pub type Tracker<Outcome> {
   internal readonly judge: fn(Outcome) -> Verdict,
   internal readonly history: History,
   internal readonly maintenance: Calendar,
+  // The objective's `max_pause` is measured from here.
+  internal readonly trusted_time: Moment? = none,
 }
   claim @objective.is_valid()
 
@@ -99,6 +101,7 @@ pub fn Tracker.new(
       and result.history.buckets.size == 0
       and result.history.entries.size == 0
       and result.maintenance.intervals.size == 0
+      and result.trusted_time is none
   }
 
   // It uses the caller's judge, and has forgotten nothing, so it accepts any outcome in the period.
@@ -121,6 +124,10 @@ pub fn Tracker.record(edit self, outcome: Outcome, at: Moment, now: Moment) -> i
   claim is_counted or identical(self, old self)
   claim @objective == old @objective and identical(@judge, old @judge)
   claim if is_counted { @history.kept_from == (old self).oldest_bucket(now) }
+  claim if is_counted {
+    @trusted_time
+      == if old @trusted_time is some(trusted) and trusted > now { trusted } else { now }
+  }
 
   // It's counted once, in its own bucket, and no other count in the period changes.
   claim if is_counted {
@@ -165,7 +172,16 @@ pub fn Tracker.record(edit self, outcome: Outcome, at: Moment, now: Moment) -> i
   @maintenance.forget_before(@objective.start_of(oldest))
   @history.add(bucket, at, is_failure)
   proof history.size_is_limited(@history, @objective.period / @objective.bucket)
+  @trusted_time = max(@trusted_time else now, now)
   :counted
+}
+
+// Says that the clock is right. Call it after a real pause that's longer than the objective's
+// `max_pause`, or at the start to guard the first outcome.
+pub fn Tracker.confirm_time(edit self, now: Moment) {
+  claim identical(self, Tracker { ..old self, trusted_time: now })
+
+  @trusted_time = now
 }
 
 // Excludes the outcomes in an interval, including those that have already been counted. If that
@@ -173,7 +189,7 @@ pub fn Tracker.record(edit self, outcome: Outcome, at: Moment, now: Moment) -> i
 pub fn Tracker.add_maintenance(edit self, interval: Interval) fails BadMaintenance {
   claim succeeds or identical(self, old self)
   claim @objective == old @objective and identical(@judge, old @judge)
-  claim @history.kept_from == old @history.kept_from
+  claim @history.kept_from == old @history.kept_from and @trusted_time == old @trusted_time
 
   // It takes back every outcome in the interval, and no other.
   claim if succeeds {

@@ -33,3 +33,17 @@ test "maintenance takes no memory if it's repeated, or has already left the peri
   tracker.add_maintenance(Interval { start: Moment.epoch() - 1h, end: Moment.epoch() + 1us })
   expect tracker.record(false, Moment.epoch(), now) == :in_maintenance
 }
+
+test "counting an outcome only moves the trusted time on, and confirm_time moves it either way" {
+  var tracker = Tracker<Bool>.new(Objective { permitted: 0.01, period: 1h }, is_ok)
+  start = Moment.epoch()
+  expect tracker.trusted_time is none
+  tracker.record(true, at: start, now: start + 5m)
+  expect tracker.trusted_time == start + 5m
+  tracker.record(true, at: start, now: start + 3m)
+  expect tracker.trusted_time == start + 5m
+
+  confirmed = start + each(1m, 48h)
+  tracker.confirm_time(confirmed)
+  expect tracker.trusted_time == confirmed and tracker.budget(start).outcomes == 2
+}
