@@ -32,12 +32,13 @@ pub type Verdict = good | bad | ignored
 pub type Recorded = counted | ignored | in_maintenance
 
 // Why an outcome was refused.
-pub type BadTimestamp = in_future | too_old
+pub type BadTimestamp = in_future | clock_jumped | too_old
 
 BadTimestamp is Shown {
   fn text(self) -> Text {
     match self {
       :in_future => "the outcome's time is later than now"
+      :clock_jumped => "now is more than max_pause after the trusted time: if the clock is right, call confirm_time"
       :too_old => "the outcome's time has already left the period"
     }
   }
@@ -117,8 +118,13 @@ pub fn Tracker.new(
 pub fn Tracker.record(edit self, outcome: Outcome, at: Moment, now: Moment) -> ignorable Recorded
     fails BadTimestamp {
   spec is_counted = succeeds and result == :counted
+  spec is_jump = old @trusted_time is some(trusted)
+    and (old @objective).max_pause is some(max_pause)
+    and (old @maintenance).uptime(trusted, now) > max_pause.micros()
 
-  claim fails == (at > now or @objective.bucket_at(at) < (old self).oldest_bucket(now))
+  claim fails == (at > now or is_jump or @objective.bucket_at(at) < (old self).oldest_bucket(now))
+  claim (fails :in_future) == (at > now)
+  claim (fails :clock_jumped) == (at <= now and is_jump)
   claim is_counted
     == (succeeds and not (old @maintenance).lists(at) and @judge(outcome) != :ignored)
   claim is_counted or identical(self, old self)

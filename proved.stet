@@ -27,6 +27,30 @@ pub fn offer_is_accepted(
   true
 }
 
+// Whatever `now` a call is given, it can't cost more history than a real pause of `max_pause`
+// would. If `time` would still be in the period after such a pause, then no outcome from then on is
+// lost, and none becomes too old to report.
+pub fn wrong_clock_keeps_history(
+  edit tracker: Tracker<Int>,
+  outcome: Int,
+  at: Moment,
+  now: Moment,
+  time: Moment,
+) {
+  proved require tracker.trusted_time is some(trusted)
+    and tracker.objective.max_pause is some(max_pause)
+    and tracker.maintenance.uptime(trusted, time + tracker.objective.period) > max_pause.micros()
+
+  claim every entry in (old tracker).history.entries {
+    entry.at < time or tracker.history.entries.has(entry)
+  }
+
+  claim tracker.history.kept_from
+    <= max((old tracker).history.kept_from, tracker.objective.bucket_at(time))
+
+  _ = tracker.record(outcome, at, now) catch _ {}
+}
+
 // Records those of an incident's `outcomes` that have arrived by `now`, in the order of `reports`,
 // and then asks for the alerts. A rule is firing at every moment from `check_every` before its
 // stated delay is up, for as long as the incident goes on. So one of the caller's checks sees it in
@@ -147,7 +171,7 @@ spec fn counts_in(tracker: Tracker<Int>, report: Report, from: Int, to: Int, now
 }
 
 // In whatever order reports come, each one that has arrived counts once, if it's in the period and
-// outside maintenance.
+// outside maintenance. The clock is right here, so a pause that's taken for a jump is confirmed.
 fn record_all(edit tracker: Tracker<Int>, reports: [Report], now: Moment) {
   proved require every report in reports {
     report.at <= report.recorded and tracker.judge(report.outcome) == verdict_of(report)
@@ -159,7 +183,12 @@ fn record_all(edit tracker: Tracker<Int>, reports: [Report], now: Moment) {
     invariant has_added(old tracker, tracker, reports[..index], now)
 
     if report.recorded > now { continue }
-    _ = tracker.record(report.outcome, report.at, report.recorded) catch _ {}
+    _ = tracker.record(report.outcome, report.at, report.recorded) catch refusal {
+      if refusal == :clock_jumped {
+        tracker.confirm_time(report.recorded)
+        _ = tracker.record(report.outcome, report.at, report.recorded) catch _ {}
+      }
+    }
   }
 }
 

@@ -56,6 +56,8 @@ type Model {
   forgotten_before: Int = -1_000_000,
   outcomes: List<Outcome> = [],
   maintenance: List<(Int, Int)> = [],
+  remembered: Set<Int> = Set(),  // The microseconds of maintenance that a tracker has room for.
+  trusted: Int? = none,
 }
 
 fn moment(micros: Int) -> Moment { Moment.epoch() + 1us * micros }
@@ -65,6 +67,31 @@ fn Model.rounded(self, time: Int) -> Int { time - time.floor_mod(@bucket()) }
 
 fn Model.is_maintenance(self, time: Int) -> Bool {
   @maintenance.any(((start, end)) => start <= time < end)
+}
+
+fn Model.declare(edit self, start: Int, end: Int) {
+  @maintenance.push((start, end))
+  if end <= @forgotten_before { return }
+  for time in start..end { @remembered.add(time) }
+}
+
+// A stretch of maintenance is forgotten once all of it has left the period.
+fn Model.forget(edit self) {
+  @forgotten_before = @since()
+  var first = @forgotten_before
+  while @remembered.has(first) and @remembered.has(first - 1) { first -= 1 }
+  @remembered.retain(time => time >= first)
+}
+
+fn Model.has_jumped(self) -> Bool {
+  trusted = @trusted else return false
+  max_pause = @objective.max_pause else return false
+  var pause = 0us
+  for time in trusted..@now {
+    if not @remembered.has(time) { pause += 1us }
+  }
+
+  pause > max_pause
 }
 
 fn Model.counted(self, from: Int, to: Int) -> List<Outcome> {
@@ -129,6 +156,7 @@ fn Model.forecast(self) -> Forecast {
 
 type Offset = Int where -30 <= it <= 3
 type Length = Int where 0 <= it <= 12
+type ClockError = Int where -50 <= it <= 50
 
 // Offsets are from the time now.
 type Step =
@@ -136,6 +164,8 @@ type Step =
   | maintain(Offset, Length, IfRefused)
   | wait(Length)
   | step_back(Length)
+  | report_by_wrong_clock(ClockError, Offset, Verdict)
+  | confirm(ClockError)
 
 type IfRefused = give_up | take_offer
 
@@ -143,6 +173,8 @@ fn report(edit tracker: Tracker<Verdict>, edit model: Model, at: Int, verdict: V
   now = moment(model.now)
   if at > model.now {
     expect tracker.record(verdict, moment(at), now) fails :in_future
+  } else if model.has_jumped() {
+    expect tracker.record(verdict, moment(at), now) fails :clock_jumped
   } else if at < model.since() {
     expect tracker.record(verdict, moment(at), now) fails :too_old
   } else if model.is_maintenance(at) {
@@ -151,7 +183,8 @@ fn report(edit tracker: Tracker<Verdict>, edit model: Model, at: Int, verdict: V
     expect tracker.record(verdict, moment(at), now) == :ignored
   } else {
     expect tracker.record(verdict, moment(at), now) == :counted
-    model.forgotten_before = model.since()
+    model.forget()
+    if not (model.trusted is some(trusted) and trusted > model.now) { model.trusted = model.now }
     model.outcomes.push(Outcome { at, is_failure: verdict == :bad })
   }
 }
@@ -179,13 +212,13 @@ fn maintain(
 
     if if_refused == :take_offer {
       expect tracker.add_maintenance(wider) succeeds
-      model.maintenance.push((wider.start.micros(), wider.end.micros()))
+      model.declare(wider.start.micros(), wider.end.micros())
     }
 
     return
   }
 
-  model.maintenance.push((start, end))
+  model.declare(start, end)
 }
 
 // The model divides in another order, so its floats may differ in the last few bits.
@@ -227,6 +260,15 @@ fn compare(objective: Objective, steps: [Step]) {
       }
       :wait(length) => model.now += length
       :step_back(length) => model.now -= length
+      :report_by_wrong_clock(error, offset, verdict) => {
+        model.now += error
+        report(edit tracker, edit model, model.now + offset, verdict)
+        model.now -= error
+      }
+      :confirm(error) => {
+        tracker.confirm_time(moment(model.now + error))
+        model.trusted = model.now + error
+      }
     }
 
     compare_answers(tracker, model)
@@ -251,10 +293,31 @@ fn busy_steps(edit rng: random.Rng, percent_bad: Int) -> List<Step> {
   steps
 }
 
+// The clock is wrong for one call now and then, and the time is confirmed, not always rightly.
+fn with_clock_trouble(steps: [Step], edit rng: random.Rng) -> List<Step> {
+  var troubled = List<Step>()
+  for step in steps {
+    troubled.push(step)
+    match rng.below(40) {
+      0..=2 => troubled.push(:report_by_wrong_clock(rng.below(101) - 50, rng.below(34) - 30, :good))
+      3 => troubled.push(:confirm(rng.below(101) - 50))
+      4..=6 => troubled.push(:confirm(0))
+      else => {}
+    }
+  }
+
+  troubled
+}
+
+fn with_max_pause(objective: Objective, edit rng: random.Rng) -> Objective {
+  Objective { ..objective, max_pause: 1us * (1 + rng.below(30)) }
+}
+
 test "a tracker agrees with the model" (steps: List<Step>, seed: Int) {
   var rng = random.new(seed)
   compare(one_in_four, steps)
   compare(random_objective(edit rng), steps)
+  compare(with_max_pause(random_objective(edit rng), edit rng), steps)
 }
 
 test "a tracker agrees with the model on long, busy runs" {
@@ -270,4 +333,11 @@ test "a tracker agrees with the model on long, busy runs of other objectives" {
   // Failures come at between half the permitted rate and twice it, so that every answer comes up.
   percent_permitted = objective.permitted.units / 10_000_000
   compare(objective, busy_steps(edit rng, 1 + percent_permitted * (1 + rng.below(4)) / 2))
+}
+
+test "a tracker agrees with the model on long, busy runs with a clock that's sometimes wrong" {
+  set_time_limit(120s)
+  var rng = random.new(each(0..150))
+  objective = with_max_pause(random_objective(edit rng), edit rng)
+  compare(objective, with_clock_trouble(busy_steps(edit rng, percent_bad: 20), edit rng))
 }
