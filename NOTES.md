@@ -14,9 +14,6 @@
   thin traffic a short window may hold no failure at all. So a caller has to give the gap between
   outcomes, or ask for the ideal delay by name. The bound for a gap is safe but not tight. With a 5m short
   window and an outcome every 3m, it says "may never fire" of a total outage that's seen in 4m.
-- **Should one wrong `now` be able to erase the history?** Counting an outcome with a `now` that's a year
-  ahead forgets everything. From then on `record` fails, while the budget looks untouched and nothing
-  alerts. The alternative is to refuse a long jump, which would also refuse a real return from a pause.
 - **Should a forecast's pace include the open bucket?** It doesn't, so that a few outcomes can't tip it.
   With hour buckets, it can say `:lasts` 40m into a total outage, with 3m of the budget left.
 - **Should there be a limit on separate maintenance intervals?** There's none, and each declaration
@@ -35,12 +32,17 @@
 7. Maintenance that's declared ahead of time, or again, or in whole buckets is accepted.
 8. A forecast agrees with the budget on being overspent, and never says that it lasts longer than it
    would at the recent pace, starting from what's been reported.
+9. A refused `record` changes nothing.
+10. With `max_pause` and a trusted time, one wrong `now` costs no more history than a real pause of
+    that length would.
+11. An objective that sets neither `lateness` nor `max_pause` has windows that end where the open bucket
+    begins, and believes every `now`.
 
 ## Other rules
 - The permitted rate is above 0 and below 1. A short window may equal its long one, and no window is
   longer than the period.
 - An objective is rejected as `bad_lateness` only if its permitted rate, bucket, period, pace window and
-  rules are sound.
+  rules are sound. A `max_pause` of 0s or less is rejected as `bad_max_pause`, after every other reason.
 - A threshold so high that no failure rate can pass it is accepted, and never fires.
 - A budget that's exactly spent isn't overspent. One with no outcomes has a remaining share of 1.
 - There's no minimum traffic for an alert, so one failure in otherwise empty windows can fire a rule.
@@ -53,6 +55,9 @@
 - A forecast's pace leaves out maintenance, and any time before the period's first bucket with outcomes.
 - Counting an outcome forgets, for good, what's older than the period at that call's `now`. If the
   clock then steps back, a budget's `since` says what it still covers, and older outcomes are refused.
-  After a `now` that's more than a period too late, every outcome is refused, and the caller needs a
-  new tracker.
+  `confirm_time` brings none of it back.
+- Only `in_future` comes before `clock_jumped`, so a jump is refused even for an outcome that would be
+  ignored, or is in maintenance. Such outcomes aren't counted, so they don't move the trusted time.
+- `confirm_time` may set the trusted time back. If that's to before the period, maintenance that had
+  wholly left the period counts as part of a pause, since rule 6 leaves no room to remember it.
 - An outcome that's reported twice counts twice.

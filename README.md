@@ -19,14 +19,21 @@ fn main() {
     permitted: 0.001,
     period: 30 * 24h,
     rules: [Rule { name: "page", long: 1h, short: 5m, threshold: 14.4 }],
-    lateness: 6m,  // A report may take this long to arrive.
+    lateness: 6m,    // A report may take this long to arrive.
+    max_pause: 24h,  // A clock that jumps further ahead than this isn't believed.
   }
 
   var tracker = Tracker<Response>.new(objective, judge)
   now = Clock.now()
+  tracker.confirm_time(now)  // This guards the first outcome. Call it again after a real pause.
   tracker.add_maintenance(Interval { start: now + 2h, end: now + 3h })
   tracker.record(Response { status: 200 }, at: now - 9m, now: now)
   tracker.record(Response { status: 503 }, at: now - 8m, now: now)
+
+  // A call with a wrong clock is refused, and the history is kept.
+  _ = tracker.record(Response { status: 200 }, at: now, now: now + 365 * 24h) catch refusal {
+    Console.print("not counted: {refusal}")
+  }
 
   Console.print("{tracker.budget(now).remaining_failures} left, {tracker.forecast(now)}")
   for alert in tracker.alerts(now) { Console.print("{alert.rule.name} is firing") }
@@ -43,7 +50,8 @@ demo/main.stet is a longer example, which follows a service through maintenance 
 | Call | What it does |
 |-|-|
 | `Tracker<T>.new(objective, judge)` | Tracks one objective. `judge` calls each T `:good`, `:bad` or `:ignored`. It fails if the objective is unsound, as with a threshold below 1. |
-| `record(outcome, at, now)` | Counts an outcome at the time that it happened. It fails if that's after `now` or has left the period, so catch that if times come from other machines. Take `now` from a clock that you trust, since what's older than the period at that time is forgotten for good. |
+| `record(outcome, at, now)` | Counts an outcome at the time that it happened. It fails, and changes nothing, if that's after `now` (`in_future`), if `now` has jumped by more than `max_pause` (`clock_jumped`), or if the time has left the period (`too_old`). Counting it forgets, for good, what's older than the period at `now`. |
+| `confirm_time(now)` | Sets the trusted time, and changes nothing else. Call it after a real pause that's longer than `max_pause`, or at the start to guard the first outcome. |
 | `add_maintenance(interval)` | Excludes an interval, which has its start but not its end, and takes back what was counted in it. If it may hold just some of a bucket's outcomes, it fails and offers a wider interval. |
 | `budget(now)` | Gives the period's outcomes and failures, and what remains as a count and as a share. |
 | `forecast(now)` | Gives `:runs_out(time)`, `:lasts`, `:overspent` or `:no_recent_traffic`. |
@@ -70,9 +78,25 @@ demo/main.stet is a longer example, which follows a service through maintenance 
   `lateness`. It assumes steady traffic, evenly spread failures, outcomes that are recorded at most
   `lateness` after they happen, and no maintenance in that time.
 
+## A wrong clock
+A tracker can't tell a wrong clock from a real pause. So it keeps a trusted time, which counting an
+outcome moves on to that call's `now`. If you set `max_pause`, `record` refuses a `now` that's more than
+that after the trusted time, not counting declared maintenance between them.
+- **A jump within `max_pause` is believed,** and forgets that much of the oldest history, so keep it well
+  below the period. A rule can't fire while its long window reaches back into what's been forgotten.
+- **Any jump is believed without `max_pause`, or without a trusted time,** which a new tracker lacks. One
+  `now` that's more than a period ahead then erases everything, and you need a new tracker.
+- **After a longer real pause, every outcome is refused until you call `confirm_time`,** and a refused
+  outcome fires no rule. So set `max_pause` above the longest gap between counted outcomes plus
+  `lateness`, and don't drop the failure. Check the clock before you confirm it, since confirming every
+  refusal is the same as having no `max_pause`.
+- **Only `record` is guarded.** The other calls answer for whatever `now` they're given, and forget nothing.
+
+## Size and speed
 A 30-day objective with one-minute buckets takes a few megabytes. Recording took about 0.1 µs in
 test/year.stet, and a forecast, which visits every bucket, about 1 ms. A tracker saves nothing, so after
-a restart, declare the maintenance and record the period's outcomes again, in any order.
+a restart, declare the maintenance and record the period's outcomes again, in any order, with the
+current time as `now`.
 
 ## What's proved
 The claims are about the outcomes themselves, which a tracker lists for the proofs alone.
@@ -83,6 +107,14 @@ The claims are about the outcomes themselves, which a tracker lists for the proo
 - The budget's counts, and its remaining failures, are exact for the outcomes in the period.
 - A rule fires exactly when both its windows burn faster than its threshold, and neither has been
   partly forgotten. No rule fires while either window's failures are within the permitted rate.
+
+**The clock**
+- `record` fails as `clock_jumped` exactly when the outcome isn't in the future, and `now` is more than
+  `max_pause` after the trusted time, less the maintenance that the tracker holds between them.
+- A refused `record` changes nothing. Only counting an outcome and `confirm_time` move the trusted time,
+  and `confirm_time` changes nothing else.
+- With `max_pause` and a trusted time, one `record` with any `now` loses no outcome that would still be
+  in the period after a real pause of that length (proved.stet). Several jumps can add up.
 
 **Maintenance**
 - An outcome in maintenance that's already been declared changes nothing at all. Declaring it afterward
@@ -102,8 +134,9 @@ The claims are about the outcomes themselves, which a tracker lists for the proo
 **Delays**
 - If steady traffic is recorded, in any order, and has been failing at a rate with no maintenance since
   the failures began, a rule fires within the delay that it stated for that rate (proved.stet). That
-  needs each outcome to be recorded within `lateness`, or else before the check, and a clock that hasn't
-  stepped back. Steady means one of two things (traffic.stet), and nothing is promised for other traffic:
+  needs each outcome to be recorded within `lateness`, or else before the check, and a clock that's right.
+  One that's refused as `clock_jumped` has to be recorded again at once, after `confirm_time`. Steady
+  means one of two things (traffic.stet), and nothing is promised for other traffic:
   - For `detection_delays`, outcomes are evenly spaced, at most `outcome_every` apart, and no run of
     them is more than one failure short of the rate.
   - For `ideal_detection_delays`, every bucket has the same number of outcomes, and each whole bucket
@@ -131,5 +164,5 @@ An importer repeats some of them, so after changing one, run slow/importer.sh, w
   alerts and the forecast, they're compared with a model that keeps every outcome, on random objectives.
 - That a delay holds from the end of maintenance that interrupts an incident. Random incidents are
   played through random objectives with several rules each, and with prompt or late reports.
-- Which reason is given for an unsound objective, or for an outcome that's refused or isn't counted.
+- Which reason is given for an unsound objective, or for an outcome that's accepted but not counted.
 - That a year of outcomes is recorded quickly in any order (test/replay.stet).

@@ -163,6 +163,7 @@ pub fn Tracker.record(edit self, outcome: Outcome, at: Moment, now: Moment) -> i
 
   // Only `now` moves the period on, so one wrong timestamp can't wipe out the history.
   if at > now { fail :in_future }
+  if @has_jumped(now) { fail :clock_jumped }
   bucket = @objective.bucket_at(at)
   oldest = @oldest_bucket(now)
   if bucket < oldest { fail :too_old }
@@ -180,6 +181,13 @@ pub fn Tracker.record(edit self, outcome: Outcome, at: Moment, now: Moment) -> i
   proof history.size_is_limited(@history, @objective.period / @objective.bucket)
   @trusted_time = max(@trusted_time else now, now)
   :counted
+}
+
+// A wrong clock looks just like a real pause, so it's only their length that decides.
+fn Tracker.has_jumped(self, now: Moment) -> Bool {
+  max_pause = @objective.max_pause else return false
+  trusted = @trusted_time else return false
+  @maintenance.time_outside(trusted, now) > max_pause
 }
 
 // Says that the clock is right. Call it after a real pause that's longer than the objective's

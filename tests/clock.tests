@@ -1,5 +1,5 @@
-import errorbudget { Budget, Objective, Tracker, Verdict }
-import ./helpers { feed, firing, time, tracker_for, web }
+import errorbudget { BadTimestamp, Budget, Objective, Tracker, Verdict }
+import ./helpers { between, feed, firing, time, tracker_for, web }
 
 const year = 365 * 24h
 const guarded_web = Objective { ..web, max_pause: 24h }
@@ -12,10 +12,74 @@ fn after_five_failures(objective: Objective) -> Tracker<Verdict> {
 
 test "one call with a clock that's a year ahead costs no history" {
   var tracker = after_five_failures(guarded_web)
-  _ = tracker.record(:good, time(year), time(year)) catch _ {}
+  expect tracker.record(:good, time(each(year, 0s)), time(year)) fails :clock_jumped
   expect tracker.record(:bad, time(1m), time(1m)) == :counted
   expect tracker.budget(time(2m)) is Budget { outcomes: 6, failures: 6, .. }
   expect firing(tracker, 2m) == ["page"]
+}
+
+test "a pause of exactly max_pause is believed" {
+  var tracker = after_five_failures(guarded_web)
+  expect tracker.record(:good, time(24h + 1us), time(24h + 1us)) fails :clock_jumped
+  expect tracker.record(:good, time(24h), time(24h)) == :counted
+}
+
+test "maintenance isn't part of a pause" {
+  var tracker = after_five_failures(guarded_web)
+  tracker.add_maintenance(between(1h, 49h))
+  expect tracker.record(:good, time(72h + 1us), time(72h + 1us)) fails :clock_jumped
+  expect tracker.record(:good, time(72h), time(72h)) == :counted
+}
+
+test "a longer pause is refused until it's confirmed" {
+  var tracker = after_five_failures(guarded_web)
+  for _ in 0..2 {
+    expect tracker.record(:good, time(72h), time(72h)) fails :clock_jumped
+  }
+
+  tracker.confirm_time(time(72h))
+  expect tracker.record(:good, time(72h), time(72h)) == :counted
+  expect tracker.budget(time(72h)) is Budget { outcomes: 6, failures: 5, .. }
+}
+
+expect "{BadTimestamp.clock_jumped}".contains("confirm_time")
+
+test "the first outcome is guarded only if the time has been confirmed" {
+  var unconfirmed = tracker_for(guarded_web), confirmed = tracker_for(guarded_web)
+  confirmed.confirm_time(time(0s))
+  expect unconfirmed.record(:good, time(year), time(year)) == :counted
+  expect confirmed.record(:good, time(year), time(year)) fails :clock_jumped
+}
+
+test "any jump is believed without a max_pause" {
+  var tracker = after_five_failures(web)
+  tracker.confirm_time(time(0s))
+  expect tracker.record(:good, time(year), time(year)) == :counted
+}
+
+test "only a time in the future is reported before a jump" {
+  var tracker = after_five_failures(guarded_web)
+  tracker.add_maintenance(between(71h, 73h))
+  expect tracker.record(:good, time(72h + 1us), time(72h)) fails :in_future
+  expect tracker.record(:good, time(-year), time(72h)) fails :clock_jumped
+  expect tracker.record(:good, time(72h), time(72h)) fails :clock_jumped
+  expect tracker.record(:ignored, time(70h), time(72h)) fails :clock_jumped
+}
+
+test "an outcome that isn't counted doesn't end a pause" {
+  var tracker = after_five_failures(guarded_web)
+  tracker.add_maintenance(between(20h, 21h))
+  expect tracker.record(:good, time(20h), time(23h)) == :in_maintenance
+  expect tracker.record(:ignored, time(23h), time(23h)) == :ignored
+  expect tracker.record(:good, time(26h), time(26h)) fails :clock_jumped
+}
+
+test "confirming a time before the period doesn't bring back forgotten maintenance" {
+  var tracker = tracker_for(Objective { ..guarded_web, period: 1h })
+  tracker.add_maintenance(between(0s, 48h))
+  feed(edit tracker, 50h, good: 1)
+  tracker.confirm_time(time(0s))
+  expect tracker.record(:good, time(50h), time(50h)) fails :clock_jumped
 }
 
 test "max_pause is longer than 0s, and needn't be whole buckets or fit the period" {

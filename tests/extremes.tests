@@ -8,13 +8,14 @@ type Nudge = Int where -4 <= it <= 4
 
 fn Time.moment(self) -> Moment { Moment.epoch() + 1us * (@part * (1 << 58) + @micros) }
 
-type Step = report(Verdict, Time, Time) | maintain(Time, Time)
+type Step = report(Verdict, Time, Time) | maintain(Time, Time) | confirm(Time)
 
 test "nothing panics at the ends of time, with tiny or huge buckets" (
   steps: List<Step>,
   now: Time,
 ) {
   late_buckets = each(0, 2)
+  max_pause: Duration? = if each(false, true) { 1us * (1 << 59) } else { none }
   for bucket in [1us, 3us, 1us * (1 << 57), 1us * ((1 << 58) - 1)] {
     lateness = bucket * late_buckets
     var tracker = tracker_for(Objective {
@@ -24,6 +25,7 @@ test "nothing panics at the ends of time, with tiny or huge buckets" (
       pace_window: bucket * 2,
       rules: [Rule { name: "page", long: bucket * 4 - lateness, short: bucket, threshold: 1 }],
       lateness,
+      max_pause,
     })
 
     for step in steps {
@@ -37,6 +39,7 @@ test "nothing panics at the ends of time, with tiny or huge buckets" (
           start: start.moment(),
           end: end.moment(),
         }) catch _ {}
+        :confirm(then) => tracker.confirm_time(then.moment())
       }
 
       budget = tracker.budget(now.moment())
