@@ -1,23 +1,7 @@
 # Notes
 
 ## Open questions
-- **What does "steady traffic outside maintenance" ask of a detection delay?** It's read here as: the
-  delay is a stretch of steady traffic with no maintenance in it. Earlier maintenance never
-  lengthens it, but maintenance that interrupts an incident starts the delay again when it ends.
-  With two hours of it starting 5m into an incident, a stated 10.5m takes 121m. Should a delay instead
-  include the maintenance that's been declared?
-- **What should happen to maintenance that's declared after its outcomes were counted?** A bucket
-  keeps only totals, so part of one can't be taken back. Whole buckets are taken back, and an interval
-  that would split a bucket's outcomes is refused, with a wider one that would be accepted.
-  With hour buckets, the offer for 00:55 to 01:05 is 00:00 to 02:00, which hides 110m of real outcomes.
-- **Should a delay depend on how much traffic there is?** The spec gives only a failure rate, but with
-  thin traffic a short window may hold no failure at all. So a caller has to give the gap between
-  outcomes, or ask for the ideal delay by name. The bound for a gap is safe but not tight. With a 5m short
-  window and an outcome every 3m, it says "may never fire" of a total outage that's seen in 4m.
-- **Should a forecast's pace include the open bucket?** It doesn't, so that a few outcomes can't tip it.
-  With hour buckets, it can say `:lasts` 40m into a total outage, with 3m of the budget left.
-- **Should there be a limit on separate maintenance intervals?** There's none, and each declaration
-  copies the rest. Declaring 10,000 takes 0.02s, and 100,000 takes 5s.
+None.
 
 ## Rules that must always hold
 1. Nobody is alerted while failures in a rule's windows stay at or below the permitted rate, and a
@@ -48,11 +32,19 @@
 - There's no minimum traffic for an alert, so one failure in otherwise empty windows can fire a rule.
 - An alert stops `lateness` later, just as it starts later.
 - Windows go on moving during maintenance, so an alert stops once its short window is empty.
+- Maintenance that interrupts an incident starts the delay again when it ends. Earlier maintenance never
+  lengthens a delay.
+- A caller has to give the gap between outcomes, or ask for the ideal delay by name. The delay for a gap
+  is safe but not tight, so a rule may fire sooner, or though it says that it may never.
 - Maintenance may overlap, repeat or be empty. It can't be canceled or shortened.
+- Maintenance that's declared late takes back whole buckets. If it would split a bucket's outcomes, it's
+  refused, with an offer of the same interval widened to whole buckets.
+- There's no limit on the number of separate maintenance intervals.
 - Only counting an outcome moves the period on, so a tracker that counts none forgets no maintenance.
 - No interval can hold the last Moment, so maintenance can't take back a bucket with an outcome there,
   even by the interval that a refusal offers.
-- A forecast's pace leaves out maintenance, and any time before the period's first bucket with outcomes.
+- A forecast's pace leaves out the open bucket, so that a few outcomes can't tip it. It also leaves out
+  maintenance, and any time before the period's first bucket with outcomes.
 - Counting an outcome forgets, for good, what's older than the period at that call's `now`. If the
   clock then steps back, a budget's `since` says what it still covers, and older outcomes are refused.
   `confirm_time` brings none of it back.

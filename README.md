@@ -74,9 +74,13 @@ demo/main.stet is a longer example, which follows a service through maintenance 
   continues the traffic and failures of `pace_window`, which is an hour unless you set it. That window
   ends where a rule's do, so a new outage changes the pace only `lateness` after its bucket ends. It
   pauses for maintenance, and lets outcomes leave the period as they really will.
+- **Taking the offer that `add_maintenance` makes can hide nearly two buckets of real outcomes,** failures
+  included, from the budget and the alerts. With hour buckets, the offer for 00:55 to 01:05 is 00:00 to
+  02:00. Maintenance that's declared ahead of time is never widened.
 - **A delay** runs from the start of the failures to the check that sees the alert, and includes
   `lateness`. It assumes steady traffic, evenly spread failures, outcomes that are recorded at most
-  `lateness` after they happen, and no maintenance in that time.
+  `lateness` after they happen, and no maintenance in that time. Maintenance that interrupts an incident
+  starts the delay again.
 
 ## A wrong clock
 A tracker can't tell a wrong clock from a real pause. So it keeps a trusted time, which counting an
