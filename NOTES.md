@@ -1,7 +1,14 @@
 # Notes
 
 ## Open questions
-None.
+- Should `from_future` look at what a snapshot has forgotten, too? A replica can forget by a wrong clock
+  and show neither sign of it, if `confirm_time` set its time back, and the outcome was a late report or
+  was taken back. Accepting it could erase the others' history, against rule 10. So it's refused, but only
+  if nothing else is wrong, and another snapshot would lose an outcome that's outside maintenance and
+  still in the period at `max_pause` after `now`.
+- What should snapshots with more outcomes than an Int can count be refused as? For now, the one that takes
+  the list's total past 2^62 is `damaged`, which leaves a tracker room to go on counting (rule 14). It takes
+  forged bytes, or the same outcomes saved under new names again and again.
 
 ## Rules that must always hold
 1. Nobody is alerted while failures in a rule's windows stay at or below the permitted rate, and a
@@ -11,16 +18,22 @@ None.
 3. What happens during maintenance never changes my budget or my alerts.
 4. Every other outcome that's accepted counts once, at its own time, until it leaves the period.
 5. If my reports arrive within `lateness`, a rule fires within the delay that it states.
-6. Memory depends on the number of buckets, and of separate maintenance intervals that haven't left
-   the period, and never on the number of outcomes.
+6. Memory, and a snapshot's size, depend on the number of buckets, and of separate maintenance intervals
+   that haven't left the period, and never on the number of outcomes.
 7. Maintenance that's declared ahead of time, or again, or in whole buckets is accepted.
 8. A forecast agrees with the budget on being overspent, and never says that it lasts longer than it
    would at the recent pace, starting from what's been reported.
 9. A refused `record` changes nothing.
 10. With `max_pause` and a trusted time, one wrong `now` costs no more history than a real pause of
-    that length would.
+    that length would. Nor does one replica's wrong clock cost the others more than that in a restore.
 11. An objective that sets neither `lateness` nor `max_pause` has windows that end where the open bucket
     begins, and believes every `now`.
+12. A tracker that's restored from its own snapshot, with the same objective and judge, answers every
+    later call just as the original would have.
+13. In whatever order I list snapshots, each of their outcomes counts exactly once, unless it's forgotten
+    or in anyone's maintenance. Then it never counts.
+14. No bytes can crash a restore, or give a tracker that breaks these rules.
+15. Every later version reads the snapshots that this one writes.
 
 ## Other rules
 - The permitted rate is above 0 and below 1. A short window may equal its long one, and no window is
@@ -42,7 +55,7 @@ None.
 - There's no limit on the number of separate maintenance intervals.
 - Only counting an outcome moves the period on, so a tracker that counts none forgets no maintenance.
 - No interval can hold the last Moment, so maintenance can't take back a bucket with an outcome there,
-  even by the interval that a refusal offers.
+  even by the interval that a refusal offers. A restore that splits such a bucket stays refused.
 - A forecast's pace leaves out the open bucket, so that a few outcomes can't tip it. It also leaves out
   maintenance, and any time before the period's first bucket with outcomes.
 - Counting an outcome forgets, for good, what's older than the period at that call's `now`. If the
@@ -53,3 +66,9 @@ None.
 - `confirm_time` may set the trusted time back. If that's to before the period, maintenance that had
   wholly left the period counts as part of a pause, since rule 6 leaves no room to remember it.
 - An outcome that's reported twice counts twice.
+- A restore checks the objective, and then each kind of fault in every snapshot before the next kind.
+  Source names are compared byte for byte, and may be empty.
+- A snapshot's latest outcome is the latest that it still holds, so not one that maintenance took back.
+- A restore joins the snapshots' maintenance first, and then forgets the stretches that have wholly left
+  the period.
+- A restored tracker doesn't remember its sources' names.
