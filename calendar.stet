@@ -44,6 +44,15 @@ pub fn Calendar.new() -> Calendar {
   Calendar {}
 }
 
+// The intervals may overlap, and come in any order.
+pub fn Calendar.of(intervals: [Interval]) -> Calendar {
+  // In this order, each is added at the end, so no others have to move.
+  in_order = intervals.sorted_by(interval => interval.start)
+  var calendar = Calendar.new()
+  for interval in in_order { calendar.add(interval) }
+  calendar
+}
+
 pub fn Calendar.add(edit self, added: Interval) {
   require added.start < added.end
 
@@ -64,7 +73,8 @@ pub fn Calendar.add(edit self, added: Interval) {
     merged.end = max(added.end, @intervals[to - 1].end)
   }
 
-  @intervals = @intervals[..from] + [merged] + @intervals[to..]
+  @intervals.remove_range(from, to)
+  @intervals.insert(from, merged)
 }
 
 pub fn Calendar.has(self, time: Moment) -> Bool {

@@ -33,6 +33,11 @@ test "it has just the times that were added" (spans: List<(Second, Second)>) {
   }
 }
 
+test "a whole list gives the same calendar as adding each" (spans: List<(Second, Second)>) {
+  intervals = spans.filter(((start, end)) => start < end).map(((start, end)) => span(start, end))
+  expect Calendar.of(intervals).intervals == calendar_of(spans).intervals
+}
+
 test "only intervals that are over are forgotten" {
   var calendar = calendar_of([(1, 2), (3, 5), (6, 9)])
   calendar.forget_before(at(each(5, 8)))
