@@ -12,6 +12,7 @@ import ./forecast
 import ./history { Bucket, Entry, History }
 import ./objective as objectives { end_of_time }
 import ./outlook { Outlook }
+import ./snapshot { Snapshot }
 import ./tally { Tally }
 
 pub type Rate = objectives.Rate
@@ -112,6 +113,20 @@ pub fn Tracker.new(
 
   objective.check()
   Tracker { objective, judge, history: History.new(), maintenance: Calendar.new() }
+}
+
+// All that the tracker has counted and been told, as bytes to store or send. `source` names whose
+// outcomes they are.
+pub fn Tracker.snapshot(self, source: Str) -> List<u8> {
+  Snapshot {
+    source,
+    bucket: @objective.bucket,
+    period: @objective.period,
+    kept_from: @history.kept_from,
+    trusted_time: @trusted_time,
+    maintenance: @maintenance.intervals,
+    buckets: @history.buckets.values(),
+  }.encode()
 }
 
 // Judges an outcome that happened at `at`, and counts it there, however late it's reported.

@@ -47,3 +47,22 @@ test "counting an outcome only moves the trusted time on, and confirm_time moves
   tracker.confirm_time(confirmed)
   expect tracker.trusted_time == confirmed and tracker.budget(start).outcomes == 2
 }
+
+test "a snapshot holds the buckets, the maintenance, the trusted time and what's forgotten" {
+  var tracker = Tracker<Bool>.new(Objective { permitted: 0.01, period: 1h }, is_ok)
+  start = Moment.epoch()
+  planned = Interval { start: start + 2h, end: start + 3h }
+  tracker.add_maintenance(planned)
+  tracker.record(true, at: start + 70s, now: start + 5m)
+  tracker.record(false, at: start + 80s, now: start + 5m)
+  tally = Tally { outcomes: 2, failures: 1 }
+  expect Snapshot.decode(tracker.snapshot("a")) == Snapshot {
+    source: "a",
+    bucket: 1m,
+    period: 1h,
+    kept_from: -55,
+    trusted_time: start + 5m,
+    maintenance: [planned],
+    buckets: [Bucket { number: 1, tally, earliest: start + 70s, latest: start + 80s }],
+  }
+}

@@ -12,6 +12,11 @@ pub fn Bucket.is_within(self, interval: Interval) -> Bool {
   interval.has(@earliest) and interval.has(@latest)
 }
 
+// Whether some outcomes could have filled it.
+pub fn Bucket.is_possible(self) -> Bool {
+  @earliest <= @latest and @tally.outcomes >= if @earliest == @latest { 1 } else { 2 }
+}
+
 // One counted outcome, and the number of its bucket.
 pub data Entry { number: BucketNumber, at: Moment, is_failure: Bool }
 

@@ -1,0 +1,48 @@
+// What a tracker saves, and how that's written: in Stet's binary format, and then a CRC-64 of it.
+import bytes { Bytes }
+import crc
+import ./calendar { Calendar, Interval }
+import ./history { Bucket }
+
+// Users keep these, so later versions have to read this type and those in it (`stet doc SCHEMAS`).
+pub data Snapshot {
+  source: Text,
+  bucket: Duration,
+  period: Duration,
+  kept_from: Int,
+  trusted_time: Moment?,
+  maintenance: List<Interval>,
+  buckets: List<Bucket>,
+}
+
+Snapshot is Bytes
+
+const checksum_size = 8
+
+pub fn Snapshot.encode(self) -> List<u8> {
+  var encoded = bytes.encode(self)
+  encoded.put_le64(crc.crc64(0, encoded))
+  encoded
+}
+
+// It's none if the bytes are damaged.
+pub fn Snapshot.decode(encoded: [u8]) -> Snapshot? {
+  body = encoded[..try Size.of(encoded.size - checksum_size)]
+  if encoded.le64(body.size) != crc.crc64(0, body) { return none }
+  snapshot = try bytes.try_decode<Snapshot>(body)
+  if snapshot.is_possible() { snapshot } else { none }
+}
+
+// Anyone can work out a checksum, so this tests all that a tracker relies on.
+fn Snapshot.is_possible(self) -> Bool {
+  if @bucket <= 0s or @maintenance.any(known => known.end <= known.start) { return false }
+  maintenance = Calendar.of(@maintenance)
+  @buckets.all(held => {
+    held.number - @period / @bucket <= @kept_from <= held.number
+      and held.earliest.micros().floor_div(@bucket.micros()) == held.number
+      and held.latest.micros().floor_div(@bucket.micros()) == held.number
+      and held.is_possible()
+      and not maintenance.has(held.earliest)
+      and not maintenance.has(held.latest)
+  })
+}
