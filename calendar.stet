@@ -92,6 +92,16 @@ pub fn Calendar.covers(self, first: Moment, last: Moment) -> Bool {
   @intervals.get(@ended_by(first)) is some(next) and next.start <= first and last < next.end
 }
 
+// Whether it has any time from `first` through `last` that `other` lacks.
+pub fn Calendar.adds_to(self, other: Calendar, first: Moment, last: Moment) -> Bool {
+  for known in @intervals[@ended_by(first)..] {
+    if known.start > last { break }
+    if not other.covers(max(known.start, first), min(known.end - 1us, last)) { return true }
+  }
+
+  false
+}
+
 // How much of from..to isn't maintenance.
 pub fn Calendar.time_outside(self, from: Moment, to: Moment) -> Duration {
   claim result.micros() == @uptime(from, to)

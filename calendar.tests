@@ -38,6 +38,18 @@ test "a whole list gives the same calendar as adding each" (spans: List<(Second,
   expect Calendar.of(intervals).intervals == calendar_of(spans).intervals
 }
 
+test "it adds to another calendar just where it has a time that the other lacks" (
+  spans: List<(Second, Second)>,
+  others: List<(Second, Second)>,
+  first: Second,
+) {
+  var has_more = false
+  for last in first..=20 {
+    has_more = has_more or (is_listed(spans, last) and not is_listed(others, last))
+    expect calendar_of(spans).adds_to(calendar_of(others), at(first), at(last)) == has_more
+  }
+}
+
 test "only intervals that are over are forgotten" {
   var calendar = calendar_of([(1, 2), (3, 5), (6, 9)])
   calendar.forget_before(at(each(5, 8)))

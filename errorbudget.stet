@@ -12,6 +12,7 @@ import ./forecast
 import ./history { Bucket, Entry, History }
 import ./objective as objectives { end_of_time }
 import ./outlook { Outlook }
+import ./restore
 import ./snapshot { Snapshot }
 import ./tally { Tally }
 
@@ -25,6 +26,7 @@ pub type Forecast = forecast.Forecast
 pub type Spacing = delay.Spacing
 pub type Gap = delay.Gap
 pub type Delay = delay.Delay
+pub type BadSnapshot = restore.BadSnapshot
 
 // What a judge says of an outcome. One that's `ignored` counts neither way.
 pub type Verdict = good | bad | ignored
@@ -127,6 +129,22 @@ pub fn Tracker.snapshot(self, source: Str) -> List<u8> {
     maintenance: @maintenance.intervals,
     buckets: @history.buckets.values(),
   }.encode()
+}
+
+// A tracker with the outcomes and the maintenance of all these snapshots. One snapshot is a
+// restart, and several are a whole service. Only the objective's bucket and period have to be as
+// they were.
+pub fn Tracker.restore(
+  take objective: Objective,
+  take judge: fn(Outcome) -> Verdict,
+  snapshots: [List<u8>],
+  _now: Moment,
+) -> Tracker<Outcome> fails InvalidObjective | BadSnapshot {
+  objective.check()
+  saved = restore.decode_all(snapshots)
+  restore.check(saved, objective)
+  restore.Joined { history, maintenance, trusted_time } = restore.join(saved, objective)
+  Tracker { objective, judge, history, maintenance, trusted_time }
 }
 
 // Judges an outcome that happened at `at`, and counts it there, however late it's reported.

@@ -12,6 +12,15 @@ pub fn Bucket.is_within(self, interval: Interval) -> Bool {
   interval.has(@earliest) and interval.has(@latest)
 }
 
+fn Bucket.plus(self, other: Bucket) -> Bucket {
+  Bucket {
+    number: @number,
+    tally: @tally.plus(other.tally),
+    earliest: min(@earliest, other.earliest),
+    latest: max(@latest, other.latest),
+  }
+}
+
 // Whether some outcomes could have filled it.
 pub fn Bucket.is_possible(self) -> Bool {
   @earliest <= @latest and @tally.outcomes >= if @earliest == @latest { 1 } else { 2 }
@@ -44,6 +53,21 @@ pub fn History.new() -> History {
   History {}
 }
 
+// Adds up saved buckets, several of which may have the same number.
+pub fn History.of(kept_from: Int, saved: [Bucket]) -> History {
+  var history = History { kept_from }
+  for bucket in saved { history.add_saved(bucket) }
+  history
+}
+
+fn History.add_saved(edit self, saved: Bucket) {
+  if edit @buckets.get(saved.number) is some(bucket) {
+    bucket = bucket.plus(saved)
+  } else {
+    _ = @buckets.put(saved.number, saved)
+  }
+}
+
 pub fn History.add(edit self, number: BucketNumber, at: Moment, is_failure: Bool) {
   require number >= @kept_from
 
@@ -67,13 +91,11 @@ pub fn History.add(edit self, number: BucketNumber, at: Moment, is_failure: Bool
     }
   }
 
-  tally = Tally.of_one(is_failure)
+  one = Bucket { number, tally: Tally.of_one(is_failure), earliest: at, latest: at }
   if edit @buckets.get(number) is some(bucket) {
-    bucket.tally = bucket.tally.plus(tally)
-    bucket.earliest = min(bucket.earliest, at)
-    bucket.latest = max(bucket.latest, at)
+    bucket = bucket.plus(one)
   } else {
-    _ = @buckets.put(number, Bucket { number, tally, earliest: at, latest: at })
+    _ = @buckets.put(number, one)
   }
 
   @entries = proof_only(@entries + [Entry { number, at, is_failure }])

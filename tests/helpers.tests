@@ -17,6 +17,10 @@ pub fn tracker_for(objective: Objective) -> Tracker<Verdict> {
   Tracker<Verdict>.new(objective, as_given)
 }
 
+pub fn restored(objective: Objective, snapshots: [List<u8>], now: Moment) -> Tracker<Verdict> {
+  Tracker<Verdict>.restore(objective, as_given, snapshots, now)
+}
+
 // Records 100 outcomes at the start of each minute of from..to.
 pub fn run(edit tracker: Tracker<Verdict>, from: Int, to: Int, bad: Int) {
   for minute in from..to { feed(edit tracker, 1m * minute, good: 100 - bad, bad: bad) }

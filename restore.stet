@@ -1,0 +1,103 @@
+// Joins snapshots into the state of one tracker, or says why it can't.
+import ./calendar { Calendar, Interval }
+import ./history { Bucket, History }
+import ./objective { Objective }
+import ./snapshot { Snapshot }
+
+// Why snapshots were refused. A Text is the source name of the first that's at fault.
+pub type BadSnapshot =
+  | damaged(Int)  // Its place in the list, from 0.
+  | duplicate_source(Text)
+  | different_buckets(Text)
+  | splits_bucket(List<Interval>)  // Every split bucket, earliest first.
+
+pub BadSnapshot is Shown {
+  fn text(self) -> Text {
+    match self {
+      :damaged(place) => "the snapshot at place {place} is damaged, or isn't a snapshot"
+      :duplicate_source(name) => "source {name} has more than one snapshot in the list"
+      :different_buckets(name) =>
+        "source {name} has a bucket or a period that isn't the objective's"
+      :splits_bucket(buckets) => {
+        spans = buckets.map(bucket => "{bucket.start} to {bucket.end}").join(", ")
+        "one source's maintenance covers part of another's bucket: declare {spans} on any of them"
+      }
+    }
+  }
+}
+
+// Real traffic never gets near this. It's half of what a Tally holds, so that forged counts can't
+// overflow one, in the restore or afterward.
+const most_outcomes = 1 << 62
+
+pub fn decode_all(encoded: [List<u8>]) -> List<Snapshot> fails BadSnapshot {
+  var snapshots = List<Snapshot>(), outcomes: i128 = 0
+  for place, one in encoded {
+    snapshot = Snapshot.decode(one) else fail :damaged(place)
+    outcomes += snapshot.buckets.sum(bucket => i128(bucket.tally.outcomes))
+    if outcomes > most_outcomes { fail :damaged(place) }
+    snapshots.push(snapshot)
+  }
+
+  snapshots
+}
+
+// Looks for each kind of fault in every snapshot, before the next kind.
+pub fn check(snapshots: [Snapshot], objective: Objective) fails BadSnapshot {
+  var sources = Set<Text>()
+  for snapshot in snapshots {
+    if sources.has(snapshot.source) { fail :duplicate_source(snapshot.source) }
+    sources.add(snapshot.source)
+  }
+
+  for snapshot in snapshots {
+    if snapshot.bucket != objective.bucket or snapshot.period != objective.period {
+      fail :different_buckets(snapshot.source)
+    }
+  }
+}
+
+pub data Joined { history: History, maintenance: Calendar, trusted_time: Moment? }
+
+pub fn join(snapshots: [Snapshot], objective: Objective) -> Joined fails BadSnapshot {
+  require objective.bucket > 0s
+
+  kept_from = snapshots.map(snapshot => snapshot.kept_from).max() else Int.min_value()
+  var maintenance = Calendar.of(snapshots.flat_map(snapshot => snapshot.maintenance))
+  split = snapshots.flat_map(snapshot => split_buckets(snapshot, kept_from, maintenance))
+  if not split.is_empty() { fail :splits_bucket(intervals_of(split, objective)) }
+
+  kept = snapshots.flat_map(snapshot => snapshot.buckets.filter(bucket => {
+    bucket.number >= kept_from and not maintenance.covers(bucket.earliest, bucket.latest)
+  }))
+
+  maintenance.forget_before(objective.start_of(kept_from))
+  Joined {
+    history: History.of(kept_from, kept),
+    maintenance,
+    trusted_time: snapshots.filter_map(snapshot => snapshot.trusted_time).max(),
+  }
+}
+
+// The numbers of the buckets where the joined maintenance may hold some of a snapshot's outcomes,
+// but not all. There can't be any in the snapshot's own maintenance.
+fn split_buckets(snapshot: Snapshot, kept_from: Int, joined: Calendar) -> List<Int> {
+  own = Calendar.of(snapshot.maintenance)
+  split = snapshot.buckets.filter(bucket => {
+    bucket.number >= kept_from
+      and joined.adds_to(own, bucket.earliest, bucket.latest)
+      and not joined.covers(bucket.earliest, bucket.latest)
+  })
+
+  split.map(bucket => bucket.number)
+}
+
+// Each of these buckets once, earliest first.
+fn intervals_of(take numbers: List<Int>, objective: Objective) -> List<Interval> {
+  numbers.sort()
+  numbers.dedup()
+  numbers.map(number => Interval {
+    start: objective.start_of(number),
+    end: objective.start_of(number + 1),
+  })
+}

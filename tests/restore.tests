@@ -1,0 +1,206 @@
+import errorbudget { BadMaintenance, BadSnapshot, Interval, InvalidObjective, Objective, Rule }
+import ./helpers { between, feed, firing, page, restored, time, tracker_for, web }
+
+const guarded = Objective { ..web, max_pause: 24h }
+
+fn saved(source: Str, at: Duration, good: Int = 0, bad: Int = 0) -> List<u8> {
+  var tracker = tracker_for(guarded)
+  feed(edit tracker, at, good, bad)
+  tracker.snapshot(source)
+}
+
+fn healthy() -> List<u8> { saved("a", 10s, good: 9_900) }
+fn shaky() -> List<u8> { saved("b", 20s, good: 95, bad: 5) }
+fn broken() -> List<u8> { saved("c", 30s, bad: 200) }
+
+// The outcomes and the failures in the budget, when it's restored and asked at this time.
+fn counts(snapshots: [List<u8>], at: Duration) -> (Int, Int) {
+  budget = restored(guarded, snapshots, time(at)).budget(time(at))
+  (budget.outcomes, budget.failures)
+}
+
+fn refusal(
+  snapshots: [List<u8>],
+  at: Duration = 1m,
+  objective: Objective = guarded,
+) -> BadSnapshot? {
+  _ = restored(objective, snapshots, time(at)) catch BadSnapshot(reason) { return reason }
+  none
+}
+
+test "a restart keeps the budget, the maintenance, the trusted time and each bucket's times" {
+  var original = tracker_for(guarded)
+  original.add_maintenance(between(2h, 3h))
+  feed(edit original, 10s, good: 10_000)
+  feed(edit original, 20s, bad: 4)
+
+  var tracker = restored(guarded, [original.snapshot("a")], time(10m))
+  budget = tracker.budget(time(10m))
+  expect (budget.outcomes, budget.failures, budget.remaining_failures) == (10_004, 4, 6)
+  expect tracker.record(:bad, time(150m), time(150m)) == :in_maintenance
+  expect tracker.record(:good, time(25h + 21s), time(25h + 21s)) fails :clock_jumped
+  expect tracker.record(:good, time(25h + 20s), time(25h + 20s)) == :counted
+
+  var offer: Interval? = none
+  tracker.add_maintenance(between(15s, 30s)) catch :splits_bucket(wider) { offer = wider }
+  expect offer == between(0s, 1m)
+  expect tracker.add_maintenance(between(21s, 30s)) succeeds
+}
+
+test "one replica's share can fire a rule that the whole service doesn't" {
+  [alert] = restored(guarded, [shaky()], time(1m)).alerts(time(1m)) else panic("no alert")
+  expect (alert.rule, alert.long_burn, alert.short_burn) == (page, 50.0, 50.0)
+
+  both = restored(guarded, [healthy(), shaky()], time(1m))
+  budget = both.budget(time(1m))
+  expect (budget.outcomes, budget.failures, budget.remaining_failures) == (10_000, 5, 5)
+  expect firing(both, 1m).is_empty()
+}
+
+test "replicas add up in any order, or when some were joined already" {
+  (a, b, c) = (healthy(), shaky(), broken())
+  ab = restored(guarded, [a, b], time(1m)).snapshot("ab")
+  lists: List<List<List<u8>>> = [
+    [a, b, c],
+    [a, c, b],
+    [b, a, c],
+    [b, c, a],
+    [c, a, b],
+    [c, b, a],
+    [ab, c],
+    [c, ab],
+  ]
+
+  for snapshots in lists {
+    whole = restored(guarded, snapshots, time(1m))
+    budget = whole.budget(time(1m))
+    expect (budget.outcomes, budget.failures, budget.remaining_failures) == (10_200, 205, -195)
+    [alert] = whole.alerts(time(1m)) else panic("no alert")
+    expect alert.long_burn.to_fixed(2) == "20.10" and alert.short_burn.to_fixed(2) == "20.10"
+  }
+}
+
+test "no snapshots give a new tracker" {
+  expect counts([], 1m) == (0, 0)
+  expect restored(guarded, [], time(1m)).snapshot("a") == tracker_for(guarded).snapshot("a")
+}
+
+test "the objective that's given applies to the saved outcomes" {
+  strict = Objective { ..guarded, permitted: 0.0001, rules: [Rule { ..page, threshold: 4 }] }
+  tracker = restored(strict, [healthy(), shaky()], time(1m))
+  expect tracker.budget(time(1m)).remaining_failures == -4
+  expect tracker.forecast(time(1m)) == :overspent
+  [alert] = tracker.alerts(time(1m)) else panic("no alert")
+  expect alert.rule.name == "page" and (alert.long_burn, alert.short_burn) == (5.0, 5.0)
+}
+
+test "another bucket or period is refused" {
+  objective = each(Objective { ..guarded, bucket: 5m }, Objective { ..guarded, period: 28 * 24h })
+  expect refusal([healthy(), shaky()], 1m, objective) == :different_buckets("a")
+}
+
+test "an unsound objective comes first, then damage, and then a repeated name" {
+  twice: List<List<u8>> = [healthy(), shaky(), shaky(), healthy()]
+  objective = Objective { ..guarded, period: each(30, 28) * 24h }
+  expect refusal(twice, 1m, objective) == :duplicate_source("b")
+  expect refusal(twice + [[], []], 1m, objective) == :damaged(4)
+
+  unsound = Objective { ..objective, rules: [Rule { ..page, threshold: 0.5 }] }
+  expect restored(unsound, twice, time(1m)) fails InvalidObjective.threshold_too_low("page")
+  expect restored(unsound, [[]], time(1m)) fails InvalidObjective.threshold_too_low("page")
+}
+
+test "names are only the same if they're exactly the same" {
+  names: List<Text> = ["", " ", "a", "A", "a ", "a\u{0}", "\u{e9}", "e\u{301}", "a".repeat(70_000)]
+  snapshots = names.map(name => saved(name, 0s, bad: 1))
+  expect counts(snapshots, 1m) == (9, 9)
+  for place, name in names {
+    expect refusal(snapshots + [snapshots[place]]) == :duplicate_source(name)
+  }
+}
+
+test "one replica's maintenance takes back another's outcomes, unless it splits a bucket" {
+  var a = tracker_for(guarded), b = tracker_for(guarded)
+  a.add_maintenance(between(10m, 20m + 30s))
+  feed(edit a, 5m, good: 1_000)
+  feed(edit b, 15m, bad: 7)
+  feed(edit b, 20m + 40s, bad: 2)
+  expect counts([a.snapshot("a"), b.snapshot("b")], 30m) == (1_002, 2)
+  expect counts([a.snapshot("a"), b.snapshot("b"), saved("c", 20m + 10s, bad: 1)], 30m)
+    == (1_002, 2)
+
+  feed(edit b, 20m + 10s, bad: 1)
+  expect refusal([a.snapshot("a"), b.snapshot("b")], 30m) == :splits_bucket([between(20m, 21m)])
+  a.add_maintenance(between(20m, 21m))
+  expect counts([a.snapshot("a"), b.snapshot("b")], 30m) == (1_000, 0)
+}
+
+fn around_maintenance(source: Str, is_declared: Bool) -> List<u8> {
+  var tracker = tracker_for(guarded)
+  if is_declared { tracker.add_maintenance(between(20s, 40s)) }
+  feed(edit tracker, 10s, good: 1)
+  feed(edit tracker, 50s, bad: 1)
+  tracker.snapshot(source)
+}
+
+test "maintenance among a bucket's outcomes splits it only for a replica that didn't know of it" {
+  a = around_maintenance("a", is_declared: true)
+  expect counts([a, around_maintenance("b", is_declared: true)], 1m) == (4, 2)
+  expect refusal([a, around_maintenance("b", is_declared: false)])
+    == :splits_bucket([between(0s, 1m)])
+}
+
+test "what one replica forgot is forgotten for all, and the latest trusted time applies" {
+  var retired = tracker_for(guarded)
+  feed(edit retired, 0s, bad: 3)
+  feed(edit retired, 12h, bad: 2)
+  later = 30 * 24h + 6h
+  var tracker = restored(guarded, [retired.snapshot("a"), saved("b", later, good: 1)], time(later))
+
+  budget = tracker.budget(time(later))
+  expect (budget.outcomes, budget.failures, budget.since) == (3, 2, time(6h))
+  earlier = tracker.budget(time(12h))
+  expect (earlier.outcomes, earlier.failures, earlier.since) == (2, 2, time(6h))
+  expect tracker.record(:good, time(later + 24h), time(later + 24h)) == :counted
+}
+
+test "a long shutdown still has to be confirmed" {
+  var tracker = restored(guarded, [shaky()], time(48h))
+  expect tracker.record(:good, time(48h), time(48h)) fails :clock_jumped
+  tracker.confirm_time(time(48h))
+  expect tracker.record(:good, time(48h), time(48h)) == :counted
+}
+
+test "a snapshot with a byte changed, cut short or added to is damaged" {
+  (a, b) = (healthy(), shaky())
+  for at in 0..a.size {
+    expect refusal([b, copy a[..at]]) == :damaged(1)
+    for flipped in 1..=255 {
+      var changed = copy a
+      changed[at] ^= u8(flipped)
+      expect refusal([b, changed]) == :damaged(1)
+    }
+  }
+
+  for at in 0..=a.size {
+    for byte in 0..=255 {
+      var longer = copy a
+      longer.insert(at, u8(byte))
+      expect refusal([b, longer]) == :damaged(1)
+    }
+  }
+}
+
+test "counts that could overflow are refused, and the largest that's accepted can still record" {
+  var tracker = tracker_for(guarded)
+  feed(edit tracker, 0s, bad: 1)
+  for _ in 0..62 {
+    tracker = restored(guarded, [tracker.snapshot("a"), tracker.snapshot("b")], time(1m))
+  }
+
+  expect refusal([tracker.snapshot("a"), tracker.snapshot("b")]) == :damaged(1)
+  expect refusal([tracker.snapshot("a"), saved("b", 1m, good: 1)]) == :damaged(1)
+  feed(edit tracker, 0s, good: 1)
+  expect tracker.budget(time(1m)).outcomes == (1 << 62) + 1
+  expect firing(tracker, 1m) == ["page"] and tracker.forecast(time(1m)) == :overspent
+}
