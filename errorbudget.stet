@@ -138,11 +138,11 @@ pub fn Tracker.restore(
   take objective: Objective,
   take judge: fn(Outcome) -> Verdict,
   snapshots: [List<u8>],
-  _now: Moment,
+  now: Moment,
 ) -> Tracker<Outcome> fails InvalidObjective | BadSnapshot {
   objective.check()
   saved = restore.decode_all(snapshots)
-  restore.check(saved, objective)
+  restore.check(saved, objective, now)
   restore.Joined { history, maintenance, trusted_time } = restore.join(saved, objective)
   Tracker { objective, judge, history, maintenance, trusted_time }
 }

@@ -9,6 +9,7 @@ pub type BadSnapshot =
   | damaged(Int)  // Its place in the list, from 0.
   | duplicate_source(Text)
   | different_buckets(Text)
+  | from_future(Text)
   | splits_bucket(List<Interval>)  // Every split bucket, earliest first.
 
 pub BadSnapshot is Shown {
@@ -18,6 +19,7 @@ pub BadSnapshot is Shown {
       :duplicate_source(name) => "source {name} has more than one snapshot in the list"
       :different_buckets(name) =>
         "source {name} has a bucket or a period that isn't the objective's"
+      :from_future(name) => "source {name} has had a clock that's more than max_pause after now"
       :splits_bucket(buckets) => {
         spans = buckets.map(bucket => "{bucket.start} to {bucket.end}").join(", ")
         "one source's maintenance covers part of another's bucket: declare {spans} on any of them"
@@ -43,7 +45,7 @@ pub fn decode_all(encoded: [List<u8>]) -> List<Snapshot> fails BadSnapshot {
 }
 
 // Looks for each kind of fault in every snapshot, before the next kind.
-pub fn check(snapshots: [Snapshot], objective: Objective) fails BadSnapshot {
+pub fn check(snapshots: [Snapshot], objective: Objective, now: Moment) fails BadSnapshot {
   var sources = Set<Text>()
   for snapshot in snapshots {
     if sources.has(snapshot.source) { fail :duplicate_source(snapshot.source) }
@@ -55,6 +57,17 @@ pub fn check(snapshots: [Snapshot], objective: Objective) fails BadSnapshot {
       fail :different_buckets(snapshot.source)
     }
   }
+
+  max_pause = objective.max_pause else return
+  for snapshot in snapshots {
+    if is_after(snapshot, now + max_pause) { fail :from_future(snapshot.source) }
+  }
+}
+
+// The trusted time alone wouldn't show it, since `confirm_time` can set that back.
+fn is_after(snapshot: Snapshot, time: Moment) -> Bool {
+  (snapshot.trusted_time is some(trusted) and trusted > time)
+    or snapshot.buckets.any(bucket => bucket.latest > time)
 }
 
 pub data Joined { history: History, maintenance: Calendar, trusted_time: Moment? }

@@ -204,3 +204,33 @@ test "counts that could overflow are refused, and the largest that's accepted ca
   expect tracker.budget(time(1m)).outcomes == (1 << 62) + 1
   expect firing(tracker, 1m) == ["page"] and tracker.forecast(time(1m)) == :overspent
 }
+
+test "a snapshot from more than max_pause after now is refused" {
+  snapshots: List<List<u8>> = [saved("a", 0s, bad: 5), saved("b", 365 * 24h, good: 1)]
+  expect refusal(snapshots, 1m) == :from_future("b")
+  expect refusal(snapshots, 364 * 24h - 1us) == :from_future("b")
+
+  (objective, now) = each((guarded, 364 * 24h), (web, 1m))
+  budget = restored(objective, snapshots, time(now)).budget(time(365 * 24h))
+  expect (budget.outcomes, budget.failures) == (1, 0)
+}
+
+test "a trusted time or an outcome is enough to be from the future, maintenance or not" {
+  var tracker = tracker_for(guarded)
+  tracker.add_maintenance(between(0s, 47h))
+  tracker.confirm_time(time(48h))
+  expect refusal([tracker.snapshot("a")]) == :from_future("a")
+
+  feed(edit tracker, 48h, good: 1)
+  tracker.confirm_time(time(0s))
+  expect refusal([tracker.snapshot("a")]) == :from_future("a")
+}
+
+test "being from the future comes after different buckets, and before a split one" {
+  ahead: List<List<u8>> = [saved("y", 48h, good: 1), saved("z", 72h, good: 1)]
+  coarse = tracker_for(Objective { ..guarded, bucket: 5m }).snapshot("c")
+  expect refusal(ahead + [coarse]) == :different_buckets("c")
+
+  split: List<List<u8>> = [around_maintenance("a", true), around_maintenance("b", false)]
+  expect refusal(split + ahead) == :from_future("y")
+}
