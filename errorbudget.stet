@@ -143,7 +143,7 @@ pub fn Tracker.restore(
   objective.check()
   saved = restore.decode_all(snapshots)
   restore.check(saved, objective, now)
-  restore.Joined { history, maintenance, trusted_time } = restore.join(saved, objective)
+  restore.Joined { history, maintenance, trusted_time } = restore.join(saved, objective, now)
   Tracker { objective, judge, history, maintenance, trusted_time }
 }
 

@@ -72,7 +72,7 @@ fn is_after(snapshot: Snapshot, time: Moment) -> Bool {
 
 pub data Joined { history: History, maintenance: Calendar, trusted_time: Moment? }
 
-pub fn join(snapshots: [Snapshot], objective: Objective) -> Joined fails BadSnapshot {
+pub fn join(snapshots: [Snapshot], objective: Objective, now: Moment) -> Joined fails BadSnapshot {
   require objective.bucket > 0s
 
   kept_from = snapshots.map(snapshot => snapshot.kept_from).max() else Int.min_value()
@@ -80,15 +80,28 @@ pub fn join(snapshots: [Snapshot], objective: Objective) -> Joined fails BadSnap
   split = snapshots.flat_map(snapshot => split_buckets(snapshot, kept_from, maintenance))
   if not split.is_empty() { fail :splits_bucket(intervals_of(split, objective)) }
 
-  kept = snapshots.flat_map(snapshot => snapshot.buckets.filter(bucket => {
-    bucket.number >= kept_from and not maintenance.covers(bucket.earliest, bucket.latest)
-  }))
+  var buckets = snapshots.flat_map(snapshot => snapshot.buckets)
+  buckets.retain(bucket => not maintenance.covers(bucket.earliest, bucket.latest))
+  if objective.max_pause is some(max_pause) {
+    check_forgotten(snapshots, buckets, objective.period_start(now + max_pause))
+  }
 
+  buckets.retain(bucket => bucket.number >= kept_from)
   maintenance.forget_before(objective.start_of(kept_from))
   Joined {
-    history: History.of(kept_from, kept),
+    history: History.of(kept_from, buckets),
     maintenance,
     trusted_time: snapshots.filter_map(snapshot => snapshot.trusted_time).max(),
+  }
+}
+
+// What a replica forgot may be the only sign left of its wrong clock. It mustn't cost the others a
+// bucket from `safe_from` on.
+fn check_forgotten(snapshots: [Snapshot], buckets: [Bucket], safe_from: Int) fails BadSnapshot {
+  numbers = buckets.map(bucket => bucket.number)
+  oldest = numbers.filter(number => number >= safe_from).min() else return
+  for snapshot in snapshots {
+    if snapshot.kept_from > oldest { fail :from_future(snapshot.source) }
   }
 }
 

@@ -234,3 +234,22 @@ test "being from the future comes after different buckets, and before a split on
   split: List<List<u8>> = [around_maintenance("a", true), around_maintenance("b", false)]
   expect refusal(split + ahead) == :from_future("y")
 }
+
+// Its clock jumped for one late report, and was then put right.
+fn after_wrong_clock(source: Str, wrong: Duration) -> List<u8> {
+  var tracker = tracker_for(guarded)
+  tracker.record(:good, at: time(0s), now: time(wrong))
+  tracker.confirm_time(time(0s))
+  tracker.snapshot(source)
+}
+
+test "a wrong clock that was put right can't erase another replica's history" {
+  old_failures = saved("a", -29 * 24h, bad: 5)
+  jumped = after_wrong_clock("b", each(24h + 1m, 20 * 24h))
+  expect refusal([old_failures, jumped], 0s) == :from_future("b")
+
+  // It's accepted if nobody loses more than a real pause of max_pause would cost.
+  expect counts([jumped], 0s) == (1, 0)
+  expect counts([old_failures, after_wrong_clock("b", 24h)], 0s) == (6, 5)
+  expect counts([saved("a", -29 * 24h - 1us, bad: 5), jumped], 0s) == (1, 0)
+}
