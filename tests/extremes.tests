@@ -1,5 +1,5 @@
 import errorbudget { Interval, Objective, Rule, Verdict }
-import ./helpers { tracker_for }
+import ./helpers { restored, tracker_for }
 
 // The first moment, the last, or one in between, give or take a little.
 data Time { part: Part, micros: Nudge }
@@ -49,6 +49,12 @@ test "nothing panics at the ends of time, with tiny or huge buckets" (
       expect tracker.alerts(now.moment())
         .all(alert => alert.long_burn > 1.0 and alert.short_burn > 1.0)
     }
+
+    last = Time { part: 2, micros: 0 }.moment()
+    snapshot = tracker.snapshot("a")
+    expect restored(tracker.objective, [snapshot], last).snapshot("a") == snapshot
+    twice = restored(tracker.objective, [snapshot, tracker.snapshot("b")], last)
+    expect twice.budget(now.moment()).outcomes == 2 * tracker.budget(now.moment()).outcomes
   }
 }
 

@@ -1,9 +1,11 @@
 // Compares a Tracker with a model that keeps every outcome and every interval, and works each
 // answer out afresh. Times are a few microseconds apart, so that they often tie and land on
 // boundaries.
-import errorbudget { Burn, Forecast, Interval, Objective, Rate, Rule, Tracker, Verdict }
+import errorbudget {
+  BadSnapshot, Burn, Forecast, Interval, Objective, Rate, Rule, Tracker, Verdict,
+}
 import random
-import ./helpers { tracker_for }
+import ./helpers { restored, tracker_for }
 
 const one_in_four = Objective {
   permitted: 0.25,
@@ -76,8 +78,8 @@ fn Model.declare(edit self, start: Int, end: Int) {
 }
 
 // A stretch of maintenance is forgotten once all of it has left the period.
-fn Model.forget(edit self) {
-  @forgotten_before = @since()
+fn Model.forget_before(edit self, since: Int) {
+  @forgotten_before = since
   var first = @forgotten_before
   while @remembered.has(first) and @remembered.has(first - 1) { first -= 1 }
   @remembered.retain(time => time >= first)
@@ -183,7 +185,7 @@ fn report(edit tracker: Tracker<Verdict>, edit model: Model, at: Int, verdict: V
     expect tracker.record(verdict, moment(at), now) == :ignored
   } else {
     expect tracker.record(verdict, moment(at), now) == :counted
-    model.forget()
+    model.forget_before(model.since())
     if not (model.trusted is some(trusted) and trusted > model.now) { model.trusted = model.now }
     model.outcomes.push(Outcome { at, is_failure: verdict == :bad })
   }
@@ -251,6 +253,10 @@ fn compare_answers(tracker: Tracker<Verdict>, model: Model) {
 
 fn compare(objective: Objective, steps: [Step]) {
   var tracker = tracker_for(objective), model = Model { objective }
+  play(edit tracker, edit model, steps)
+}
+
+fn play(edit tracker: Tracker<Verdict>, edit model: Model, steps: [Step]) {
   for step in steps {
     match step {
       :report(offset, verdict) => report(edit tracker, edit model, model.now + offset, verdict)
@@ -340,4 +346,124 @@ test "a tracker agrees with the model on long, busy runs with a clock that's som
   var rng = random.new(each(0..150))
   objective = with_max_pause(random_objective(edit rng), edit rng)
   compare(objective, with_clock_trouble(busy_steps(edit rng, percent_bad: 20), edit rng))
+}
+
+test "a tracker that keeps restarting agrees with a model that never does" {
+  set_time_limit(120s)
+  var rng = random.new(each(0..60))
+  objective = with_max_pause(random_objective(edit rng), edit rng)
+  var tracker = tracker_for(objective), model = Model { objective }
+  for step in with_clock_trouble(busy_steps(edit rng, percent_bad: 20), edit rng) {
+    play(edit tracker, edit model, [step])
+    snapshot = tracker.snapshot("a")
+    tracker = restored(objective, [snapshot], moment(10_000))
+    expect tracker.snapshot("a") == snapshot
+  }
+}
+
+// The outcomes that it still counts, whatever the time is.
+fn Model.held(self) -> List<Outcome> { @counted(@forgotten_before, 1_000_000) }
+
+fn whole_service(objective: Objective, replicas: [Model], now: Int) -> Model {
+  var whole = Model { objective, now }
+  for replica in replicas {
+    whole.outcomes.extend(replica.outcomes)
+    whole.maintenance.extend(replica.maintenance)
+    whole.remembered.add_all(replica.remembered)
+    whole.forgotten_before = max(whole.forgotten_before, replica.forgotten_before)
+    if replica.trusted is some(time) { whole.trusted = max(whole.trusted else time, time) }
+  }
+
+  whole.forget_before(whole.forgotten_before)
+  whole
+}
+
+fn Model.splits(self, replica: Model, start: Int) -> Bool {
+  times = replica.counted(start, start + @bucket()).map(outcome => outcome.at)
+  first = times.min() else return false
+  last = times.max() else return false
+  var is_covered = true, is_touched = false
+  for time in first..=last {
+    is_covered = is_covered and @is_maintenance(time)
+    is_touched = is_touched or (@is_maintenance(time) and not replica.is_maintenance(time))
+  }
+
+  is_touched and not is_covered
+}
+
+// Each replica's name is its place in the list.
+fn Model.refusal(self, replicas: [Model]) -> BadSnapshot? {
+  limit = @objective.max_pause.map(pause => @now + pause.micros()) else 1_000_000
+  for place, replica in replicas {
+    if (replica.trusted else limit) > limit or replica.held().any(outcome => outcome.at > limit) {
+      return :from_future("{place}")
+    }
+  }
+
+  held = replicas.flat_map(replica => replica.held())
+  var split = List<Interval>()
+  for start in held.map(outcome => @rounded(outcome.at)).sorted() {
+    if start >= @forgotten_before and replicas.any(replica => @splits(replica, start)) {
+      _ = split.push_unique(Interval { start: moment(start), end: moment(start + @bucket()) })
+    }
+  }
+
+  if not split.is_empty() { return :splits_bucket(split) }
+
+  safe = held.filter(one => one.at >= @rounded(limit) - @period() and not @is_maintenance(one.at))
+  eraser = try replicas.find_where(replica => safe.any(one => one.at < replica.forgotten_before))
+  :from_future("{eraser}")
+}
+
+// Restores the trackers together, takes any offer, and goes on with the tracker that results.
+fn compare_restore(
+  edit trackers: [Tracker<Verdict>],
+  edit replicas: [Model],
+  objective: Objective,
+  now: Int,
+  edit rng: random.Rng,
+) {
+  for has_taken_offer in [false, true] {
+    var model = whole_service(objective, replicas, now)
+    snapshots = List.filled_by(trackers.size, place => trackers[place].snapshot("{place}"))
+    var whole = restored(objective, snapshots, moment(now)) catch BadSnapshot(reason) {
+      expect reason == model.refusal(replicas)
+      :splits_bucket(offers) = reason else return
+      expect not has_taken_offer
+      chosen = rng.below(trackers.size)
+      for offer in offers {
+        trackers[chosen].add_maintenance(offer)
+        replicas[chosen].declare(offer.start.micros(), offer.end.micros())
+      }
+
+      continue
+    }
+
+    expect model.refusal(replicas) is none
+    var shuffled = copy snapshots
+    rng.shuffle(edit shuffled)
+    expect restored(objective, shuffled, moment(now + 500)).snapshot("") == whole.snapshot("")
+
+    compare_answers(whole, model)
+    play(edit whole, edit model, busy_steps(edit rng, percent_bad: 20).first_items(30))
+    return
+  }
+}
+
+test "replicas that are restored together agree with a model of the whole service" {
+  set_time_limit(120s)
+  var rng = random.new(each(0..600))
+  plain = random_objective(edit rng)
+  var trackers = List<Tracker<Verdict>>(), replicas = List<Model>()
+  for _ in 0..1 + rng.below(4) {
+    var tracker = tracker_for(plain), model = Model { objective: plain }
+    var steps = busy_steps(edit rng, percent_bad: 20)
+    if rng.below(4) == 0 { steps = with_clock_trouble(steps, edit rng) }
+    play(edit tracker, edit model, steps.first_items(rng.below(100)))
+    trackers.push(tracker)
+    replicas.push(model)
+  }
+
+  objective = if rng.below(3) == 0 { plain } else { with_max_pause(plain, edit rng) }
+  compare_restore(edit trackers, edit replicas, objective, rng.below(40) - 25, edit rng)
 }
