@@ -46,10 +46,23 @@ pub fn Calendar.new() -> Calendar {
 
 // The intervals may overlap, and come in any order.
 pub fn Calendar.of(intervals: [Interval]) -> Calendar {
+  proved require every interval in intervals { interval.start < interval.end }
+
+  claim every time: Moment {
+    result.lists(time) == any interval in intervals { interval.start <= time < interval.end }
+  }
+
   // In this order, each is added at the end, so no others have to move.
   in_order = intervals.sorted_by(interval => interval.start)
   var calendar = Calendar.new()
-  for interval in in_order { calendar.add(interval) }
+  for index, interval in in_order {
+    invariant every time: Moment {
+      calendar.lists(time) == any added in in_order[..index] { added.start <= time < added.end }
+    }
+
+    calendar.add(interval)
+  }
+
   calendar
 }
 
@@ -94,6 +107,12 @@ pub fn Calendar.covers(self, first: Moment, last: Moment) -> Bool {
 
 // Whether it has any time from `first` through `last` that `other` lacks.
 pub fn Calendar.adds_to(self, other: Calendar, first: Moment, last: Moment) -> Bool {
+  claim if not result {
+    every time: Moment {
+      time < first or time > last or not @lists(time) or other.lists(time)
+    }
+  }
+
   for known in @intervals[@ended_by(first)..] {
     if known.start > last { break }
     if not other.covers(max(known.start, first), min(known.end - 1us, last)) { return true }

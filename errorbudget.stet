@@ -143,8 +143,15 @@ pub fn Tracker.restore(
   objective.check()
   saved = restore.decode_all(snapshots)
   restore.check(saved, objective, now)
-  restore.Joined { history, maintenance, trusted_time } = restore.join(saved, objective, now)
-  Tracker { objective, judge, history, maintenance, trusted_time }
+  joined = restore.join(saved, objective, now)
+  proof history.size_is_limited(joined.history, objective.period / objective.bucket)
+  Tracker {
+    objective,
+    judge,
+    history: joined.history,
+    maintenance: joined.maintenance,
+    trusted_time: joined.trusted_time,
+  }
 }
 
 // Judges an outcome that happened at `at`, and counts it there, however late it's reported.

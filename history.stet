@@ -12,13 +12,10 @@ pub fn Bucket.is_within(self, interval: Interval) -> Bool {
   interval.has(@earliest) and interval.has(@latest)
 }
 
-fn Bucket.plus(self, other: Bucket) -> Bucket {
-  Bucket {
-    number: @number,
-    tally: @tally.plus(other.tally),
-    earliest: min(@earliest, other.earliest),
-    latest: max(@latest, other.latest),
-  }
+fn Bucket.add(edit self, other: Bucket) {
+  @tally = @tally.plus(other.tally)
+  @earliest = min(@earliest, other.earliest)
+  @latest = max(@latest, other.latest)
 }
 
 // Whether some outcomes could have filled it.
@@ -55,17 +52,37 @@ pub fn History.new() -> History {
 
 // Adds up saved buckets, several of which may have the same number.
 pub fn History.of(kept_from: Int, saved: [Bucket]) -> History {
+  proved require every bucket in saved { bucket.is_possible() and bucket.number >= kept_from }
+
+  claim result.kept_from == kept_from
+  claim result.comes_from(saved)
+  claim every last: Int {
+    if every bucket in saved { bucket.number <= last } { result.ends_by(last) }
+  }
+
   var history = History { kept_from }
-  for bucket in saved { history.add_saved(bucket) }
+  for bucket in saved {
+    invariant history.kept_from == kept_from
+    invariant history.comes_from(saved)
+
+    history.add_saved(bucket)
+  }
+
   history
 }
 
 fn History.add_saved(edit self, saved: Bucket) {
+  proved require saved.is_possible() and saved.number >= @kept_from
+
+  claim @kept_from == old @kept_from and @entries == old @entries + saved.stand_ins()
+
   if edit @buckets.get(saved.number) is some(bucket) {
-    bucket = bucket.plus(saved)
+    bucket.add(saved)
   } else {
     _ = @buckets.put(saved.number, saved)
   }
+
+  @entries = proof_only(@entries + saved.stand_ins())
 }
 
 pub fn History.add(edit self, number: BucketNumber, at: Moment, is_failure: Bool) {
@@ -93,7 +110,7 @@ pub fn History.add(edit self, number: BucketNumber, at: Moment, is_failure: Bool
 
   one = Bucket { number, tally: Tally.of_one(is_failure), earliest: at, latest: at }
   if edit @buckets.get(number) is some(bucket) {
-    bucket = bucket.plus(one)
+    bucket.add(one)
   } else {
     _ = @buckets.put(number, one)
   }
@@ -203,6 +220,39 @@ pub spec fn Bucket.sums_up(self, entries: [Entry]) -> Bool {
     and (any entry in entries { entry.number == @number and entry.at == @latest })
 }
 
+// A snapshot doesn't list its outcomes, so these take their place. No call can tell the difference.
+pub spec fn Bucket.stand_ins(self) -> [Entry] {
+  opaque
+
+  claim result.size == @tally.outcomes
+  claim result.count(entry => entry.is_failure) == @tally.failures
+  claim every entry in result {
+    entry.number == @number and (entry.at == @earliest or entry.at == @latest)
+  }
+
+  claim if @is_possible() {
+    result[0].at == @earliest and result[result.size - 1].at == @latest
+  }
+
+  claim if @is_possible() { @sums_up(result) }
+
+  proof count_below(@tally.outcomes, @tally.failures)
+
+  range_list(0, @tally.outcomes).map(index => Entry {
+    number: @number,
+    at: if index == 0 { @earliest } else { @latest },
+    is_failure: index < @tally.failures,
+  })
+}
+
+pub spec fn History.comes_from(self, saved: [Bucket]) -> Bool {
+  every entry in @entries {
+    any bucket in saved {
+      entry.number == bucket.number and (entry.at == bucket.earliest or entry.at == bucket.latest)
+    }
+  }
+}
+
 // Whether each outcome is in the bucket of its own time, and none is in maintenance.
 pub spec fn History.follows(self, objective: Objective, maintenance: Calendar) -> Bool {
   objective.bucket > 0s and every entry in @entries {
@@ -244,6 +294,14 @@ pub spec fn History.first_from(self, from: Int) -> Int? {
 
 pub spec fn History.ends_by(self, last: Int) -> Bool {
   every held in @buckets.entries() { held.key <= last }
+}
+
+proof fn count_below(size: Int, limit: Int) {
+  require size >= 0, limit >= 0
+
+  claim range_list(0, size).count(index => index < limit) == min(size, limit)
+
+  if size > 0 { count_below(size - 1, limit) }
 }
 
 pub proof fn size_is_limited(history: History, span: Int) {

@@ -1,7 +1,7 @@
 // Joins snapshots into the state of one tracker, or says why it can't.
 import ./calendar { Calendar, Interval }
 import ./history { Bucket, History }
-import ./objective { Objective }
+import ./objective { BucketNumber, Objective }
 import ./snapshot { Snapshot }
 
 // Why snapshots were refused. A Text is the source name of the first that's at fault.
@@ -33,6 +33,10 @@ pub BadSnapshot is Shown {
 const most_outcomes = 1 << 62
 
 pub fn decode_all(encoded: [List<u8>]) -> List<Snapshot> fails BadSnapshot {
+  claim if succeeds {
+    every snapshot in result { snapshot.is_valid() }
+  }
+
   var snapshots = List<Snapshot>(), outcomes: i128 = 0
   for place, one in encoded {
     snapshot = Snapshot.decode(one) else fail :damaged(place)
@@ -46,6 +50,12 @@ pub fn decode_all(encoded: [List<u8>]) -> List<Snapshot> fails BadSnapshot {
 
 // Looks for each kind of fault in every snapshot, before the next kind.
 pub fn check(snapshots: [Snapshot], objective: Objective, now: Moment) fails BadSnapshot {
+  claim if succeeds {
+    every snapshot in snapshots {
+      snapshot.bucket == objective.bucket and snapshot.period == objective.period
+    }
+  }
+
   var sources = Set<Text>()
   for snapshot in snapshots {
     if sources.has(snapshot.source) { fail :duplicate_source(snapshot.source) }
@@ -74,11 +84,32 @@ pub data Joined { history: History, maintenance: Calendar, trusted_time: Moment?
 
 pub fn join(snapshots: [Snapshot], objective: Objective, now: Moment) -> Joined fails BadSnapshot {
   require objective.bucket > 0s
+  proved require every snapshot in snapshots {
+    snapshot.is_valid()
+      and snapshot.bucket == objective.bucket
+      and snapshot.period == objective.period
+  }
+
+  claim if succeeds {
+    result.history.follows(objective, result.maintenance)
+      and result.history.ends_by(result.history.kept_from + objective.period / objective.bucket)
+      and result.maintenance.ends_after(objective.start_of(result.history.kept_from))
+  }
 
   kept_from = snapshots.map(snapshot => snapshot.kept_from).max() else Int.min_value()
   var maintenance = Calendar.of(snapshots.flat_map(snapshot => snapshot.maintenance))
   split = snapshots.flat_map(snapshot => split_buckets(snapshot, kept_from, maintenance))
   if not split.is_empty() { fail :splits_bucket(intervals_of(split, objective)) }
+
+  prove every snapshot in snapshots { snapshot.kept_from <= kept_from }
+  prove every snapshot in snapshots { is_unsplit(snapshot, kept_from, maintenance) }
+  prove every snapshot in snapshots {
+    every bucket in snapshot.buckets {
+      bucket.number < kept_from
+        or maintenance.covers(bucket.earliest, bucket.latest)
+        or belongs(bucket, objective, kept_from, maintenance)
+    }
+  }
 
   var buckets = snapshots.flat_map(snapshot => snapshot.buckets)
   buckets.retain(bucket => not maintenance.covers(bucket.earliest, bucket.latest))
@@ -87,7 +118,9 @@ pub fn join(snapshots: [Snapshot], objective: Objective, now: Moment) -> Joined 
   }
 
   buckets.retain(bucket => bucket.number >= kept_from)
+  prove every bucket in buckets { belongs(bucket, objective, kept_from, maintenance) }
   maintenance.forget_before(objective.start_of(kept_from))
+  prove every bucket in buckets { belongs(bucket, objective, kept_from, maintenance) }
   Joined {
     history: History.of(kept_from, buckets),
     maintenance,
@@ -107,7 +140,11 @@ fn check_forgotten(snapshots: [Snapshot], buckets: [Bucket], safe_from: Int) fai
 
 // The numbers of the buckets where the joined maintenance may hold some of a snapshot's outcomes,
 // but not all. There can't be any in the snapshot's own maintenance.
-fn split_buckets(snapshot: Snapshot, kept_from: Int, joined: Calendar) -> List<Int> {
+fn split_buckets(snapshot: Snapshot, kept_from: Int, joined: Calendar) -> List<BucketNumber> {
+  proved require snapshot.is_valid()
+
+  claim if result.is_empty() { is_unsplit(snapshot, kept_from, joined) }
+
   own = Calendar.of(snapshot.maintenance)
   split = snapshot.buckets.filter(bucket => {
     bucket.number >= kept_from
@@ -119,11 +156,41 @@ fn split_buckets(snapshot: Snapshot, kept_from: Int, joined: Calendar) -> List<I
 }
 
 // Each of these buckets once, earliest first.
-fn intervals_of(take numbers: List<Int>, objective: Objective) -> List<Interval> {
+fn intervals_of(take numbers: List<BucketNumber>, objective: Objective) -> List<Interval> {
   numbers.sort()
   numbers.dedup()
   numbers.map(number => Interval {
     start: objective.start_of(number),
     end: objective.start_of(number + 1),
   })
+}
+
+// Whether the joined maintenance covers all of each bucket that's kept, or nothing new in it.
+pub spec fn is_unsplit(snapshot: Snapshot, kept_from: Int, joined: Calendar) -> Bool {
+  every bucket in snapshot.buckets {
+    bucket.number < kept_from
+      or joined.covers(bucket.earliest, bucket.latest)
+      or every time: Moment {
+        time < bucket.earliest
+          or time > bucket.latest
+          or not joined.lists(time)
+          or snapshot.lists(time)
+      }
+  }
+}
+
+// Whether a tracker with this objective and maintenance may hold the bucket.
+spec fn belongs(
+  bucket: Bucket,
+  objective: Objective,
+  kept_from: Int,
+  maintenance: Calendar,
+) -> Bool {
+  objective.bucket > 0s
+    and bucket.is_possible()
+    and kept_from <= bucket.number <= kept_from + objective.period / objective.bucket
+    and objective.bucket_at(bucket.earliest) == bucket.number
+    and objective.bucket_at(bucket.latest) == bucket.number
+    and not maintenance.lists(bucket.earliest)
+    and not maintenance.lists(bucket.latest)
 }

@@ -27,6 +27,8 @@ pub fn Snapshot.encode(self) -> List<u8> {
 
 // It's none if the bytes are damaged.
 pub fn Snapshot.decode(encoded: [u8]) -> Snapshot? {
+  claim if result is some(snapshot) { snapshot.is_valid() }
+
   body = encoded[..try Size.of(encoded.size - checksum_size)]
   if encoded.le64(body.size) != crc.crc64(0, body) { return none }
   snapshot = try bytes.try_decode<Snapshot>(body)
@@ -35,14 +37,38 @@ pub fn Snapshot.decode(encoded: [u8]) -> Snapshot? {
 
 // Anyone can work out a checksum, so this tests all that a tracker relies on.
 fn Snapshot.is_possible(self) -> Bool {
+  claim result == @is_valid()
+
   if @bucket <= 0s or @maintenance.any(known => known.end <= known.start) { return false }
   maintenance = Calendar.of(@maintenance)
   @buckets.all(held => {
-    held.number - @period / @bucket <= @kept_from <= held.number
-      and held.earliest.micros().floor_div(@bucket.micros()) == held.number
-      and held.latest.micros().floor_div(@bucket.micros()) == held.number
+    @has_room_for(held)
       and held.is_possible()
       and not maintenance.has(held.earliest)
       and not maintenance.has(held.latest)
   })
+}
+
+// Whether a bucket is in the period, and its times are its own.
+fn Snapshot.has_room_for(self, held: Bucket) -> Bool {
+  require @bucket > 0s
+
+  held.number - @period / @bucket <= @kept_from <= held.number
+    and held.earliest.micros().floor_div(@bucket.micros()) == held.number
+    and held.latest.micros().floor_div(@bucket.micros()) == held.number
+}
+
+pub spec fn Snapshot.is_valid(self) -> Bool {
+  @bucket > 0s
+    and (every known in @maintenance { known.start < known.end })
+    and every held in @buckets {
+      @has_room_for(held)
+        and held.is_possible()
+        and not @lists(held.earliest)
+        and not @lists(held.latest)
+    }
+}
+
+pub spec fn Snapshot.lists(self, time: Moment) -> Bool {
+  any known in @maintenance { known.start <= time < known.end }
 }
