@@ -120,6 +120,14 @@ pub fn Tracker.new(
 // All that the tracker has counted and been told, as bytes to store or send. `source` names whose
 // outcomes they are.
 pub fn Tracker.snapshot(self, source: Str) -> List<u8> {
+  claim @saved_as(source).is_written_as(result)
+
+  @saved_as(source).encode()
+}
+
+internal fn Tracker.saved_as(self, source: Str) -> Snapshot {
+  claim result.is_valid()
+
   Snapshot {
     source,
     bucket: @objective.bucket,
@@ -128,7 +136,7 @@ pub fn Tracker.snapshot(self, source: Str) -> List<u8> {
     trusted_time: @trusted_time,
     maintenance: @maintenance.intervals,
     buckets: @history.buckets.values(),
-  }.encode()
+  }
 }
 
 // A tracker with the outcomes and the maintenance of all these snapshots. One snapshot is a

@@ -56,14 +56,18 @@ pub fn History.of(kept_from: Int, saved: [Bucket]) -> History {
 
   claim result.kept_from == kept_from
   claim result.comes_from(saved)
+  claim every part: Part { result.count(part) == saved.sum(bucket => part.of(bucket)) }
   claim every last: Int {
     if every bucket in saved { bucket.number <= last } { result.ends_by(last) }
   }
 
   var history = History { kept_from }
-  for bucket in saved {
+  for index, bucket in saved {
     invariant history.kept_from == kept_from
     invariant history.comes_from(saved)
+    invariant every part: Part {
+      history.count(part) == saved[..index].sum(one => part.of(one))
+    }
 
     history.add_saved(bucket)
   }
@@ -75,6 +79,7 @@ fn History.add_saved(edit self, saved: Bucket) {
   proved require saved.is_possible() and saved.number >= @kept_from
 
   claim @kept_from == old @kept_from and @entries == old @entries + saved.stand_ins()
+  claim every part: Part { @count(part) == (old self).count(part) + part.of(saved) }
 
   if edit @buckets.get(saved.number) is some(bucket) {
     bucket.add(saved)
@@ -285,6 +290,20 @@ pub spec fn History.outcomes_in(self, from: Int, to: Int) -> Int {
 pub spec fn History.failures_in(self, from: Int, to: Int) -> Int {
   @entries.count(entry => from <= entry.number < to and entry.is_failure)
 }
+
+// The outcomes in the buckets from..to, or just their failures, so that one claim can cover both.
+pub data Part { from: Int, to: Int, only_failures: Bool }
+
+pub spec fn Part.has(self, entry: Entry) -> Bool {
+  @from <= entry.number < @to and (entry.is_failure or not @only_failures)
+}
+
+pub spec fn Part.of(self, bucket: Bucket) -> Int {
+  if not (@from <= bucket.number < @to) { return 0 }
+  if @only_failures { bucket.tally.failures } else { bucket.tally.outcomes }
+}
+
+pub spec fn History.count(self, part: Part) -> Int { @entries.count(entry => part.has(entry)) }
 
 // The number of the first bucket with outcomes, from this one on.
 pub spec fn History.first_from(self, from: Int) -> Int? {

@@ -1,6 +1,6 @@
 // Joins snapshots into the state of one tracker, or says why it can't.
 import ./calendar { Calendar, Interval }
-import ./history { Bucket, History }
+import ./history { Bucket, History, Part }
 import ./objective { BucketNumber, Objective }
 import ./snapshot { Snapshot }
 
@@ -96,12 +96,25 @@ pub fn join(snapshots: [Snapshot], objective: Objective, now: Moment) -> Joined 
       and result.maintenance.ends_after(objective.start_of(result.history.kept_from))
   }
 
+  claim if succeeds { result.forgets_as(snapshots) }
+  claim if succeeds { result.has_maintenance_of(snapshots, objective) }
+  claim if succeeds { result.trusts_latest_of(snapshots) }
+  claim if succeeds { splits_nothing(snapshots) }
+  claim if succeeds { result.adds_up(snapshots) }
+
+  // One replica's wrong clock costs the others no more than a real pause of `max_pause` would.
+  claim if succeeds and objective.max_pause is some(max_pause) {
+    keeps_all_from(snapshots, objective.period_start(now + max_pause))
+  }
+
   kept_from = snapshots.map(snapshot => snapshot.kept_from).max() else Int.min_value()
   var maintenance = Calendar.of(snapshots.flat_map(snapshot => snapshot.maintenance))
   split = snapshots.flat_map(snapshot => split_buckets(snapshot, kept_from, maintenance))
   if not split.is_empty() { fail :splits_bucket(intervals_of(split, objective)) }
 
   prove every snapshot in snapshots { snapshot.kept_from <= kept_from }
+  prove every time: Moment { maintenance.lists(time) == is_maintenance(snapshots, time) }
+  prove every number: Int { (number < kept_from) == is_forgotten(snapshots, number) }
   prove every snapshot in snapshots { is_unsplit(snapshot, kept_from, maintenance) }
   prove every snapshot in snapshots {
     every bucket in snapshot.buckets {
@@ -111,10 +124,28 @@ pub fn join(snapshots: [Snapshot], objective: Objective, now: Moment) -> Joined 
     }
   }
 
+  prove every snapshot in snapshots {
+    every bucket in snapshot.buckets {
+      still_counts(snapshots, bucket.number, bucket.earliest)
+        == (bucket.number >= kept_from and not maintenance.covers(bucket.earliest, bucket.latest))
+    }
+  }
+
   var buckets = snapshots.flat_map(snapshot => snapshot.buckets)
+  spec all = buckets
+  prove every bucket in all {
+    still_counts(snapshots, bucket.number, bucket.earliest)
+      == (bucket.number >= kept_from and not maintenance.covers(bucket.earliest, bucket.latest))
+  }
+
   buckets.retain(bucket => not maintenance.covers(bucket.earliest, bucket.latest))
   if objective.max_pause is some(max_pause) {
     check_forgotten(snapshots, buckets, objective.period_start(now + max_pause))
+    prove every snapshot in snapshots {
+      every bucket in snapshot.buckets { maintenance.lists(bucket.earliest) or buckets.has(bucket) }
+    }
+
+    prove keeps_all_from(snapshots, objective.period_start(now + max_pause))
   }
 
   buckets.retain(bucket => bucket.number >= kept_from)
@@ -131,6 +162,12 @@ pub fn join(snapshots: [Snapshot], objective: Objective, now: Moment) -> Joined 
 // What a replica forgot may be the only sign left of its wrong clock. It mustn't cost the others a
 // bucket from `safe_from` on.
 fn check_forgotten(snapshots: [Snapshot], buckets: [Bucket], safe_from: Int) fails BadSnapshot {
+  claim succeeds == every snapshot in snapshots {
+    every bucket in buckets {
+      bucket.number < safe_from or bucket.number >= snapshot.kept_from
+    }
+  }
+
   numbers = buckets.map(bucket => bucket.number)
   oldest = numbers.filter(number => number >= safe_from).min() else return
   for snapshot in snapshots {
@@ -193,4 +230,74 @@ spec fn belongs(
     and objective.bucket_at(bucket.latest) == bucket.number
     and not maintenance.lists(bucket.earliest)
     and not maintenance.lists(bucket.latest)
+}
+
+pub spec fn is_forgotten(snapshots: [Snapshot], number: Int) -> Bool {
+  any snapshot in snapshots { number < snapshot.kept_from }
+}
+
+pub spec fn is_maintenance(snapshots: [Snapshot], time: Moment) -> Bool {
+  any snapshot in snapshots { snapshot.lists(time) }
+}
+
+pub spec fn still_counts(snapshots: [Snapshot], number: Int, time: Moment) -> Bool {
+  not is_forgotten(snapshots, number) and not is_maintenance(snapshots, time)
+}
+
+// Whether all of each bucket's outcomes must share the fate of its earliest.
+pub spec fn splits_nothing(snapshots: [Snapshot]) -> Bool {
+  every snapshot in snapshots {
+    every bucket in snapshot.buckets {
+      every time: Moment {
+        if bucket.earliest <= time <= bucket.latest and not snapshot.lists(time) {
+          still_counts(snapshots, bucket.number, time)
+            == still_counts(snapshots, bucket.number, bucket.earliest)
+        }
+      }
+    }
+  }
+}
+
+// Whether only maintenance takes away a bucket, from this one on.
+pub spec fn keeps_all_from(snapshots: [Snapshot], first: Int) -> Bool {
+  every snapshot in snapshots {
+    every bucket in snapshot.buckets {
+      bucket.number < first
+        or is_maintenance(snapshots, bucket.earliest)
+        or not is_forgotten(snapshots, bucket.number)
+    }
+  }
+}
+
+pub spec fn Joined.forgets_as(self, snapshots: [Snapshot]) -> Bool {
+  every number: Int {
+    (number < @history.kept_from) == is_forgotten(snapshots, number)
+  }
+}
+
+pub spec fn Joined.has_maintenance_of(self, snapshots: [Snapshot], objective: Objective) -> Bool {
+  every time: Moment {
+    time < objective.start_of(@history.kept_from)
+      or @maintenance.lists(time) == is_maintenance(snapshots, time)
+  }
+}
+
+pub spec fn Joined.trusts_latest_of(self, snapshots: [Snapshot]) -> Bool {
+  (@trusted_time is none or any snapshot in snapshots { snapshot.trusted_time == @trusted_time })
+    and every snapshot in snapshots {
+      if snapshot.trusted_time is some(one) { @trusted_time is some(latest) and latest >= one }
+    }
+}
+
+pub spec fn Joined.adds_up(self, snapshots: [Snapshot]) -> Bool {
+  every part: Part {
+    @history.count(part)
+      == kept_total(snapshots.flat_map(snapshot => snapshot.buckets), snapshots, part)
+  }
+}
+
+pub spec fn kept_total(buckets: [Bucket], snapshots: [Snapshot], part: Part) -> Int {
+  buckets
+    .filter(bucket => still_counts(snapshots, bucket.number, bucket.earliest))
+    .sum(bucket => part.of(bucket))
 }

@@ -20,6 +20,8 @@ Snapshot is Bytes
 const checksum_size = 8
 
 pub fn Snapshot.encode(self) -> List<u8> {
+  claim @is_written_as(result)
+
   var encoded = bytes.encode(self)
   encoded.put_le64(crc.crc64(0, encoded))
   encoded
@@ -28,6 +30,9 @@ pub fn Snapshot.encode(self) -> List<u8> {
 // It's none if the bytes are damaged.
 pub fn Snapshot.decode(encoded: [u8]) -> Snapshot? {
   claim if result is some(snapshot) { snapshot.is_valid() }
+  claim every snapshot: Snapshot {
+    if snapshot.is_written_as(encoded) and snapshot.is_valid() { result == snapshot }
+  }
 
   body = encoded[..try Size.of(encoded.size - checksum_size)]
   if encoded.le64(body.size) != crc.crc64(0, body) { return none }
@@ -71,4 +76,13 @@ pub spec fn Snapshot.is_valid(self) -> Bool {
 
 pub spec fn Snapshot.lists(self, time: Moment) -> Bool {
   any known in @maintenance { known.start <= time < known.end }
+}
+
+pub spec fn Snapshot.is_written_as(self, encoded: [u8]) -> Bool {
+  opaque
+
+  size = encoded.size - checksum_size
+  size >= 0
+    and bytes.spells(encoded[..size], self)
+    and little_endian(encoded[size..]) == crc.crc64_of(0, encoded[..size])
 }
