@@ -120,13 +120,13 @@ pub fn Tracker.new(
 // All that the tracker has counted and been told, as bytes to store or send. `source` names whose
 // outcomes they are.
 pub fn Tracker.snapshot(self, source: Str) -> List<u8> {
-  claim @saved_as(source).is_written_as(result)
+  claim if @saved_as(source) returns saved { saved.is_written_as(result) }
 
   @saved_as(source).encode()
 }
 
 internal fn Tracker.saved_as(self, source: Str) -> Snapshot {
-  claim result.is_valid()
+  claim result.is_valid() and @is_saved_in(result)
 
   Snapshot {
     source,
@@ -148,6 +148,20 @@ pub fn Tracker.restore(
   snapshots: [List<u8>],
   now: Moment,
 ) -> Tracker<Outcome> fails InvalidObjective | BadSnapshot {
+  claim if succeeds {
+    result.objective == old objective and identical(result.judge, old judge)
+  }
+
+  claim every written: List<Snapshot> {
+    if succeeds and restore.are_written_as(written, snapshots) {
+      restore.Joined {
+        history: result.history,
+        maintenance: result.maintenance,
+        trusted_time: result.trusted_time,
+      }.is_of(written, result.objective, now)
+    }
+  }
+
   objective.check()
   saved = restore.decode_all(snapshots)
   restore.check(saved, objective, now)
@@ -454,6 +468,13 @@ fn Tracker.oldest_bucket(self, now: Moment) -> Int {
   claim result == @history.kept_from or span == @objective.period.micros()
 
   max(@objective.period_start(now), @history.kept_from)
+}
+
+internal spec fn Tracker.is_saved_in(self, saved: Snapshot) -> Bool {
+  saved.kept_from == @history.kept_from
+    and saved.trusted_time == @trusted_time
+    and saved.maintenance == @maintenance.intervals
+    and saved.buckets == @history.buckets.entries().map(held => held.value)
 }
 
 pub spec fn Tracker.are_worst_delays(

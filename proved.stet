@@ -1,8 +1,10 @@
 // The laws that take several calls to state. This file is only here for its proofs.
 import ./delay { Delay, tips, worst_delay }
-import ./history { History }
-import ./errorbudget { Alert, Interval, Rate, Rule, Spacing, Tracker, Verdict }
+import ./history { Bucket, Entry, History, Part }
+import ./errorbudget { Alert, Interval, Objective, Rate, Rule, Spacing, Tracker, Verdict }
 import ./objective { end_of_time }
+import ./restore { are_written_as, keeps_all_from, kept_total, splits_nothing, still_counts }
+import ./snapshot { Snapshot }
 import ./traffic {
   Report, Traffic, fail_evenly, failed, filled_is_steady, happened, spaced_is_steady,
 }
@@ -403,4 +405,131 @@ proof fn counts_tip(
   claim failures * 1_000_000_000_000_000 > outcomes * trigger
 
   mul_monotonic((outcomes - traffic.slack) * traffic.per, traffic.outcomes * window, trigger)
+}
+
+// Saves some replicas, and restores them together. Each of their outcomes counts exactly once,
+// unless one of them has forgotten its bucket, or has maintenance at its time.
+pub fn replicas_add_up(
+  replicas: [Tracker<Int>],
+  sources: [Text],
+  like: Tracker<Int>,
+  now: Moment,
+  part: Part,
+) -> Tracker<Int>? {
+  require sources.size == replicas.size
+
+  claim if result is some(whole) {
+    whole.history.count(part) == replicas.sum(replica => surviving(replica, replicas, part))
+  }
+
+  var snapshots = List<List<u8>>(), saved = List<Snapshot>()
+  for place, replica in replicas {
+    invariant saved.size == place and are_written_as(saved, snapshots)
+    invariant every index, one in saved { replicas[index].is_saved_in(one) }
+
+    saved.push(replica.saved_as(sources[place]))
+    snapshots.push(replica.snapshot(sources[place]))
+  }
+
+  whole = Tracker<Int>.restore(like.objective, like.judge, snapshots, now) catch _ { return none }
+  proof snapshots_stand_for(replicas, saved, part, saved.size)
+  prove saved[..saved.size] == saved
+  whole
+}
+
+pub spec fn survives(entry: Entry, replicas: [Tracker<Int>]) -> Bool {
+  every replica in replicas {
+    entry.number >= replica.history.kept_from and not replica.maintenance.lists(entry.at)
+  }
+}
+
+pub spec fn surviving(replica: Tracker<Int>, replicas: [Tracker<Int>], part: Part) -> Int {
+  replica.history.entries.count(entry => part.has(entry) and survives(entry, replicas))
+}
+
+// What's kept of the first few snapshots' buckets is what survives of their replicas' outcomes.
+proof fn snapshots_stand_for(replicas: [Tracker<Int>], saved: [Snapshot], part: Part, count: Int) {
+  require saved.size == replicas.size, 0 <= count <= saved.size, splits_nothing(saved)
+  require every index, one in saved { replicas[index].is_saved_in(one) }
+
+  claim kept_total(saved[..count].flat_map(snapshot => snapshot.buckets), saved, part)
+    == replicas[..count].sum(replica => surviving(replica, replicas, part))
+
+  if count > 0 {
+    snapshots_stand_for(replicas, saved, part, count - 1)
+    snapshot_stands_for(replicas, saved, part, count - 1)
+    prove saved[..count].flat_map(snapshot => snapshot.buckets)
+      == saved[..count - 1].flat_map(snapshot => snapshot.buckets) + saved[count - 1].buckets
+  }
+}
+
+proof fn snapshot_stands_for(replicas: [Tracker<Int>], saved: [Snapshot], part: Part, place: Int) {
+  require saved.size == replicas.size, 0 <= place < saved.size, splits_nothing(saved)
+  require every index, one in saved { replicas[index].is_saved_in(one) }
+
+  claim kept_total(saved[place].buckets, saved, part) == surviving(replicas[place], replicas, part)
+
+  buckets = saved[place].buckets
+  history = replicas[place].history
+  prove replicas[place].is_saved_in(saved[place])
+  history.buckets.is_ascending_when_valid()
+  prove every entry in history.entries {
+    survives(entry, replicas) == still_counts(saved, entry.number, entry.at)
+  }
+
+  prove every entry in history.entries { not saved[place].lists(entry.at) }
+  prove every bucket in buckets { bucket.sums_up(history.entries) }
+  prove every entry in history.entries { has_number(buckets, entry.number) }
+  buckets_stand_for(buckets, history.entries, saved, part)
+}
+
+spec fn has_number(buckets: [Bucket], number: Int) -> Bool {
+  any bucket in buckets { bucket.number == number }
+}
+
+proof fn buckets_stand_for(buckets: [Bucket], entries: [Entry], saved: [Snapshot], part: Part) {
+  require every i in 0..buckets.size {
+    every j in 0..i { buckets[j].number < buckets[i].number }
+  }
+
+  require every bucket in buckets { bucket.sums_up(entries) }
+  require every bucket in buckets { shares_one_fate(bucket, entries, saved) }
+
+  claim kept_total(buckets, saved, part) == entries.count(
+    entry => has_number(buckets, entry.number)
+      and part.has(entry)
+      and still_counts(saved, entry.number, entry.at)
+  )
+
+  if buckets.last() is some(last) {
+    earlier = buckets[..buckets.size - 1]
+    buckets_stand_for(earlier, entries, saved, part)
+    bucket_stands_for(last, entries, saved, part)
+    prove buckets == earlier + [last]
+    prove kept_total(buckets, saved, part)
+      == kept_total(earlier, saved, part) + kept_total([last], saved, part)
+    prove not has_number(earlier, last.number)
+    prove every entry in entries {
+      has_number(buckets, entry.number)
+        == (has_number(earlier, entry.number) or entry.number == last.number)
+    }
+  }
+}
+
+spec fn shares_one_fate(bucket: Bucket, entries: [Entry], saved: [Snapshot]) -> Bool {
+  every entry in entries {
+    entry.number != bucket.number
+      or still_counts(saved, entry.number, entry.at)
+        == still_counts(saved, bucket.number, bucket.earliest)
+  }
+}
+
+proof fn bucket_stands_for(bucket: Bucket, entries: [Entry], saved: [Snapshot], part: Part) {
+  require bucket.sums_up(entries), shares_one_fate(bucket, entries, saved)
+
+  claim kept_total([bucket], saved, part) == entries.count(
+    entry => entry.number == bucket.number
+      and part.has(entry)
+      and still_counts(saved, entry.number, entry.at)
+  )
 }

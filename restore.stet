@@ -37,8 +37,16 @@ pub fn decode_all(encoded: [List<u8>]) -> List<Snapshot> fails BadSnapshot {
     every snapshot in result { snapshot.is_valid() }
   }
 
+  claim every saved: List<Snapshot> {
+    if succeeds and are_written_as(saved, encoded) { result == saved }
+  }
+
   var snapshots = List<Snapshot>(), outcomes: i128 = 0
   for place, one in encoded {
+    invariant every saved: List<Snapshot> {
+      if are_written_as(saved, encoded) { snapshots == saved[..place] }
+    }
+
     snapshot = Snapshot.decode(one) else fail :damaged(place)
     outcomes += snapshot.buckets.sum(bucket => i128(bucket.tally.outcomes))
     if outcomes > most_outcomes { fail :damaged(place) }
@@ -232,6 +240,12 @@ spec fn belongs(
     and not maintenance.lists(bucket.latest)
 }
 
+pub spec fn are_written_as(snapshots: [Snapshot], encoded: [List<u8>]) -> Bool {
+  snapshots.size == encoded.size and every place, snapshot in snapshots {
+    snapshot.is_valid() and snapshot.is_written_as(encoded[place])
+  }
+}
+
 pub spec fn is_forgotten(snapshots: [Snapshot], number: Int) -> Bool {
   any snapshot in snapshots { number < snapshot.kept_from }
 }
@@ -267,6 +281,20 @@ pub spec fn keeps_all_from(snapshots: [Snapshot], first: Int) -> Bool {
         or not is_forgotten(snapshots, bucket.number)
     }
   }
+}
+
+pub spec fn Joined.is_of(self, snapshots: [Snapshot], objective: Objective, now: Moment) -> Bool {
+  objective.bucket > 0s
+    and @forgets_as(snapshots)
+    and @has_maintenance_of(snapshots, objective)
+    and @trusts_latest_of(snapshots)
+    and @adds_up(snapshots)
+    and splits_nothing(snapshots)
+    and if objective.max_pause is some(max_pause) {
+      keeps_all_from(snapshots, objective.period_start(now + max_pause))
+    } else {
+      true
+    }
 }
 
 pub spec fn Joined.forgets_as(self, snapshots: [Snapshot]) -> Bool {
