@@ -107,9 +107,9 @@ pub fn Calendar.covers(self, first: Moment, last: Moment) -> Bool {
 
 // Whether it has any time from `first` through `last` that `other` lacks.
 pub fn Calendar.adds_to(self, other: Calendar, first: Moment, last: Moment) -> Bool {
-  claim if not result {
-    every time: Moment {
-      time < first or time > last or not @lists(time) or other.lists(time)
+  claim if first <= last {
+    result == any time: Moment {
+      first <= time <= last and @lists(time) and not other.lists(time)
     }
   }
 

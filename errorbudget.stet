@@ -162,6 +162,15 @@ pub fn Tracker.restore(
     }
   }
 
+  claim (fails InvalidObjective) == (not (old objective).is_valid())
+  claim every written: List<Snapshot> {
+    if (old objective).is_valid()
+        and restore.are_written_as(written, snapshots)
+        and restore.are_acceptable(written, old objective, now) {
+      succeeds
+    }
+  }
+
   objective.check()
   saved = restore.decode_all(snapshots)
   restore.check(saved, objective, now)

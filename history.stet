@@ -225,6 +225,8 @@ pub spec fn Bucket.sums_up(self, entries: [Entry]) -> Bool {
     and (any entry in entries { entry.number == @number and entry.at == @latest })
 }
 
+pub spec fn Bucket.spans(self, time: Moment) -> Bool { @earliest <= time <= @latest }
+
 // A snapshot doesn't list its outcomes, so these take their place. No call can tell the difference.
 pub spec fn Bucket.stand_ins(self) -> [Entry] {
   opaque

@@ -41,8 +41,14 @@ pub fn decode_all(encoded: [List<u8>]) -> List<Snapshot> fails BadSnapshot {
     if succeeds and are_written_as(saved, encoded) { result == saved }
   }
 
+  claim if succeeds { outcomes_in(result) <= most_outcomes }
+  claim every saved: List<Snapshot> {
+    if are_written_as(saved, encoded) and outcomes_in(saved) <= most_outcomes { succeeds }
+  }
+
   var snapshots = List<Snapshot>(), outcomes: i128 = 0
   for place, one in encoded {
+    invariant outcomes == outcomes_in(snapshots) and 0 <= outcomes <= most_outcomes
     invariant every saved: List<Snapshot> {
       if are_written_as(saved, encoded) { snapshots == saved[..place] }
     }
@@ -58,14 +64,22 @@ pub fn decode_all(encoded: [List<u8>]) -> List<Snapshot> fails BadSnapshot {
 
 // Looks for each kind of fault in every snapshot, before the next kind.
 pub fn check(snapshots: [Snapshot], objective: Objective, now: Moment) fails BadSnapshot {
-  claim if succeeds {
-    every snapshot in snapshots {
-      snapshot.bucket == objective.bucket and snapshot.period == objective.period
-    }
-  }
+  proved require objective.is_valid()
+
+  claim (fails :duplicate_source(_)) == (not are_distinct(snapshots))
+  claim (fails :different_buckets(_)) == (are_distinct(snapshots) and not fit(snapshots, objective))
+  claim succeeds
+    == (are_distinct(snapshots)
+      and fit(snapshots, objective)
+      and are_timely(snapshots, objective, now))
 
   var sources = Set<Text>()
-  for snapshot in snapshots {
+  for place, snapshot in snapshots {
+    invariant are_distinct(snapshots[..place])
+    invariant every name: Text {
+      sources.has(name) == any earlier in snapshots[..place] { earlier.source == name }
+    }
+
     if sources.has(snapshot.source) { fail :duplicate_source(snapshot.source) }
     sources.add(snapshot.source)
   }
@@ -104,6 +118,8 @@ pub fn join(snapshots: [Snapshot], objective: Objective, now: Moment) -> Joined 
       and result.maintenance.ends_after(objective.start_of(result.history.kept_from))
   }
 
+  claim (fails :splits_bucket(_)) == has_split(snapshots)
+  claim if not has_split(snapshots) and not forgets_early(snapshots, objective, now) { succeeds }
   claim if succeeds { result.forgets_as(snapshots) }
   claim if succeeds { result.has_maintenance_of(snapshots, objective) }
   claim if succeeds { result.trusts_latest_of(snapshots) }
@@ -118,11 +134,21 @@ pub fn join(snapshots: [Snapshot], objective: Objective, now: Moment) -> Joined 
   kept_from = snapshots.map(snapshot => snapshot.kept_from).max() else Int.min_value()
   var maintenance = Calendar.of(snapshots.flat_map(snapshot => snapshot.maintenance))
   split = snapshots.flat_map(snapshot => split_buckets(snapshot, kept_from, maintenance))
+  prove every time: Moment { maintenance.lists(time) == is_maintenance(snapshots, time) }
+  prove every number: Int { (number < kept_from) == is_forgotten(snapshots, number) }
+  prove every snapshot in snapshots {
+    is_unsplit(snapshot, kept_from, maintenance)
+      == every bucket in snapshot.buckets { not is_split(bucket, snapshot, snapshots) }
+  } by {
+    splits_agree(snapshot, snapshots, kept_from, maintenance)
+  }
+
+  prove split.is_empty()
+    == every snapshot in snapshots { is_unsplit(snapshot, kept_from, maintenance) }
+  prove split.is_empty() != has_split(snapshots)
   if not split.is_empty() { fail :splits_bucket(intervals_of(split, objective)) }
 
   prove every snapshot in snapshots { snapshot.kept_from <= kept_from }
-  prove every time: Moment { maintenance.lists(time) == is_maintenance(snapshots, time) }
-  prove every number: Int { (number < kept_from) == is_forgotten(snapshots, number) }
   prove every snapshot in snapshots { is_unsplit(snapshot, kept_from, maintenance) }
   prove every snapshot in snapshots {
     every bucket in snapshot.buckets {
@@ -170,6 +196,7 @@ pub fn join(snapshots: [Snapshot], objective: Objective, now: Moment) -> Joined 
 // What a replica forgot may be the only sign left of its wrong clock. It mustn't cost the others a
 // bucket from `safe_from` on.
 fn check_forgotten(snapshots: [Snapshot], buckets: [Bucket], safe_from: Int) fails BadSnapshot {
+  claim succeeds or fails :from_future(_)
   claim succeeds == every snapshot in snapshots {
     every bucket in buckets {
       bucket.number < safe_from or bucket.number >= snapshot.kept_from
@@ -188,7 +215,7 @@ fn check_forgotten(snapshots: [Snapshot], buckets: [Bucket], safe_from: Int) fai
 fn split_buckets(snapshot: Snapshot, kept_from: Int, joined: Calendar) -> List<BucketNumber> {
   proved require snapshot.is_valid()
 
-  claim if result.is_empty() { is_unsplit(snapshot, kept_from, joined) }
+  claim result.is_empty() == is_unsplit(snapshot, kept_from, joined)
 
   own = Calendar.of(snapshot.maintenance)
   split = snapshot.buckets.filter(bucket => {
@@ -246,6 +273,77 @@ pub spec fn are_written_as(snapshots: [Snapshot], encoded: [List<u8>]) -> Bool {
   }
 }
 
+// Whether there's no reason to refuse these snapshots.
+pub spec fn are_acceptable(snapshots: [Snapshot], objective: Objective, now: Moment) -> Bool {
+  outcomes_in(snapshots) <= most_outcomes
+    and are_distinct(snapshots)
+    and fit(snapshots, objective)
+    and are_timely(snapshots, objective, now)
+    and not has_split(snapshots)
+    and not forgets_early(snapshots, objective, now)
+}
+
+pub spec fn outcomes_in(snapshots: [Snapshot]) -> Int {
+  snapshots.sum(snapshot => snapshot.buckets.sum(bucket => bucket.tally.outcomes))
+}
+
+pub spec fn are_distinct(snapshots: [Snapshot]) -> Bool {
+  every i in 0..snapshots.size {
+    every j in 0..i { snapshots[j].source != snapshots[i].source }
+  }
+}
+
+pub spec fn fit(snapshots: [Snapshot], objective: Objective) -> Bool {
+  every snapshot in snapshots {
+    snapshot.bucket == objective.bucket and snapshot.period == objective.period
+  }
+}
+
+pub spec fn are_timely(snapshots: [Snapshot], objective: Objective, now: Moment) -> Bool {
+  max_pause = objective.max_pause else return true
+  every snapshot in snapshots {
+    (snapshot.trusted_time is none
+        or (snapshot.trusted_time is some(trusted) and trusted - now <= max_pause))
+      and every bucket in snapshot.buckets { bucket.latest - now <= max_pause }
+  }
+}
+
+pub spec fn has_split(snapshots: [Snapshot]) -> Bool {
+  any snapshot in snapshots {
+    any bucket in snapshot.buckets { is_split(bucket, snapshot, snapshots) }
+  }
+}
+
+// Whether the joined maintenance covers something new in a bucket that's kept, but not all of it.
+pub spec fn is_split(bucket: Bucket, own: Snapshot, snapshots: [Snapshot]) -> Bool {
+  has_gap = any time: Moment { bucket.spans(time) and not is_maintenance(snapshots, time) }
+  has_news = any time: Moment {
+    bucket.spans(time) and is_maintenance(snapshots, time) and not own.lists(time)
+  }
+
+  has_gap and has_news and not is_forgotten(snapshots, bucket.number)
+}
+
+proof fn splits_agree(own: Snapshot, snapshots: [Snapshot], kept_from: Int, joined: Calendar) {
+  require every bucket in own.buckets { bucket.earliest <= bucket.latest }
+  require every time: Moment { joined.lists(time) == is_maintenance(snapshots, time) }
+  require every number: Int { (number < kept_from) == is_forgotten(snapshots, number) }
+
+  claim is_unsplit(own, kept_from, joined)
+    == every bucket in own.buckets { not is_split(bucket, own, snapshots) }
+}
+
+// Whether one has forgotten another's bucket, which would outlast a real pause of `max_pause`.
+pub spec fn forgets_early(snapshots: [Snapshot], objective: Objective, now: Moment) -> Bool {
+  max_pause = objective.max_pause else return false
+  objective.bucket > 0s and any snapshot in snapshots {
+    any bucket in snapshot.buckets {
+      bucket.number >= objective.period_start(now + max_pause)
+        and is_forgotten(snapshots, bucket.number)
+    }
+  }
+}
+
 pub spec fn is_forgotten(snapshots: [Snapshot], number: Int) -> Bool {
   any snapshot in snapshots { number < snapshot.kept_from }
 }
@@ -263,7 +361,7 @@ pub spec fn splits_nothing(snapshots: [Snapshot]) -> Bool {
   every snapshot in snapshots {
     every bucket in snapshot.buckets {
       every time: Moment {
-        if bucket.earliest <= time <= bucket.latest and not snapshot.lists(time) {
+        if bucket.spans(time) and not snapshot.lists(time) {
           still_counts(snapshots, bucket.number, time)
             == still_counts(snapshots, bucket.number, bucket.earliest)
         }
