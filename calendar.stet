@@ -18,6 +18,12 @@ pub type Calendar { pub readonly intervals: List<Interval> = [] }
     every j in 0..i { @intervals[j].end < @intervals[i].start }
   }
 
+pub spec fn are_apart(intervals: [Interval]) -> Bool {
+  every i in 0..intervals.size {
+    every j in 0..i { intervals[j].end < intervals[i].start }
+  }
+}
+
 pub spec fn Calendar.lists(self, time: Moment) -> Bool {
   any known in @intervals { known.start <= time < known.end }
 }
@@ -52,10 +58,14 @@ pub fn Calendar.of(intervals: [Interval]) -> Calendar {
     result.lists(time) == any interval in intervals { interval.start <= time < interval.end }
   }
 
+  claim if are_apart(intervals) { result.intervals == intervals }
+
   // In this order, each is added at the end, so no others have to move.
   in_order = intervals.sorted_by(interval => interval.start)
+  prove if are_apart(intervals) { in_order == intervals }
   var calendar = Calendar.new()
   for index, interval in in_order {
+    invariant if are_apart(intervals) { calendar.intervals == intervals[..index] }
     invariant every time: Moment {
       calendar.lists(time) == any added in in_order[..index] { added.start <= time < added.end }
     }
@@ -71,6 +81,10 @@ pub fn Calendar.add(edit self, added: Interval) {
 
   claim every time: Moment {
     @lists(time) == ((old self).lists(time) or added.start <= time < added.end)
+  }
+
+  claim if every known in old @intervals { known.end < added.start } {
+    @intervals == old @intervals + [added]
   }
 
   claim @intervals.size <= (old @intervals).size + 1
@@ -170,6 +184,7 @@ pub fn Calendar.after(self, from: Moment, wait: Wait) -> Moment {
 pub fn Calendar.forget_before(edit self, time: Moment) {
   claim every later: Moment { later < time or @lists(later) == (old self).lists(later) }
   claim @ends_after(time)
+  claim if (old self).ends_after(time) { @intervals == old @intervals }
   claim @intervals.size <= (old @intervals).size
 
   @intervals.remove_range(0, @ended_by(time))

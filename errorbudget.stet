@@ -483,7 +483,7 @@ internal spec fn Tracker.is_saved_in(self, saved: Snapshot) -> Bool {
   saved.kept_from == @history.kept_from
     and saved.trusted_time == @trusted_time
     and saved.maintenance == @maintenance.intervals
-    and saved.buckets == @history.buckets.entries().map(held => held.value)
+    and saved.buckets == @history.all_buckets()
 }
 
 pub spec fn Tracker.are_worst_delays(

@@ -56,6 +56,7 @@ pub fn History.of(kept_from: Int, saved: [Bucket]) -> History {
 
   claim result.kept_from == kept_from
   claim result.comes_from(saved)
+  claim if are_ascending(saved) { result.all_buckets() == saved }
   claim every part: Part { result.count(part) == saved.sum(bucket => part.of(bucket)) }
   claim every last: Int {
     if every bucket in saved { bucket.number <= last } { result.ends_by(last) }
@@ -65,6 +66,7 @@ pub fn History.of(kept_from: Int, saved: [Bucket]) -> History {
   for index, bucket in saved {
     invariant history.kept_from == kept_from
     invariant history.comes_from(saved)
+    invariant if are_ascending(saved) { history.all_buckets() == saved[..index] }
     invariant every part: Part {
       history.count(part) == saved[..index].sum(one => part.of(one))
     }
@@ -80,10 +82,14 @@ fn History.add_saved(edit self, saved: Bucket) {
 
   claim @kept_from == old @kept_from and @entries == old @entries + saved.stand_ins()
   claim every part: Part { @count(part) == (old self).count(part) + part.of(saved) }
+  claim if (old self).ends_by(saved.number - 1) {
+    @all_buckets() == (old self).all_buckets() + [saved]
+  }
 
   if edit @buckets.get(saved.number) is some(bucket) {
     bucket.add(saved)
   } else {
+    proof goes_last(@buckets.entries(), saved)
     _ = @buckets.put(saved.number, saved)
   }
 
@@ -252,6 +258,14 @@ pub spec fn Bucket.stand_ins(self) -> [Entry] {
   })
 }
 
+pub spec fn History.all_buckets(self) -> [Bucket] { @buckets.entries().map(held => held.value) }
+
+pub spec fn are_ascending(buckets: [Bucket]) -> Bool {
+  every i in 0..buckets.size {
+    every j in 0..i { buckets[j].number < buckets[i].number }
+  }
+}
+
 pub spec fn History.comes_from(self, saved: [Bucket]) -> Bool {
   every entry in @entries {
     any bucket in saved {
@@ -315,6 +329,19 @@ pub spec fn History.first_from(self, from: Int) -> Int? {
 
 pub spec fn History.ends_by(self, last: Int) -> Bool {
   every held in @buckets.entries() { held.key <= last }
+}
+
+proof fn goes_last(all: [sorted.Entry<Int, Bucket>], bucket: Bucket) {
+  spec added = sorted.Entry<Int, Bucket> { key: bucket.number, value: bucket }
+
+  claim if every held in all { held.key < bucket.number } {
+    sorted.with_entry(all, added) == all + [added]
+  }
+
+  if every held in all { held.key < bucket.number } {
+    prove sorted.entries_below(all, added.key) == all
+    prove sorted.entries_above(all, added.key).size == 0
+  }
 }
 
 proof fn count_below(size: Int, limit: Int) {

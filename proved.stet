@@ -1,9 +1,11 @@
 // The laws that take several calls to state. This file is only here for its proofs.
 import ./delay { Delay, tips, worst_delay }
-import ./history { Bucket, Entry, History, Part }
+import ./history { Bucket, Entry, History, Part, are_ascending }
 import ./errorbudget { Alert, Interval, Objective, Rate, Rule, Spacing, Tracker, Verdict }
 import ./objective { end_of_time }
-import ./restore { are_written_as, keeps_all_from, kept_total, splits_nothing, still_counts }
+import ./restore {
+  are_acceptable, are_written_as, keeps_all_from, kept_total, splits_nothing, still_counts,
+}
 import ./snapshot { Snapshot }
 import ./traffic {
   Report, Traffic, fail_evenly, failed, filled_is_steady, happened, spaced_is_steady,
@@ -407,6 +409,30 @@ proof fn counts_tip(
   mul_monotonic((outcomes - traffic.slack) * traffic.per, traffic.outcomes * window, trigger)
 }
 
+// A tracker's own snapshot is accepted, unless it's from the future, and brings back all that the
+// tracker holds.
+pub fn restart_changes_nothing(tracker: Tracker<Int>, source: Str, now: Moment) -> Tracker<Int>? {
+  proved require tracker.history.all_buckets().sum(bucket => bucket.tally.outcomes) <= 1 << 62
+  proved require if tracker.objective.max_pause is some(max_pause) {
+    (tracker.trusted_time else now) - now <= max_pause
+      and every entry in tracker.history.entries { entry.at - now <= max_pause }
+  }
+
+  claim result is some(restarted)
+    and restarted.objective == tracker.objective
+    and identical(restarted.judge, tracker.judge)
+    and restarted.history.all_buckets() == tracker.history.all_buckets()
+    and restarted.history.kept_from == tracker.history.kept_from
+    and restarted.maintenance.intervals == tracker.maintenance.intervals
+    and restarted.trusted_time == tracker.trusted_time
+
+  saved: List<Snapshot> = [tracker.saved_as(source)]
+  snapshots: List<List<u8>> = [tracker.snapshot(source)]
+  proof tracker.history.buckets.is_ascending_when_valid()
+  prove are_written_as(saved, snapshots) and are_acceptable(saved, tracker.objective, now)
+  Tracker<Int>.restore(tracker.objective, tracker.judge, snapshots, now) catch _ { return none }
+}
+
 // Saves some replicas, and restores them together. Each of their outcomes counts exactly once,
 // unless one of them has forgotten its bucket, or has maintenance at its time.
 pub fn replicas_add_up(
@@ -488,10 +514,7 @@ spec fn has_number(buckets: [Bucket], number: Int) -> Bool {
 }
 
 proof fn buckets_stand_for(buckets: [Bucket], entries: [Entry], saved: [Snapshot], part: Part) {
-  require every i in 0..buckets.size {
-    every j in 0..i { buckets[j].number < buckets[i].number }
-  }
-
+  require are_ascending(buckets)
   require every bucket in buckets { bucket.sums_up(entries) }
   require every bucket in buckets { shares_one_fate(bucket, entries, saved) }
 

@@ -1,6 +1,6 @@
 // Joins snapshots into the state of one tracker, or says why it can't.
-import ./calendar { Calendar, Interval }
-import ./history { Bucket, History, Part }
+import ./calendar { Calendar, Interval, are_apart }
+import ./history { Bucket, History, Part, are_ascending }
 import ./objective { BucketNumber, Objective }
 import ./snapshot { Snapshot }
 
@@ -125,6 +125,7 @@ pub fn join(snapshots: [Snapshot], objective: Objective, now: Moment) -> Joined 
   claim if succeeds { result.trusts_latest_of(snapshots) }
   claim if succeeds { splits_nothing(snapshots) }
   claim if succeeds { result.adds_up(snapshots) }
+  claim if succeeds and snapshots.size == 1 { result.repeats(snapshots[0], objective) }
 
   // One replica's wrong clock costs the others no more than a real pause of `max_pause` would.
   claim if succeeds and objective.max_pause is some(max_pause) {
@@ -184,6 +185,12 @@ pub fn join(snapshots: [Snapshot], objective: Objective, now: Moment) -> Joined 
 
   buckets.retain(bucket => bucket.number >= kept_from)
   prove every bucket in buckets { belongs(bucket, objective, kept_from, maintenance) }
+  prove if snapshots.size == 1 { buckets == snapshots[0].buckets } by {
+    prove all == snapshots[0].buckets and kept_from == snapshots[0].kept_from
+    prove every bucket in all { bucket.number >= kept_from }
+    prove every bucket in all { not maintenance.covers(bucket.earliest, bucket.latest) }
+  }
+
   maintenance.forget_before(objective.start_of(kept_from))
   prove every bucket in buckets { belongs(bucket, objective, kept_from, maintenance) }
   Joined {
@@ -387,6 +394,7 @@ pub spec fn Joined.is_of(self, snapshots: [Snapshot], objective: Objective, now:
     and @has_maintenance_of(snapshots, objective)
     and @trusts_latest_of(snapshots)
     and @adds_up(snapshots)
+    and (snapshots.size != 1 or @repeats(snapshots[0], objective))
     and splits_nothing(snapshots)
     and if objective.max_pause is some(max_pause) {
       keeps_all_from(snapshots, objective.period_start(now + max_pause))
@@ -413,6 +421,18 @@ pub spec fn Joined.trusts_latest_of(self, snapshots: [Snapshot]) -> Bool {
     and every snapshot in snapshots {
       if snapshot.trusted_time is some(one) { @trusted_time is some(latest) and latest >= one }
     }
+}
+
+// A snapshot that a tracker wrote, and that's restored alone, comes back just as it was.
+pub spec fn Joined.repeats(self, only: Snapshot, objective: Objective) -> Bool {
+  is_current = every known in only.maintenance { known.end > objective.start_of(only.kept_from) }
+  if is_current and are_apart(only.maintenance) and are_ascending(only.buckets) {
+    @history.all_buckets() == only.buckets
+      and @history.kept_from == only.kept_from
+      and @maintenance.intervals == only.maintenance
+  } else {
+    true
+  }
 }
 
 pub spec fn Joined.adds_up(self, snapshots: [Snapshot]) -> Bool {
