@@ -8,7 +8,8 @@
   still in the period at `max_pause` after `now`.
 - What should snapshots with more outcomes than an Int can count be refused as? For now, the one that takes
   the list's total past 2^62 is `damaged`, which leaves a tracker room to go on counting (rule 14). It takes
-  forged bytes, or the same outcomes saved under new names again and again.
+  forged bytes, or the same outcomes saved under new names again and again. A tracker that counts past
+  that limit can't be restored, which is an exception to rule 12. With no room left, it would panic instead.
 
 ## Rules that must always hold
 1. Nobody is alerted while failures in a rule's windows stay at or below the permitted rate, and a
