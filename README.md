@@ -50,6 +50,8 @@ demo/main.stet is a longer example, which follows a service through maintenance 
 | Call | What it does |
 |-|-|
 | `Tracker<T>.new(objective, judge)` | Tracks one objective. `judge` calls each T `:good`, `:bad` or `:ignored`. It fails if the objective is unsound, as with a threshold below 1. |
+| `snapshot(source)` | Gives all that the tracker holds as bytes, under a name that may be any text. It changes nothing. |
+| `Tracker<T>.restore(objective, judge, snapshots, now)` | Gives an ordinary tracker from a list of snapshots: one for a restart, several for a whole service, or none for a new tracker. It fails if the objective is unsound, or with a `BadSnapshot`. |
 | `record(outcome, at, now)` | Counts an outcome at the time that it happened. It fails, and changes nothing, if that's after `now` (`in_future`), if `now` has jumped by more than `max_pause` (`clock_jumped`), or if the time has left the period (`too_old`). Counting it forgets, for good, what's older than the period at `now`. |
 | `confirm_time(now)` | Sets the trusted time, and changes nothing else. Call it after a real pause that's longer than `max_pause`, or at the start to guard the first outcome. |
 | `add_maintenance(interval)` | Excludes an interval, which has its start but not its end, and takes back what was counted in it. If it may hold just some of a bucket's outcomes, it fails and offers a wider interval. |
@@ -94,13 +96,67 @@ that after the trusted time, not counting declared maintenance between them.
   outcome fires no rule. So set `max_pause` above the longest gap between counted outcomes plus
   `lateness`, and don't drop the failure. Check the clock before you confirm it, since confirming every
   refusal is the same as having no `max_pause`.
-- **Only `record` is guarded.** The other calls answer for whatever `now` they're given, and forget nothing.
+- **Only `record` and `restore` are guarded.** The other calls answer for whatever `now` they're given,
+  and forget nothing.
+
+## Restarts and replicas
+You store or send the snapshots yourself. Later versions will read them.
+
+```stet
+import local/errorbudget { Objective, Tracker, Verdict }
+
+const objective = Objective { permitted: 0.001, period: 30 * 24h, lateness: 2m, max_pause: 24h }
+
+fn judge(status: Int) -> Verdict { if status >= 500 { :bad } else { :good } }
+
+fn main() {
+  now = Clock.now()
+  var east = Tracker<Int>.new(objective, judge), west = Tracker<Int>.new(objective, judge)
+  east.record(503, at: now, now: now)
+  west.record(200, at: now, now: now)
+
+  // A restart: a replica goes on from its own snapshot alone.
+  saved = east.snapshot("east")
+  east = Tracker<Int>.restore(objective, judge, [saved], now)
+  east.record(200, at: now, now: now)
+
+  // The whole service: restore it afresh for each look, from every replica's latest snapshot.
+  whole = Tracker<Int>.restore(objective, judge, [east.snapshot("east"), west.snapshot("west")], now)
+  budget = whole.budget(now)
+  Console.print("{budget.failures} of {budget.outcomes} failed")
+}
+```
+
+The objective that you give applies, and only its bucket and period have to be as they were. Saved
+outcomes keep their verdicts. Maintenance that any snapshot holds applies to all, and what any had
+forgotten is forgotten for all, as the budget's `since` shows. The trusted time is the latest of theirs, so
+a long shutdown still needs `confirm_time`.
+
+An unsound objective is rejected first. Then comes the first of these that applies to any snapshot, and
+it tells of the first one listed with that fault.
+
+| `BadSnapshot` | Why |
+|-|-|
+| `damaged(place)` | The bytes at that place, from 0, aren't a snapshot, or were cut short, added to or changed. Or they take the list past 2^62 outcomes, which no real traffic does. |
+| `duplicate_source(name)` | An earlier snapshot has exactly that name. |
+| `different_buckets(name)` | Its bucket or period isn't the objective's. |
+| `from_future(name)` | Its trusted time or latest outcome is more than `max_pause` after `now`, maintenance or not. |
+| `splits_bucket(intervals)` | One snapshot's maintenance may hold just some of another's outcomes in these buckets. Declare them all on any one of the trackers, and use its new snapshot. That hides every replica's outcomes in them. |
+| `from_future(name)` | Its clock was put right, but had made it forget a time at which another snapshot has an outcome that would still count at `max_pause` after `now`. |
+
+- **Different names are trusted to hold different outcomes,** so each replica must restart from its own
+  snapshot alone. One that restarts from the whole service makes the others' outcomes count twice.
+- **Outcomes since the last snapshot are lost in a crash.** Keep a retired replica's last snapshot in the
+  list until its outcomes have left the period.
+- **A stated delay holds for the whole service only if `lateness` also covers the snapshots' age.**
+- **Without `max_pause`, one replica's wrong clock can erase the others' history** in the restored tracker.
+- **The checksum catches accidents, and not forgery.** Whoever can write a snapshot can choose its counts.
 
 ## Size and speed
 A 30-day objective with one-minute buckets takes a few megabytes. Recording took about 0.1 µs in
-test/year.stet, and a forecast, which visits every bucket, about 1 ms. A tracker saves nothing, so after
-a restart, declare the maintenance and record the period's outcomes again, in any order, with the
-current time as `now`.
+test/year.stet, and a forecast, which visits every bucket, about 1 ms. With every bucket in use, its
+snapshot is about 1.3 MB, and fifty of those were restored in under half a second (test/replicas.stet).
+A restore holds all its snapshots at once, which took about 6 MB of memory for each.
 
 ## What's proved
 The claims are about the outcomes themselves, which a tracker lists for the proofs alone.
@@ -152,6 +208,19 @@ The claims are about the outcomes themselves, which a tracker lists for the proo
   failures, unless it's ideal), two buckets, `lateness` and a checking interval. It's also at most the
   long window, one bucket, `lateness` and a checking interval.
 
+**Snapshots**
+- Whatever the bytes, a tracker that's restored keeps every rule here. A snapshot has only each bucket's
+  counts and its first and last times, so the claims are then about outcomes that match those.
+- When trackers are saved and restored together, in any order, each bucket has exactly their outcomes and
+  failures that none of them had forgotten or has in maintenance (proved.stet). The result has the
+  objective and judge that you gave, all their maintenance in the period, and the latest trusted time.
+- With `max_pause`, a restore forgets no outcome that would still be in the period at `max_pause` after `now`.
+- Snapshots that trackers wrote are accepted if the objective is sound, they have none of the first five
+  faults above, and none has forgotten another's bucket that would still be in the period then.
+- A tracker's own snapshot is accepted, unless it's from the future or has over 2^62 outcomes. It brings
+  back the same buckets, maintenance and trusted time, with the same past forgotten (proved.stet). That
+  every later call is then answered alike is only tested.
+
 **Memory and panics**
 - A tracker never holds more than a period's buckets and one more.
 - It holds no maintenance that had left the period when it last counted an outcome. Intervals that
@@ -169,4 +238,9 @@ An importer repeats some of them, so after changing one, run slow/importer.sh, w
 - That a delay holds from the end of maintenance that interrupts an incident. Random incidents are
   played through random objectives with several rules each, and with prompt or late reports.
 - Which reason is given for an unsound objective, or for an outcome that's accepted but not counted.
+- That damaged bytes are refused, that the limit of 2^62 outcomes keeps a restore from the panic at 2^63,
+  and that a snapshot from the first version is still read.
+- The order of a restore's refusals, the place, name or intervals that each gives, and that declaring those
+  intervals ends the refusal. Random replicas are restored, and compared with the model.
+- A snapshot's size, and a restore's speed (test/replicas.stet).
 - That a year of outcomes is recorded quickly in any order (test/replay.stet).

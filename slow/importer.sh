@@ -1,5 +1,5 @@
 #!/bin/sh
-# Proves and runs README.md's example in a new project. An importer repeats some proofs without
+# Proves and runs README.md's examples in a new project. An importer repeats some proofs without
 # proofs/found/, so one that only just passes here can stop its release. Run this from the top.
 set -eu
 package=$PWD
@@ -13,8 +13,16 @@ stet new app tool empty
 cd app
 stet add ../errorbudget local/errorbudget
 rm -f src/main.tests
-sed -n '/^```stet$/,/^```$/p' "$package/README.md" | grep -v '^```' > src/main.stet
-stet prove --fresh
-stet prove deps --fresh
-stet run src/main.stet > output
-grep -x 'page is firing' output
+
+# Takes the example's number, and a line that it should print.
+try_example() {
+  awk -v wanted="$1" '/^```/ { inside = /stet/ && ++seen == wanted; next } inside' \
+    "$package/README.md" > src/main.stet
+  stet prove --fresh
+  stet prove deps --fresh
+  stet run src/main.stet > output
+  grep -x "$2" output
+}
+
+try_example 1 'page is firing'
+try_example 2 '1 of 3 failed'
