@@ -86,9 +86,18 @@ fn History.add_saved(edit self, saved: Bucket) {
     @all_buckets() == (old self).all_buckets() + [saved]
   }
 
+  // An importer repeats this proof, and without these three steps it may not find it.
+  spec entries = @entries + saved.stand_ins()
+  prove every held in @buckets.entries() { held.key == saved.number or held.value.sums_up(entries) }
   if edit @buckets.get(saved.number) is some(bucket) {
+    spec before = bucket
     bucket.add(saved)
+
+    // It now stands for both lists.
+    proof sums_add_up(before, @entries, saved, saved.stand_ins(), bucket)
   } else {
+    // No earlier entry has its number.
+    prove saved.sums_up(entries)
     proof goes_last(@buckets.entries(), saved)
     _ = @buckets.put(saved.number, saved)
   }
@@ -329,6 +338,17 @@ pub spec fn History.first_from(self, from: Int) -> Int? {
 
 pub spec fn History.ends_by(self, last: Int) -> Bool {
   every held in @buckets.entries() { held.key <= last }
+}
+
+proof fn sums_add_up(one: Bucket, ones: [Entry], other: Bucket, others: [Entry], both: Bucket) {
+  require one.sums_up(ones), other.sums_up(others)
+  require both.number == one.number, both.number == other.number
+  require both.tally.outcomes == one.tally.outcomes + other.tally.outcomes
+  require both.tally.failures == one.tally.failures + other.tally.failures
+  require both.earliest == min(one.earliest, other.earliest)
+  require both.latest == max(one.latest, other.latest)
+
+  claim both.sums_up(ones + others)
 }
 
 proof fn goes_last(all: [sorted.Entry<Int, Bucket>], bucket: Bucket) {
