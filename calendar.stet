@@ -65,7 +65,6 @@ pub fn Calendar.of(intervals: [Interval]) -> Calendar {
   prove if are_apart(intervals) { in_order == intervals }
   var calendar = Calendar.new()
   for index, interval in in_order {
-    invariant if are_apart(intervals) { calendar.intervals == intervals[..index] }
     invariant every time: Moment {
       calendar.lists(time) == any added in in_order[..index] { added.start <= time < added.end }
     }

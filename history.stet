@@ -64,12 +64,13 @@ pub fn History.of(kept_from: Int, saved: [Bucket]) -> History {
 
   var history = History { kept_from }
   for index, bucket in saved {
+    // The claims hold for the buckets that have been added so far.
     invariant history.kept_from == kept_from
-    invariant history.comes_from(saved)
-    invariant if are_ascending(saved) { history.all_buckets() == saved[..index] }
-    invariant every part: Part {
-      history.count(part) == saved[..index].sum(one => part.of(one))
-    }
+      and history.comes_from(saved)
+      and (not are_ascending(saved) or history.all_buckets() == saved[..index])
+      and every part: Part {
+        history.count(part) == saved[..index].sum(one => part.of(one))
+      }
 
     history.add_saved(bucket)
   }
@@ -86,7 +87,7 @@ fn History.add_saved(edit self, saved: Bucket) {
     @all_buckets() == (old self).all_buckets() + [saved]
   }
 
-  // An importer repeats this proof, and without these three steps it may not find it.
+  // An importer repeats this proof, and without these steps it may not find it.
   spec entries = @entries + saved.stand_ins()
   prove every held in @buckets.entries() { held.key == saved.number or held.value.sums_up(entries) }
   if edit @buckets.get(saved.number) is some(bucket) {
@@ -102,6 +103,8 @@ fn History.add_saved(edit self, saved: Bucket) {
     _ = @buckets.put(saved.number, saved)
   }
 
+  // Either edit leaves the map in order.
+  prove @buckets.is_valid()
   @entries = proof_only(@entries + saved.stand_ins())
 }
 
@@ -356,11 +359,6 @@ proof fn goes_last(all: [sorted.Entry<Int, Bucket>], bucket: Bucket) {
 
   claim if every held in all { held.key < bucket.number } {
     sorted.with_entry(all, added) == all + [added]
-  }
-
-  if every held in all { held.key < bucket.number } {
-    prove sorted.entries_below(all, added.key) == all
-    prove sorted.entries_above(all, added.key).size == 0
   }
 }
 

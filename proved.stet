@@ -451,7 +451,6 @@ pub fn replicas_add_up(
   var snapshots = List<List<u8>>(), saved = List<Snapshot>()
   for place, replica in replicas {
     invariant saved.size == place and are_written_as(saved, snapshots)
-    invariant every index, one in saved { replicas[index].is_saved_in(one) }
 
     saved.push(replica.saved_as(sources[place]))
     snapshots.push(replica.snapshot(sources[place]))
@@ -459,7 +458,6 @@ pub fn replicas_add_up(
 
   whole = Tracker<Int>.restore(like.objective, like.judge, snapshots, now) catch _ { return none }
   proof snapshots_stand_for(replicas, saved, part, saved.size)
-  prove saved[..saved.size] == saved
   whole
 }
 
@@ -484,8 +482,6 @@ proof fn snapshots_stand_for(replicas: [Tracker<Int>], saved: [Snapshot], part: 
   if count > 0 {
     snapshots_stand_for(replicas, saved, part, count - 1)
     snapshot_stands_for(replicas, saved, part, count - 1)
-    prove saved[..count].flat_map(snapshot => snapshot.buckets)
-      == saved[..count - 1].flat_map(snapshot => snapshot.buckets) + saved[count - 1].buckets
   }
 }
 
@@ -528,7 +524,6 @@ proof fn buckets_stand_for(buckets: [Bucket], entries: [Entry], saved: [Snapshot
     earlier = buckets[..buckets.size - 1]
     buckets_stand_for(earlier, entries, saved, part)
     bucket_stands_for(last, entries, saved, part)
-    prove buckets == earlier + [last]
     prove kept_total(buckets, saved, part)
       == kept_total(earlier, saved, part) + kept_total([last], saved, part)
     prove not has_number(earlier, last.number)

@@ -75,7 +75,6 @@ pub fn check(snapshots: [Snapshot], objective: Objective, now: Moment) fails Bad
 
   var sources = Set<Text>()
   for place, snapshot in snapshots {
-    invariant are_distinct(snapshots[..place])
     invariant every name: Text {
       sources.has(name) == any earlier in snapshots[..place] { earlier.source == name }
     }
@@ -173,7 +172,15 @@ pub fn join(snapshots: [Snapshot], objective: Objective, now: Moment) -> Joined 
       == (bucket.number >= kept_from and not maintenance.covers(bucket.earliest, bucket.latest))
   }
 
+  // A snapshot that's restored alone loses no bucket.
+  prove if snapshots.size == 1 {
+    all == snapshots[0].buckets and every bucket in all {
+      bucket.number >= kept_from and not maintenance.covers(bucket.earliest, bucket.latest)
+    }
+  }
+
   buckets.retain(bucket => not maintenance.covers(bucket.earliest, bucket.latest))
+  prove if snapshots.size == 1 { buckets == all }
   if objective.max_pause is some(max_pause) {
     check_forgotten(snapshots, buckets, objective.period_start(now + max_pause))
     prove every snapshot in snapshots {
@@ -185,12 +192,7 @@ pub fn join(snapshots: [Snapshot], objective: Objective, now: Moment) -> Joined 
 
   buckets.retain(bucket => bucket.number >= kept_from)
   prove every bucket in buckets { belongs(bucket, objective, kept_from, maintenance) }
-  prove if snapshots.size == 1 { buckets == snapshots[0].buckets } by {
-    prove all == snapshots[0].buckets and kept_from == snapshots[0].kept_from
-    prove every bucket in all { bucket.number >= kept_from }
-    prove every bucket in all { not maintenance.covers(bucket.earliest, bucket.latest) }
-  }
-
+  prove if snapshots.size == 1 { buckets == all }
   maintenance.forget_before(objective.start_of(kept_from))
   prove every bucket in buckets { belongs(bucket, objective, kept_from, maintenance) }
   Joined {
