@@ -1,24 +1,19 @@
 # Notes
 
 ## Open questions
-- Should `from_future` look at what a snapshot has forgotten, too? A replica can forget by a wrong clock
-  and show neither sign of it, if `confirm_time` set its time back, and the outcome was a late report or
-  was taken back. Accepting it could erase the others' history, against rule 10. So it's refused, but only
-  if nothing else is wrong, and another snapshot would lose an outcome that's outside maintenance and
-  still in the period at `max_pause` after `now`.
-- What should snapshots with more outcomes than an Int can count be refused as? For now, the one that takes
-  the list's total past 2^62 is `damaged`, which leaves a tracker room to go on counting (rule 14). It takes
-  forged bytes, or the same outcomes saved under new names again and again. A tracker that counts past
-  that limit can't be restored, which is an exception to rule 12. With no room left, it would panic instead.
+- Should `ideal_detection_delays` be told how many outcomes a bucket has? A rule's `min_failures` can hold
+  its alert back, so by rule 5 its delays allow for it, though the ticket doesn't mention them. Ideal traffic
+  may have just one outcome in a bucket, so for now that delay counts on one failure from each. A busy
+  service with a high minimum gets a more useful answer from `detection_delays`.
 
 ## Rules that must always hold
 1. Nobody is alerted while failures in a rule's windows stay at or below the permitted rate, and a
    threshold that would allow it is rejected.
-2. A rule fires exactly when both its windows burn faster than its threshold, unless the clock has
-   stepped back to a window that's partly forgotten.
+2. A rule fires exactly when both its windows burn faster than its threshold, and its long window holds
+   at least `min_failures` failures, unless the clock has stepped back to a window that's partly forgotten.
 3. What happens during maintenance never changes my budget or my alerts.
 4. Every other outcome that's accepted counts once, at its own time, until it leaves the period.
-5. If my reports arrive within `lateness`, a rule fires within the delay that it states.
+5. If my reports arrive within `lateness`, a rule fires within the delay that it states, whatever its minimum.
 6. Memory, and a snapshot's size, depend on the number of buckets, and of separate maintenance intervals
    that haven't left the period, and never on the number of outcomes.
 7. Maintenance that's declared ahead of time, or again, or in whole buckets is accepted.
@@ -30,26 +25,33 @@
 11. An objective that sets neither `lateness` nor `max_pause` has windows that end where the open bucket
     begins, and believes every `now`.
 12. A tracker that's restored from its own snapshot, with the same objective and judge, answers every
-    later call just as the original would have.
+    later call just as the original would have. But one with more than 2^62 outcomes can't be restored.
 13. In whatever order I list snapshots, each of their outcomes counts exactly once, unless it's forgotten
     or in anyone's maintenance. Then it never counts.
 14. No bytes can crash a restore, or give a tracker that breaks these rules.
 15. Every later version reads the snapshots that this one writes.
+16. No rule fires while its long window holds fewer failures than its minimum.
+17. A minimum of 1, which is the default, changes no answer. No minimum changes a burn rate, the budget, the
+    forecast or another rule.
 
 ## Other rules
 - The permitted rate is above 0 and below 1. A short window may equal its long one, and no window is
   longer than the period.
 - An objective is rejected as `bad_lateness` only if its permitted rate, bucket, period, pace window and
-  rules are sound. A `max_pause` of 0s or less is rejected as `bad_max_pause`, after every other reason.
+  rules' windows and thresholds are sound.
+- A `max_pause` of 0s or less is rejected as `bad_max_pause` after that. Last of all, a
+  minimum below 1 is rejected as `bad_min_failures`, naming the first such rule. It has no upper limit.
 - A threshold so high that no failure rate can pass it is accepted, and never fires.
 - A budget that's exactly spent isn't overspent. One with no outcomes has a remaining share of 1.
-- There's no minimum traffic for an alert, so one failure in otherwise empty windows can fire a rule.
+- There's no minimum traffic for an alert, so `min_failures` failures in otherwise empty windows can fire
+  a rule. They're the ones that give the long window's burn rate. The short window has no minimum.
 - An alert stops `lateness` later, just as it starts later.
 - Windows go on moving during maintenance, so an alert stops once its short window is empty.
 - Maintenance that interrupts an incident starts the delay again when it ends. Earlier maintenance never
   lengthens a delay.
 - A caller has to give the gap between outcomes, or ask for the ideal delay by name. The delay for a gap
   is safe but not tight, so a rule may fire sooner, or though it says that it may never.
+- A rule says that it may never fire if a long window of the failure rate might not bring its minimum.
 - Maintenance may overlap, repeat or be empty. It can't be canceled or shortened.
 - Maintenance that's declared late takes back whole buckets. If it would split a bucket's outcomes, it's
   refused, with an offer of the same interval widened to whole buckets.
@@ -69,6 +71,11 @@
 - An outcome that's reported twice counts twice.
 - A restore checks the objective, and then each kind of fault in every snapshot before the next kind.
   Source names are compared byte for byte, and may be empty.
+- `from_future` also looks at what a snapshot has forgotten, since a wrong clock may have been put right
+  (rule 10). That refusal comes only if nothing else is wrong, and another snapshot would lose an
+  outcome that's outside maintenance and still in the period at `max_pause` after `now`.
+- The snapshot that takes a list's outcomes past 2^62 is `damaged`, even if it's a tracker's own snapshot
+  alone. That leaves a restored tracker room to go on counting (rule 14).
 - A snapshot's latest outcome is the latest that it still holds, so not one that maintenance took back.
 - A restore joins the snapshots' maintenance first, and then forgets the stretches that have wholly left
   the period.
