@@ -8,7 +8,13 @@ pub type Burn = Decimal(6)
 
 // An alert rule, which fires when both windows burn faster than the threshold. The long window
 // shows that the damage matters, and the short one that it's still going on.
-pub data Rule { name: Text, long: Duration, short: Duration, threshold: Burn }
+pub data Rule {
+  name: Text,
+  long: Duration,
+  short: Duration,
+  threshold: Burn,
+  min_failures: Int = 1,  // It doesn't fire while the long window holds fewer failures than this.
+}
 
 pub data Objective {
   permitted: Rate,             // The share of outcomes that may fail.
@@ -31,6 +37,7 @@ pub type InvalidObjective =
   | threshold_too_low(Text)
   | bad_lateness
   | bad_max_pause
+  | bad_min_failures(Text)
 
 pub InvalidObjective is Shown {
   fn text(self) -> Text {
@@ -47,6 +54,7 @@ pub InvalidObjective is Shown {
         "rule {rule}: a threshold below 1 would fire while failures are within the permitted rate"
       :bad_lateness => "lateness has to be zero or more whole buckets, and fit within the period when it's added to pace_window or to any rule's long window"
       :bad_max_pause => "max_pause has to be longer than 0s, or left out"
+      :bad_min_failures(rule) => "rule {rule}: min_failures has to be 1 or more"
     }
   }
 }
@@ -62,6 +70,7 @@ internal spec fn Objective.is_valid(self) -> Bool {
 
 internal spec fn Objective.allows(self, rule: Rule) -> Bool {
   rule.threshold >= 1
+    and rule.min_failures >= 1
     and rule.short <= rule.long
     and @fits(rule.short)
     and @fits(rule.long)
@@ -97,6 +106,10 @@ internal fn Objective.check(self) fails InvalidObjective {
   if @pace_window > room or @rules.any(rule => rule.long > room) { fail :bad_lateness }
 
   if @max_pause is some(pause) and pause <= 0s { fail :bad_max_pause }
+
+  for rule in @rules {
+    if rule.min_failures < 1 { fail :bad_min_failures(rule.name) }
+  }
 }
 
 // A window isn't rounded to fit, since that would silently change what its threshold means.
