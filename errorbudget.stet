@@ -394,6 +394,11 @@ pub fn Tracker.alerts(self, now: Moment) -> List<Alert> {
     @exceeds(alert.rule.long, 1, now) and @exceeds(alert.rule.short, 1, now)
   }
 
+  // Nor while the long window holds fewer failures than the rule's minimum.
+  claim every alert in result {
+    @failures_in(alert.rule.long, now) >= alert.rule.min_failures
+  }
+
   var alerts = List<Alert>()
   for rule in @objective.rules {
     if @alert(rule, now) is some(alert) { alerts.push(alert) }
@@ -452,6 +457,9 @@ fn Tracker.alert(self, rule: Rule, now: Moment) -> Alert? {
     alert.rule == rule and @exceeds(rule.long, 1, now) and @exceeds(rule.short, 1, now)
   }
 
+  // The default minimum never holds an alert back.
+  claim if rule.min_failures == 1 { (result is not none) == @burns_too_fast(rule, now) }
+
   // If the clock has stepped back, part of a window may be forgotten, and the rest could mislead.
   if @objective.window_start(rule.long, now) < @history.kept_from { return none }
 
@@ -460,6 +468,7 @@ fn Tracker.alert(self, rule: Rule, now: Moment) -> Alert? {
   if not short.burns_faster(rule.threshold, permitted) { return none }
   long = @window(rule.long, now)
   if not long.burns_faster(rule.threshold, permitted) { return none }
+  if long.failures < rule.min_failures { return none }
   Alert { rule, long_burn: long.burn_rate(permitted), short_burn: short.burn_rate(permitted) }
 }
 
@@ -501,9 +510,19 @@ pub spec fn Tracker.are_worst_delays(
 }
 
 pub spec fn Tracker.should_fire(self, rule: Rule, now: Moment) -> Bool {
+  @burns_too_fast(rule, now) and @failures_in(rule.long, now) >= rule.min_failures
+}
+
+pub spec fn Tracker.burns_too_fast(self, rule: Rule, now: Moment) -> Bool {
   @exceeds(rule.long, rule.threshold, now)
     and @exceeds(rule.short, rule.threshold, now)
     and @objective.window_start(rule.long, now) >= @history.kept_from
+}
+
+// The failures in a window of this length.
+pub spec fn Tracker.failures_in(self, length: Duration, now: Moment) -> Int {
+  to = @objective.bucket_at(now) - @objective.lateness / @objective.bucket
+  @history.failures_in(to - length / @objective.bucket, to)
 }
 
 // Whether a window's failure rate is more than `burn` times the permitted one.

@@ -1,5 +1,5 @@
-import errorbudget { InvalidObjective, Objective, Rule }
-import ./helpers { page, restored, time, tracker_for, web }
+import errorbudget { InvalidObjective, Objective, Rule, Tracker, Verdict }
+import ./helpers { between, feed, page, restored, time, tracker_for, web }
 
 const note = Rule { ..page, name: "note" }
 
@@ -37,3 +37,81 @@ test "every other reason to reject an objective comes before a bad minimum" {
 
 expect "{InvalidObjective.bad_min_failures("page")}"
   == "rule page: min_failures has to be 1 or more"
+
+// An outcome at each even minute of the first hour, which is bad at the minutes that are listed.
+fn quiet(objective: Objective, bad_minutes: [Int]) -> Tracker<Verdict> {
+  var tracker = tracker_for(objective)
+  for minute in 0..60 by 2 {
+    at = time(1m * minute)
+    tracker.record(if bad_minutes.has(minute) { :bad } else { :good }, at, at)
+  }
+
+  tracker
+}
+
+// Each rule that's firing, with its long and short burns.
+fn burns(tracker: Tracker<Verdict>, at: Duration) -> List<Text> {
+  tracker.alerts(time(at))
+    .map(alert => "{alert.rule.name} {alert.long_burn.to_fixed(2)} {alert.short_burn.to_fixed(2)}")
+}
+
+test "a rule waits for its minimum, and exactly that many is enough" {
+  expect burns(quiet(needing(3), [58]), 1h) == []
+  expect burns(quiet(needing(3), [10, 58]), 1h) == []
+  expect burns(quiet(needing(3), [10, 20, 58]), 1h) == ["page 100.00 500.00"]
+  expect burns(quiet(needing(Int.max_value()), [10, 20, 58]), 1h) == []
+}
+
+test "a failure that's too few to fire still spends the budget" {
+  tracker = quiet(needing(3), [58])
+  budget = tracker.budget(time(1h))
+  expect budget.outcomes == 30 and budget.failures == 1 and budget.remaining_failures == -1
+  expect tracker.forecast(time(1h)) == :overspent
+}
+
+test "a rule stops when a failure that it needs leaves the long window" {
+  tracker = quiet(needing(3), [0, 30, 58])
+  expect burns(tracker, 1h) == ["page 100.00 500.00"]
+  expect burns(tracker, 61m) == []
+  expect burns(quiet(web, [0, 30, 58]), 61m) == ["page 68.97 500.00"]
+}
+
+test "a failure in the open bucket doesn't count toward the minimum yet" {
+  var tracker = quiet(needing(3), [30, 58])
+  feed(edit tracker, 1h + 10s, bad: 1)
+  expect burns(tracker, 1h + 30s) == []
+  expect burns(tracker, 61m) == ["page 100.00 666.67"]
+}
+
+test "nor does one that lateness keeps out of the window" {
+  tracker = quiet(Objective { ..needing(3), lateness: 2m }, [10, 56, 58])
+  expect burns(tracker, 1h + 30s) == []
+  expect burns(tracker, 61m) == ["page 100.00 666.67"]
+}
+
+test "the minimum fires nothing unless both windows burn too fast" {
+  var busy = tracker_for(needing(3))
+  feed(edit busy, 10s, good: 997, bad: 3)
+  expect burns(busy, 1m) == []
+  expect burns(quiet(needing(3), [10, 20, 30]), 1h) == []
+}
+
+test "a failure that maintenance takes back doesn't count toward the minimum" {
+  var tracker = quiet(needing(3), [10, 20, 58])
+  tracker.add_maintenance(between(10m, 11m))
+  expect burns(tracker, 1h) == []
+}
+
+test "a minimum that's set at a restore counts every replica's failures" {
+  var replica = tracker_for(web)
+  feed(edit replica, 10s, bad: 1)
+  var snapshots = ["a", "b", "c"].map(name => replica.snapshot(name))
+  expect burns(restored(needing(3), snapshots, time(1m)), 1m) == ["page 1000.00 1000.00"]
+  _ = snapshots.remove(each(0..3))
+  expect burns(restored(needing(3), snapshots, time(1m)), 1m) == []
+}
+
+test "each rule has its own minimum" {
+  objective = Objective { ..web, rules: [Rule { ..page, min_failures: 3 }, note] }
+  expect burns(quiet(objective, [58]), 1h) == ["note 33.33 500.00"]
+}

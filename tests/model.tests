@@ -121,6 +121,7 @@ fn Model.window(self, length: Duration) -> List<Outcome> {
 }
 
 fn Model.fires(self, rule: Rule) -> Bool {
+  if failures(@window(rule.long)) < rule.min_failures { return false }
   [rule.long, rule.short].all(length => {
     outcomes = @window(length)
     tolerated = i128(outcomes.size) * @objective.permitted.units * rule.threshold.units
@@ -319,11 +320,17 @@ fn with_max_pause(objective: Objective, edit rng: random.Rng) -> Objective {
   Objective { ..objective, max_pause: 1us * (1 + rng.below(30)) }
 }
 
+fn with_minimums(take objective: Objective, edit rng: random.Rng) -> Objective {
+  for edit rule in objective.rules { rule.min_failures = 1 + rng.below(6) }
+  objective
+}
+
 test "a tracker agrees with the model" (steps: List<Step>, seed: Int) {
   var rng = random.new(seed)
   compare(one_in_four, steps)
   compare(random_objective(edit rng), steps)
   compare(with_max_pause(random_objective(edit rng), edit rng), steps)
+  compare(with_minimums(random_objective(edit rng), edit rng), steps)
 }
 
 test "a tracker agrees with the model on long, busy runs" {
@@ -346,6 +353,18 @@ test "a tracker agrees with the model on long, busy runs with a clock that's som
   var rng = random.new(each(0..150))
   objective = with_max_pause(random_objective(edit rng), edit rng)
   compare(objective, with_clock_trouble(busy_steps(edit rng, percent_bad: 20), edit rng))
+}
+
+test "a tracker agrees with the model on long, busy runs, with minimums that a restart changes" {
+  set_time_limit(120s)
+  var rng = random.new(each(0..60))
+  objective = with_minimums(random_objective(edit rng), edit rng)
+  var tracker = tracker_for(objective), model = Model { objective }
+  for steps in busy_steps(edit rng, percent_bad: 50).chunks(100) {
+    play(edit tracker, edit model, steps)
+    model.objective = with_minimums(objective, edit rng)
+    tracker = restored(model.objective, [tracker.snapshot("a")], moment(model.now))
+  }
 }
 
 test "a tracker that keeps restarting agrees with a model that never does" {
