@@ -26,43 +26,67 @@ pub fn worst_delay(
   spec gap = outcome_every.micros()
   spec long = rule.long.micros()
   spec short = rule.short.micros()
+  spec minimum = rule.min_failures
   spec waiting = objective.lateness.micros() + check_every.micros()
   spec longest = long + bucket + waiting
 
-  // A delay has the fewest whole buckets of failures that tip both windows.
+  // A delay has the fewest whole buckets of failures that tip both windows and bring the minimum.
   claim if result is :within(delay) {
     failing = delay.micros() - waiting - bucket
     failing >= bucket
       and failing % bucket == 0
       and tips(rate, trigger, gap, long, failing)
       and tips(rate, trigger, gap, short, short)
-      and not tips(rate, trigger, gap, long, failing - bucket)
+      and brings(rate, minimum, gap, bucket, failing)
+      and not (tips(rate, trigger, gap, long, failing - bucket)
+        and brings(rate, minimum, gap, bucket, failing - bucket))
   }
 
   claim if longest <= 1 << 60 {
+    (result is :within(_))
+      == (tips(rate, trigger, gap, short, short) and brings(rate, minimum, gap, bucket, long))
+  }
+
+  // With the default minimum, tipping the windows is all that counts.
+  claim if minimum == 1 and result is :within(delay) {
+    not tips(rate, trigger, gap, long, delay.micros() - waiting - 2 * bucket)
+  }
+
+  claim if minimum == 1 and longest <= 1 << 60 {
     (result is :within(_)) == tips(rate, trigger, gap, short, short)
   }
 
-  // The rest don't rely on `tips`, so a margin that grew too wide would break them.
+  // The rest don't rely on `tips` or `brings`, so a margin that grew too wide would break them.
   claim if result is :within(delay) { delay.micros() <= longest }
 
-  // In ideal traffic, which has no gap, every rate above the threshold has a delay, and it isn't
-  // padded.
-  claim if gap == 0 and longest <= 1 << 60 { (result is :within(_)) == (rate > trigger) }
+  // In ideal traffic, which has no gap, every rate above the threshold has a delay, if the long
+  // window has a bucket for each failure of the minimum.
+  claim if gap == 0 and longest <= 1 << 60 {
+    (result is :within(_)) == (rate > trigger and minimum * bucket <= long)
+  }
 
-  // A gap costs a window at most three more failures than its threshold allows.
+  // A gap costs a window at most three more failures than its threshold allows, or one more than
+  // the minimum. An ideal delay isn't padded.
   spec three_failures = 3 * gap * rate_scale * burn_scale
+  spec minimum_and_one = (minimum + 1) * gap * rate_scale * burn_scale
 
-  claim if longest <= 1 << 60 and rate * short > trigger * short + three_failures {
+  claim if longest <= 1 << 60
+      and rate * short > trigger * short + three_failures
+      and (if gap == 0 { long >= minimum * bucket } else { rate * long > minimum_and_one }) {
     result is :within(_)
   }
 
   claim if result is :within(delay) {
-    rate * (delay.micros() - waiting - 2 * bucket) <= trigger * long + three_failures
+    too_short = delay.micros() - waiting - 2 * bucket
+    rate * too_short <= trigger * long + three_failures
+      or (if gap == 0 { too_short < minimum * bucket } else { rate * too_short <= minimum_and_one })
   }
 
-  buckets =
+  to_tip =
     failing_buckets_needed(objective, rule, failure_rate, outcome_every) else return :may_never_fire
+  to_minimum =
+    buckets_to_minimum(objective, rule, failure_rate, outcome_every) else return :may_never_fire
+  buckets = max(to_tip, to_minimum)
 
   // The failures may begin just after a bucket does, and the last of the buckets that are needed
   // may join the windows just after a check.
@@ -73,7 +97,7 @@ pub fn worst_delay(
   :within(Duration.checked_from_micros(micros) else return :may_never_fire)
 }
 
-// How many whole buckets of failures make the rule fire, if all that came before them succeeded.
+// How many whole buckets of failures tip both windows, if all that came before them succeeded.
 // It's none if even a full window of them might not.
 fn failing_buckets_needed(
   objective: Objective,
@@ -99,6 +123,29 @@ fn failing_buckets_needed(
   Int(needed / (rate * objective.bucket.micros())) + 1
 }
 
+// How many whole buckets of failures are sure to hold the rule's minimum. It's none if even a long
+// window of them might not.
+fn buckets_to_minimum(
+  objective: Objective,
+  rule: Rule,
+  failure_rate: Rate,
+  outcome_every: Spacing,
+) -> Int? {
+  proved require objective.allows(rule) and failure_rate > 0
+
+  // Ideal traffic may have just one outcome in a bucket, so each is only sure to bring one failure.
+  if outcome_every == 0s {
+    if rule.min_failures > rule.long / objective.bucket { return none }
+    return rule.min_failures
+  }
+
+  // A product that's too large for an i128 is far more than any window brings.
+  rate = i128(failure_rate.units)
+  needed = try (i128(rule.min_failures) * rate_scale + rate).checked_mul(outcome_every.micros())
+  if needed >= rate * rule.long.micros() { return none }
+  Int(needed / (rate * objective.bucket.micros())) + 1
+}
+
 // Whether failing at `rate` for a time `failing` takes a window above `trigger`, which is the
 // failure rate at the threshold. The margin is there because outcomes are whole: the window may
 // hold one more than its share, and the failing part may be short of one outcome and of one
@@ -106,4 +153,12 @@ fn failing_buckets_needed(
 pub spec fn tips(rate: Int, trigger: Int, outcome_every: Int, window: Int, failing: Int) -> Bool {
   margin = (trigger + rate + rate_scale * burn_scale) * outcome_every
   rate * failing > trigger * window + margin
+}
+
+// Whether failing at `rate` for a time `failing` is sure to bring `minimum` failures. As in `tips`,
+// that time may be short of one outcome and of one failure. Ideal traffic brings one in each
+// bucket.
+pub spec fn brings(rate: Int, minimum: Int, outcome_every: Int, bucket: Int, failing: Int) -> Bool {
+  if outcome_every == 0 { return rate > 0 and failing >= minimum * bucket }
+  rate * (failing - outcome_every) > minimum * rate_scale * burn_scale * outcome_every
 }

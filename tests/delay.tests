@@ -1,5 +1,5 @@
 import errorbudget { Delay, Gap, Objective, Rate, Rule, Spacing, Verdict }
-import ./helpers { between, firing, time, tracker_for }
+import ./helpers { between, firing, needing, time, tracker_for }
 
 const service = Objective {
   permitted: 0.001,
@@ -27,6 +27,36 @@ test "a rate at or below the threshold may never fire" {
 test "thin traffic takes longer, and may never show the rate in the short window" {
   expect stated(service, 0.1, 30s, outcome_every: 10s) == :within(12m + 30s)
   expect stated(service, 0.1, 30s, outcome_every: 1m) == :may_never_fire
+}
+
+// The three failures may need a fourth outcome, and those need over 8m, which is 9 buckets.
+test "a delay waits for the minimum, if that comes after the windows tip" {
+  expect stated(service, 1, 30s, outcome_every: 2m) == :within(6m + 30s)
+  expect stated(needing(3), 1, 30s, outcome_every: 2m) == :within(10m + 30s)
+  expect stated(needing(3), 0.1, 30s, outcome_every: 10s) == :within(12m + 30s)
+}
+
+test "an ideal delay counts on one failure from each bucket" {
+  expect ideal(needing(3), 1, 30s) == :within(4m + 30s)
+  expect ideal(needing(3), 0.1, 30s) == :within(10m + 30s)
+}
+
+test "a rule may never fire if its long window might not hold its minimum" {
+  expect stated(needing(28), 1, 0s, outcome_every: 2m) == :within(1h)
+  expect stated(needing(29), 1, 0s, outcome_every: 2m) == :may_never_fire
+  expect ideal(needing(60), 1, 0s) == :within(61m)
+  expect ideal(needing(61), 1, 0s) == :may_never_fire
+}
+
+test "the largest minimum doesn't overflow" {
+  objective = needing(Int.max_value())
+  expect ideal(objective, 1, 0s) == :may_never_fire
+  expect stated(objective, 1, 0s, outcome_every: 1us) == :may_never_fire
+
+  ages = 1us * (1 << 59)
+  rule = Rule { ..objective.rules[0], long: ages, short: ages }
+  lasting = Objective { ..objective, period: ages, bucket: 1us, rules: [rule] }
+  expect stated(lasting, 1, 0s, outcome_every: ages / 4) == :may_never_fire
 }
 
 test "the largest inputs don't overflow" {

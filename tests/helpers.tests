@@ -3,6 +3,10 @@ import errorbudget { Interval, Objective, Rule, Tracker, Verdict }
 pub const page = Rule { name: "page", long: 1h, short: 5m, threshold: 14.4 }
 pub const web = Objective { permitted: 0.001, period: 30 * 24h, rules: [page] }
 
+pub fn needing(min_failures: Int) -> Objective {
+  Objective { ..web, rules: [Rule { ..page, min_failures }] }
+}
+
 // A time on the first day of 2027, or later.
 pub fn time(offset: Duration) -> Moment { Moment.from_seconds(1_798_761_600) + offset }
 

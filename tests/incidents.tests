@@ -69,6 +69,11 @@ fn reported_late(incident: Incident, edit rng: random.Rng) -> Incident {
   }
 }
 
+fn with_minimums(take incident: Incident, edit rng: random.Rng) -> Incident {
+  for edit rule in incident.objective.rules { rule.min_failures = 1 + rng.below(12) }
+  if rng.below(2) == 0 { incident } else { reported_late(incident, edit rng) }
+}
+
 data Report { at: Int, arrives: Int, verdict: Verdict }
 
 // A rule has to be firing from a checking interval before its delay is up, or some caller's checks
@@ -153,4 +158,25 @@ test "every rule meets its delay in ideal traffic that's reported late" {
   }
 
   expect stated > 50
+}
+
+test "every rule with a minimum meets its delay in thin traffic" {
+  var rng = random.new(each(0..20)), stated = 0
+  for _ in 0..25 {
+    stated += play(with_minimums(thin_incident(edit rng), edit rng))
+  }
+
+  expect stated > 15
+}
+
+test "every rule with a minimum meets its delay in ideal traffic, however thin" {
+  var rng = random.new(each(0..20)), stated = 0
+  for _ in 0..25 {
+    // Each bucket has just one failure.
+    outcomes = [1, 2, 4, 5][rng.below(4)]
+    incident = Incident { ..ideal_incident(edit rng), outcomes, percent: 100 / outcomes }
+    stated += play(with_minimums(incident, edit rng))
+  }
+
+  expect stated > 25
 }

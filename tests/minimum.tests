@@ -1,11 +1,7 @@
 import errorbudget { InvalidObjective, Objective, Rule, Tracker, Verdict }
-import ./helpers { between, feed, page, restored, time, tracker_for, web }
+import ./helpers { between, feed, needing, page, restored, time, tracker_for, web }
 
 const note = Rule { ..page, name: "note" }
-
-fn needing(min_failures: Int) -> Objective {
-  Objective { ..web, rules: [Rule { ..page, min_failures }] }
-}
 
 test "a minimum is 1 unless it's set, and may be anything from there up" {
   expect page.min_failures == 1
