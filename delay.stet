@@ -133,6 +133,10 @@ fn buckets_to_minimum(
 ) -> Int? {
   proved require objective.allows(rule) and failure_rate > 0
 
+  claim if result is some(buckets) {
+    buckets >= 1 and buckets * objective.bucket.micros() <= rule.long.micros()
+  }
+
   // Ideal traffic may have just one outcome in a bucket, so each is only sure to bring one failure.
   if outcome_every == 0s {
     if rule.min_failures > rule.long / objective.bucket { return none }

@@ -1,5 +1,5 @@
 // The laws that take several calls to state. This file is only here for its proofs.
-import ./delay { Delay, tips, worst_delay }
+import ./delay { Delay, brings, tips, worst_delay }
 import ./history { Bucket, Entry, History, Part, are_ascending }
 import ./errorbudget { Alert, Interval, Objective, Rate, Rule, Spacing, Tracker, Verdict }
 import ./objective { end_of_time }
@@ -105,6 +105,12 @@ pub fn incident_is_detected(
     traffic.per == bucket and traffic.fills(outcomes, rate.units, onset.micros(), first, to)
   }
 
+  // Even buckets that are alike can't bring a minimum in time if they're thinner than the caller
+  // said.
+  proved require if objective.rules[index].min_failures > 1 and outcome_every > 0s {
+    traffic.per <= traffic.outcomes * outcome_every.micros()
+  }
+
   claim result.map(alert => alert.rule).has(objective.rules[index])
 
   var tracker = copy before
@@ -117,6 +123,9 @@ pub fn incident_is_detected(
           (to - from) * bucket,
           tracker.history.failures_in(from, to),
         ))
+      and if traffic.slack == 0 and rate > 0 and from * bucket >= onset.micros() {
+        tracker.history.failures_in(from, to) >= to - from
+      }
   } by {
     mul_monotonic(from, to, bucket)
     prove before.history.outcomes_in(from, to) == 0
@@ -294,6 +303,19 @@ pub proof fn delays_are_met(
         ))
   }
 
+  // A minimum needs failures and not just a rate, so there has to be enough of any kind of traffic.
+  require if objective.rules[index].min_failures > 1 {
+    if outcome_every > 0s {
+      traffic.per <= traffic.outcomes * outcome_every.micros()
+    } else {
+      every from in objective.window_start(objective.rules[index].long, now)..to {
+        if rate > 0 and from * bucket >= onset.micros() {
+          tracker.history.failures_in(from, to) >= to - from
+        }
+      }
+    }
+  }
+
   claim if tracker.alerts(now) returns alerts {
     alerts.map(alert => alert.rule).has(objective.rules[index])
   }
@@ -338,6 +360,24 @@ pub proof fn delays_are_met(
       long,
       short,
     )
+
+    // They also bring the rule's minimum.
+    failures = tracker.history.failures_in(to - failing, to)
+    prove failing <= long
+    prove tracker.failures_in(rule.long, now) >= failures
+    if rule.min_failures > 1 and outcome_every > 0s {
+      counts_bring(
+        traffic,
+        rate.units,
+        rule.min_failures,
+        outcome_every.micros(),
+        bucket,
+        failing * bucket,
+        failures,
+      )
+    }
+
+    prove tracker.failures_in(rule.long, now) >= rule.min_failures
   }
 }
 
@@ -407,6 +447,31 @@ proof fn counts_tip(
   claim failures * 1_000_000_000_000_000 > outcomes * trigger
 
   mul_monotonic((outcomes - traffic.slack) * traffic.per, traffic.outcomes * window, trigger)
+}
+
+// So does the one in `brings`.
+proof fn counts_bring(
+  traffic: Traffic,
+  rate: Int,
+  minimum: Int,
+  outcome_every: Int,
+  bucket: Int,
+  failing: Int,
+  failures: Int,
+) {
+  require rate >= 0, minimum >= 1, outcome_every > 0
+  require traffic.per <= traffic.outcomes * outcome_every
+  require brings(rate * 1_000_000, minimum, outcome_every, bucket, failing)
+  require traffic.fails_at(rate, failing, failures)
+
+  claim failures >= minimum
+
+  mul_monotonic(traffic.per, traffic.outcomes * outcome_every, minimum * 1_000_000_000 + rate)
+  mul_monotonic(
+    (minimum * 1_000_000_000 + rate) * outcome_every + 1,
+    rate * failing,
+    traffic.outcomes,
+  )
 }
 
 // A tracker's own snapshot is accepted, unless it's from the future, and brings back all that the

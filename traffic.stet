@@ -177,6 +177,9 @@ pub proof fn filled_is_steady(
     traffic.fails_at(rate, end - start, failed(reports, start, end))
   }
 
+  // A bucket can't show a rate above 0 with less than one failure.
+  claim if start >= onset and rate > 0 { failed(reports, start, end) >= to - from }
+
   decreases to - from
 
   if from < to {
