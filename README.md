@@ -18,7 +18,8 @@ fn main() {
   objective = Objective {
     permitted: 0.001,
     period: 30 * 24h,
-    rules: [Rule { name: "page", long: 1h, short: 5m, threshold: 14.4 }],
+    // A single failure pages nobody, however thin the traffic is.
+    rules: [Rule { name: "page", long: 1h, short: 5m, threshold: 14.4, min_failures: 2 }],
     lateness: 6m,    // A report may take this long to arrive.
     max_pause: 24h,  // A clock that jumps further ahead than this isn't believed.
   }
@@ -27,6 +28,7 @@ fn main() {
   now = Clock.now()
   tracker.confirm_time(now)  // This guards the first outcome. Call it again after a real pause.
   tracker.add_maintenance(Interval { start: now + 2h, end: now + 3h })
+  tracker.record(Response { status: 503 }, at: now - 30m, now: now)
   tracker.record(Response { status: 200 }, at: now - 9m, now: now)
   tracker.record(Response { status: 503 }, at: now - 8m, now: now)
 
@@ -67,6 +69,9 @@ demo/main.stet is a longer example, which follows a service through maintenance 
 - **The budget** covers the open bucket, and a whole period before it.
 - **A rule's windows** end `lateness` before the open bucket begins. A burn rate is the failure rate
   divided by the permitted one, and has to be strictly above the threshold. An empty window doesn't fire.
+- **`min_failures`** is how many failures a rule's long window has to hold before it can fire, and is 1
+  unless you set it. They're the ones that give its burn rate, and the short window has no minimum. One
+  below 1 is rejected as `bad_min_failures`. Burn rates, the budget and the forecast don't depend on it.
 - **`lateness`** is how long a report may take to arrive, and is 0s unless you set it. It has to be whole
   buckets, and fit within the period when it's added to the pace window or to any long window. It delays
   alerts on prompt reports too, so set no more than you need. The budget counts every report at once.
@@ -83,6 +88,10 @@ demo/main.stet is a longer example, which follows a service through maintenance 
   `lateness`. It assumes steady traffic, evenly spread failures, outcomes that are recorded at most
   `lateness` after they happen, and no maintenance in that time. Maintenance that interrupts an incident
   starts the delay again.
+- **A minimum can lengthen a delay, or make it `:may_never_fire`,** so look at the delays when you set one.
+  With a request every two minutes, an hour can't hold 31 failures, even in a total outage. Ideal traffic
+  may have just one outcome in a bucket, so an ideal delay allows a bucket for each failure of the
+  minimum. If your service is busier than that, use `detection_delays`.
 
 ## A wrong clock
 A tracker can't tell a wrong clock from a real pause. So it keeps a trusted time, which counting an
@@ -127,10 +136,10 @@ fn main() {
 }
 ```
 
-The objective that you give applies, and only its bucket and period have to be as they were. Saved
-outcomes keep their verdicts. Maintenance that any snapshot holds applies to all, and what any had
-forgotten is forgotten for all, as the budget's `since` shows. The trusted time is the latest of theirs, so
-a long shutdown still needs `confirm_time`.
+The objective that you give applies, and only its bucket and period have to be as they were, so you can
+set or change a rule's `min_failures`. Saved outcomes keep their verdicts. Maintenance that any snapshot
+holds applies to all, and what any had forgotten is forgotten for all, as the budget's `since` shows. The
+trusted time is the latest of theirs, so a long shutdown still needs `confirm_time`.
 
 An unsound objective is rejected first. Then comes the first of these that applies to any snapshot, and
 it tells of the first one listed with that fault.
@@ -162,11 +171,13 @@ A restore holds all its snapshots at once, which took about 6 MB of memory for e
 The claims are about the outcomes themselves, which a tracker lists for the proofs alone.
 
 **Objectives, budgets and alerts**
-- An objective is accepted exactly when it's sound, so no tracker has a threshold below 1.
+- An objective is accepted exactly when it's sound, so no tracker has a threshold or a minimum below 1.
 - Every outcome that's accepted, not ignored and outside maintenance is counted once, in its own bucket.
 - The budget's counts, and its remaining failures, are exact for the outcomes in the period.
-- A rule fires exactly when both its windows burn faster than its threshold, and neither has been
-  partly forgotten. No rule fires while either window's failures are within the permitted rate.
+- A rule fires exactly when both its windows burn faster than its threshold, its long window holds its
+  minimum of failures, and neither has been partly forgotten. No rule fires while either window's
+  failures are within the permitted rate, or while the long one holds fewer than the minimum.
+- A minimum of 1 never holds an alert back, and never changes a delay.
 
 **The clock**
 - `record` fails as `clock_jumped` exactly when the outcome isn't in the future, and `now` is more than
@@ -202,11 +213,13 @@ The claims are about the outcomes themselves, which a tracker lists for the proo
   - For `ideal_detection_delays`, every bucket has the same number of outcomes, and each whole bucket
     of the incident shows the rate.
 - A rule states a delay if the rate brings its short window over three failures more than its threshold
-  allows. In ideal traffic, any rate above the threshold will do. Neither holds if the long
-  window, `lateness` and the checking interval come to some 36,000 years.
-- A delay is at most the time to bring the long window what its threshold allows (and three more
-  failures, unless it's ideal), two buckets, `lateness` and a checking interval. It's also at most the
-  long window, one bucket, `lateness` and a checking interval.
+  allows, and its long window over one failure more than its minimum. In ideal traffic, any rate above the
+  threshold will do, if the long window has a bucket for each failure of the minimum. Neither holds if the
+  long window, `lateness` and the checking interval come to some 36,000 years.
+- A delay is at most two buckets, `lateness`, a checking interval, and the longer of two times. One is the
+  time to bring the long window what its threshold allows (and three more failures, unless it's ideal).
+  The other is the time to bring one failure more than the minimum (or if it's ideal, a bucket for each of
+  the minimum's). It's also at most the long window, one bucket, `lateness` and a checking interval.
 
 **Snapshots**
 - Whatever the bytes, a tracker that's restored keeps every rule here. A snapshot has only each bucket's
@@ -237,7 +250,8 @@ An importer repeats some of them, so after changing one, run slow/importer.sh, w
   alerts and the forecast, they're compared with a model that keeps every outcome, on random objectives.
 - That a delay holds from the end of maintenance that interrupts an incident. Random incidents are
   played through random objectives with several rules each, and with prompt or late reports.
-- Which reason is given for an unsound objective, or for an outcome that's accepted but not counted.
+- Which reason and rule are given for an unsound objective, and which reason for an outcome that's accepted
+  but not counted.
 - That damaged bytes are refused, that the limit of 2^62 outcomes keeps a restore from the panic at 2^63,
   and that a snapshot from the first version is still read.
 - The order of a restore's refusals, the place, name or intervals that each gives, and that declaring those
