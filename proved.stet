@@ -467,11 +467,6 @@ proof fn counts_bring(
   claim failures >= minimum
 
   mul_monotonic(traffic.per, traffic.outcomes * outcome_every, minimum * 1_000_000_000 + rate)
-  mul_monotonic(
-    (minimum * 1_000_000_000 + rate) * outcome_every + 1,
-    rate * failing,
-    traffic.outcomes,
-  )
 }
 
 // A tracker's own snapshot is accepted, unless it's from the future, and brings back all that the
