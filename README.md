@@ -168,7 +168,7 @@ snapshot is about 1.3 MB, and fifty of those were restored in under half a secon
 A restore holds all its snapshots at once, which took about 6 MB of memory for each.
 
 ## What's proved
-The claims are about the outcomes themselves, which a tracker lists for the proofs alone.
+These rules are proved of the outcomes that you record, though a tracker keeps only each bucket's totals.
 
 **Objectives, budgets and alerts**
 - An objective is accepted exactly when it's sound, so no tracker has a threshold or a minimum below 1.
@@ -185,7 +185,8 @@ The claims are about the outcomes themselves, which a tracker lists for the proo
 - A refused `record` changes nothing. Only counting an outcome and `confirm_time` move the trusted time,
   and `confirm_time` changes nothing else.
 - With `max_pause` and a trusted time, one `record` with any `now` loses no outcome that would still be
-  in the period after a real pause of that length (proved.stet). Several jumps can add up.
+  in the period after a real pause of that length (proved.stet). Declared maintenance isn't part of that
+  length, so a jump across two weeks of it can lose two weeks more. Several jumps can add up.
 
 **Maintenance**
 - An outcome in maintenance that's already been declared changes nothing at all. Declaring it afterward
@@ -203,47 +204,54 @@ The claims are about the outcomes themselves, which a tracker lists for the proo
   that future. Whether real traffic keeps its pace is, of course, not promised.
 
 **Delays**
-- If steady traffic is recorded, in any order, and has been failing at a rate with no maintenance since
-  the failures began, a rule fires within the delay that it stated for that rate (proved.stet). That
-  needs each outcome to be recorded within `lateness`, or else before the check, and a clock that's right.
-  One that's refused as `clock_jumped` has to be recorded again at once, after `confirm_time`. Steady
-  means one of two things (traffic.stet), and nothing is promised for other traffic:
-  - For `detection_delays`, outcomes are evenly spaced, at most `outcome_every` apart, and no run of
-    them is more than one failure short of the rate.
+- In steady traffic, a rule fires within the delay that it stated for the failure rate (proved.stet), if:
+  - Each outcome is recorded within `lateness`, or else before the check, in any order. One that's refused
+    as `clock_jumped` is recorded again at once, after `confirm_time`.
+  - There's been no maintenance since the failures began.
+  - The clock is right, and none of the long window has been forgotten. A clock that was ahead can cause
+    that, even another replica's.
+- Steady traffic keeps one pace, before the failures as well as during them (traffic.stet). Nothing is
+  promised if traffic drops in an outage, or if failures come at random.
+  - For `detection_delays`, outcomes are evenly spaced, at most `outcome_every` apart. Once the failures
+    begin, no run of outcomes is more than one failure short of the rate.
   - For `ideal_detection_delays`, every bucket has the same number of outcomes, and each whole bucket
     of the incident shows the rate.
-- A rule states a delay if the rate brings its short window over three failures more than its threshold
-  allows, and its long window over one failure more than its minimum. In ideal traffic, any rate above the
-  threshold will do, if the long window has a bucket for each failure of the minimum. Neither holds if the
-  long window, `lateness` and the checking interval come to some 36,000 years.
-- A delay is at most two buckets, `lateness`, a checking interval, and the longer of two times. One is the
-  time to bring the long window what its threshold allows (and three more failures, unless it's ideal).
-  The other is the time to bring one failure more than the minimum (or if it's ideal, a bucket for each of
-  the minimum's). It's also at most the long window, one bucket, `lateness` and a checking interval.
+- A rule states a delay, and not `:may_never_fire`, in at least these cases, unless its long window,
+  `lateness` and the checking interval come to some 36,000 years:
+  - For `detection_delays`, the rate beats the threshold by over three failures in a short window, and
+    beats the minimum by over one failure in a long window.
+  - For `ideal_detection_delays`, the rate beats the threshold, and the long window has at least
+    `min_failures` buckets.
+- Apart from `lateness` and one checking interval, a delay is at most the long window and one bucket.
+  It's also at most two buckets more than the failures need to pass the long window's threshold and
+  reach the minimum. That allows for the same spare failures as above, or in ideal traffic, for one
+  bucket per failure of the minimum.
 
 **Snapshots**
-- Whatever the bytes, a tracker that's restored keeps every rule here. A snapshot has only each bucket's
+- If a restore accepts the bytes, its tracker keeps every rule here. A snapshot has only each bucket's
   counts and its first and last times, so the claims are then about outcomes that match those.
 - When trackers are saved and restored together, in any order, each bucket has exactly their outcomes and
   failures that none of them had forgotten or has in maintenance (proved.stet). The result has the
   objective and judge that you gave, all their maintenance in the period, and the latest trusted time.
 - With `max_pause`, a restore forgets no outcome that would still be in the period at `max_pause` after `now`.
 - Snapshots that trackers wrote are accepted if the objective is sound, they have none of the first five
-  faults above, and none has forgotten another's bucket that would still be in the period then.
-- A tracker's own snapshot is accepted, unless it's from the future or has over 2^62 outcomes. It brings
-  back the same buckets, maintenance and trusted time, with the same past forgotten (proved.stet). That
-  every later call is then answered alike is only tested.
+  faults in the `BadSnapshot` table, and none has forgotten another's bucket that would still be in the
+  period at `max_pause` after `now`. That a snapshot carries the name that you gave it is only tested.
+- With the same objective, a tracker's own snapshot is accepted, unless it's from the future or has over
+  2^62 outcomes. It brings back the same buckets, maintenance and trusted time, with the same past
+  forgotten (proved.stet). That every later call is then answered alike is only tested.
 
 **Memory and panics**
 - A tracker never holds more than a period's buckets and one more.
 - It holds no maintenance that had left the period when it last counted an outcome. Intervals that
   overlap or touch are held as one, a declaration adds at most one, and an outcome adds none. There's
   no limit on how many separate intervals you may declare.
-- No sum or index can fail. The package's own panics take 2^63 outcomes, or more buckets than fit in
-  memory. An argument outside its type's range, such as a gap of 0s, panics at the call.
+- No sum or index in the package's own code can fail. Its own panics take 2^63 outcomes, or more buckets
+  than fit in memory. An argument outside its type's range, such as a gap of 0s, panics at the call.
 
 The proofs are checked for Int and for the demo's outcome type, and are about calls that return.
 An importer repeats some of them, so after changing one, run slow/importer.sh, which tries that.
+It doesn't try an importer's `stet release`, which fails today for both examples above (REVIEWS.md, bug 1).
 
 ## What's only tested
 - `remaining_share` and an alert's burn rates, which are floats and decide nothing. Like the budget, the
@@ -252,8 +260,8 @@ An importer repeats some of them, so after changing one, run slow/importer.sh, w
   played through random objectives with several rules each, and with prompt or late reports.
 - Which reason and rule are given for an unsound objective, and which reason for an outcome that's accepted
   but not counted.
-- That damaged bytes are refused, that the limit of 2^62 outcomes keeps a restore from the panic at 2^63,
-  and that a snapshot from the first version is still read.
+- That damaged bytes are refused, that no bytes crash a restore, even with forged counts, and that a
+  snapshot from the first version is still read.
 - The order of a restore's refusals, the place, name or intervals that each gives, and that declaring those
   intervals ends the refusal. Random replicas are restored, and compared with the model.
 - A snapshot's size, and a restore's speed (test/replicas.stet).
