@@ -65,3 +65,51 @@ permits 0.001 over 30 days, with a `max_pause` of 24h, and a rule of 1h, 5m and 
   them. Empty, zeroed and doubled bytes are `damaged`. Names may have a line break, or be 20 MB long.
 - 30 days of one-second buckets, and a year of minute ones. The larger was saved and restored in 0.5 s. The
   slowest job was declaring 365 future intervals on it, at 4 s.
+
+## 2027-01-06, at 96391dd
+**No new bug.** This review looked where the one above didn't. The code hasn't changed since, so its two bugs
+stand. An importer's release of the first example still fails with the same 8 errors.
+
+### More known gaps that could hurt a user, for the owner to decide
+Each follows from a rule or a limit in README.md or NOTES.md, so none is counted as a bug. The objective is the
+one for the gaps above, and each tracker gets a request a second.
+- **A replica's skewed clock hides its outage from the whole service, and every restore is accepted.** After two
+  good hours, all of "b" fails for two hours while "a" stays healthy. Restore fresh snapshots at each check.
+  With right clocks, the rule fires after 2m, and at 119 of 120 checks. It states 4m.
+  - If "b" is 5m slow, it never fired. A `lateness` of 5m mends that, but README.md doesn't say to allow for skew.
+  - If "b" is 10m fast, it took 12m. At 3h fast it didn't fire in those two hours, the budget had none of the
+    7,200 failures, and the forecast was `lasts`.
+- **A restart with no downtime can look like a clock jump.** With a `max_pause` of 10m, restore a snapshot that's
+  14m old, as after a crash. The next hour's 3,600 failures were all refused, and nothing fired. README.md's
+  advice on choosing `max_pause` leaves out a snapshot's age, and its restart doesn't call `confirm_time`.
+- **So can traffic that's all ignored.** After 24h of ignored outcomes, the next 3,600 failures were all refused.
+- **Maintenance on just one replica can block the whole service's view for a period,** even if it's declared
+  ahead. Only "a" declares 01:00:30 to 01:10:30. With the offer not taken, restoring "a" and "b" was refused as
+  `splits_bucket` on each of the next 30 days. README.md says that maintenance declared ahead is never widened.
+- **One believed jump can stop a tracker from restarting.** With a two-week closure declared, count one outcome
+  whose time and `now` are 14 days and 12h ahead, and then confirm the right time. The tracker goes on counting,
+  but its own snapshot is refused as `from_future` for 13 days and 12h. NOTES.md's rule 12 lacks this exception.
+- **Late successes can page for a healthy service.** One request in 2,000 fails and is reported at once, and the
+  successes are reported every 2h. With no `lateness`, the rule fired at 117 checks in a day, which ended with
+  half the budget left.
+- **A rule that can never fire is accepted.** With 0.07 permitted, a threshold of 14.4 was silent through a day's
+  total outage. The only sign is `may_never_fire`, which is also said of rules that do fire.
+- **Replicas that restart from the whole service double its counts each time.** After ten such restarts of two
+  replicas, one failure had become 1,024, and nothing was refused.
+- **A forged snapshot can stall a restore,** where README.md only warns of forged counts. List one bucket n times,
+  with n separate maintenance intervals between its two outcomes, and a right checksum. It was accepted after
+  39 s for an n of 45,000 (2 MB), and after 203 s for 100,000 (4.4 MB). No tracker writes such bytes.
+
+### Also tried, with nothing wrong
+- 500 random runs of two replicas, with buckets from 1µs to a week, and times up to 12,000 years either side of
+  1970. Answers and snapshots were the same in native, JavaScript and WebAssembly builds, and under another
+  import name. With no minimum set, they were also the same as at f9e61f7, before the last ticket.
+- Outcomes that are a Str, hold a borrow or are unique, judges with bound arguments, trackers in a Map, and a
+  budget and a forecast as JSON.
+- Four cores sharing one locked tracker on the real clock, with 4,000 restarts among 4 million outcomes. Each
+  outcome counted once.
+- The text of refusals, for 100µs buckets, far-off years and a name with a line break. A snapshot with a second,
+  right checksum added is `damaged`.
+- Fifty years of traffic with late maintenance each day took the same 13 MB as one year, and gave a snapshot of
+  the same size. Declaring 52,560 intervals took 3 s, or 4.5 s in reverse order.
+- Restoring 50,000 short-lived replicas took 0.5 s. 500 full ones took 3 s and 3.4 GB, about as README.md says.
