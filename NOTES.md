@@ -1,10 +1,7 @@
 # Notes
 
 ## Open questions
-- Should `ideal_detection_delays` be told how many outcomes a bucket has? A rule's `min_failures` can hold
-  its alert back, so by rule 5 its delays allow for it, though the ticket doesn't mention them. Ideal traffic
-  may have just one outcome in a bucket, so for now that delay counts on one failure from each. A busy
-  service with a high minimum gets a more useful answer from `detection_delays`.
+None.
 
 ## Rules that must always hold
 1. Nobody is alerted while failures in a rule's windows stay at or below the permitted rate, and a
