@@ -1,6 +1,7 @@
 #!/bin/sh
-# Proves and runs README.md's examples in a new project. An importer repeats some proofs without
-# proofs/found/, so one that only just passes here can stop its release. Run this from the top.
+# Proves, releases and runs README.md's examples in a new project. An importer repeats some proofs
+# without proofs/found/, so one that only just passes here can stop its release. Run this from the
+# top.
 set -eu
 package=$PWD
 work=$(mktemp -d)
@@ -20,7 +21,8 @@ try_example() {
     "$package/README.md" > src/main.stet
   stet prove --fresh
   stet prove deps --fresh
-  stet run src/main.stet > output
+  stet release
+  out/main > output
   grep -x "$2" output
 }
 
