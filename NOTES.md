@@ -30,6 +30,7 @@ None.
 16. No rule fires while its long window holds fewer failures than its minimum.
 17. A minimum of 1, which is the default, changes no answer. No minimum changes a burn rate, the budget, the
     forecast or another rule.
+18. A sound program that imports the package can be released, whichever of its calls it uses.
 
 ## Other rules
 - The permitted rate is above 0 and below 1. A short window may equal its long one, and no window is

@@ -250,8 +250,7 @@ These rules are proved of the outcomes that you record, though a tracker keeps o
   than fit in memory. An argument outside its type's range, such as a gap of 0s, panics at the call.
 
 The proofs are checked for Int and for the demo's outcome type, and are about calls that return.
-An importer repeats some of them, so after changing one, run slow/importer.sh, which tries that.
-It doesn't try an importer's `stet release`, which fails today for both examples above (REVIEWS.md, bug 1).
+An importer's release repeats some of them, so after changing the package, run slow/importer.sh.
 
 ## What's only tested
 - `remaining_share` and an alert's burn rates, which are floats and decide nothing. Like the budget, the
@@ -264,5 +263,8 @@ It doesn't try an importer's `stet release`, which fails today for both examples
   snapshot from the first version is still read.
 - The order of a restore's refusals, the place, name or intervals that each gives, and that declaring those
   intervals ends the refusal. Random replicas are restored, and compared with the model.
+- That an importer can be released. slow/importer.sh releases both examples above, and a program that makes
+  every call under `must only panic explicitly` and `must terminate`. Code under `must not panic` can't
+  use a tracker, since that line allows none of the package's own panics.
 - A snapshot's size, and a restore's speed (test/replicas.stet).
 - That a year of outcomes is recorded quickly in any order (test/replay.stet).

@@ -75,6 +75,10 @@ pub data Alert { rule: Rule, long_burn: F64, short_burn: F64 }
 pub data Detection { rule: Rule, delay: Delay }
 
 // Tracks one objective, for outcomes of the user's own type.
+//
+// An importer's release checks these methods again for its type, and has to prove their guards
+// without the claims below. So what they call asks for a sound objective by `proved require`, and
+// never by `require` (slow/importer.sh).
 pub type Tracker<Outcome> {
   pub readonly objective: Objective,
   internal readonly judge: fn(Outcome) -> Verdict,
@@ -324,10 +328,7 @@ pub fn Tracker.add_maintenance(edit self, interval: Interval) fails BadMaintenan
   touched =
     @history.between(@objective.bucket_at(interval.start), @objective.bucket_at(interval.end) + 1)
   if touched.any(bucket => splits(interval, bucket, @maintenance)) {
-    fail :splits_bucket(Interval {
-      start: interval.start.round_down(@objective.bucket),
-      end: interval.end.round_up(@objective.bucket),
-    })
+    fail :splits_bucket(widened(interval, @objective.bucket))
   }
 
   @history.remove_within(interval)
@@ -340,6 +341,13 @@ fn splits(interval: Interval, bucket: Bucket, known: Calendar) -> Bool {
   first = max(interval.start, bucket.earliest)
   last = min(interval.end - 1us, bucket.latest)
   first <= last and not bucket.is_within(interval) and not known.covers(first, last)
+}
+
+// The whole buckets that an interval touches.
+fn widened(interval: Interval, bucket: Duration) -> Interval {
+  proved require bucket > 0s
+
+  Interval { start: interval.start.round_down(bucket), end: interval.end.round_up(bucket) }
 }
 
 // The budget for the bucket that `now` is in, and a whole period before that.

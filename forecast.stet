@@ -34,7 +34,6 @@ pub fn project(
   maintenance: Calendar,
   now: Moment,
 ) -> Forecast {
-  require objective.bucket > 0s
   proved require objective.is_valid() and history.follows(objective, maintenance)
 
   spec future = Outlook { objective, history, maintenance, now }

@@ -154,9 +154,13 @@ pub fn History.forget_before(edit self, number: Int) {
   }
 
   @kept_from = max(@kept_from, number)
-  while @buckets.first() is some(oldest) and oldest.key < number {
-    decreases @buckets.size
+  proof @buckets.size_counts_entries()
 
+  // An importer's `must terminate` can't use a `decreases` here, so the loop has a plain bound.
+  for dropped in 0..@buckets.size {
+    invariant @buckets.entries().size == (old @buckets).entries().size - dropped
+
+    if @buckets.first() is some(oldest) and oldest.key >= number { break }
     _ = @buckets.pop_first()
   }
 

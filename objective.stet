@@ -125,7 +125,7 @@ internal const end_of_time = 1 << 59
 internal type BucketNumber = Int where -end_of_time <= it <= end_of_time
 
 internal fn Objective.bucket_at(self, time: Moment) -> BucketNumber {
-  require @bucket > 0s
+  proved require @bucket > 0s
 
   claim result * @bucket.micros() <= time.micros() < (result + 1) * @bucket.micros()
 
@@ -145,7 +145,7 @@ internal spec fn Objective.is_boundary(self, time: Moment) -> Bool {
 
 // The first bucket of the period, which ends where the bucket of `now` begins.
 internal fn Objective.period_start(self, now: Moment) -> Int {
-  require @bucket > 0s
+  proved require @bucket > 0s
 
   claim if @fits(@period) {
     (@bucket_at(now) - result) * @bucket.micros() == @period.micros()
@@ -157,14 +157,14 @@ internal fn Objective.period_start(self, now: Moment) -> Int {
 // The first bucket after a window. Windows end `lateness` before the bucket of `now` begins, so
 // that their reports have had time to arrive.
 internal fn Objective.window_end(self, now: Moment) -> Int {
-  require @bucket > 0s
+  proved require @bucket > 0s
 
   @bucket_at(now) - @lateness / @bucket
 }
 
 // The first bucket of a window of this length.
 internal fn Objective.window_start(self, length: Duration, now: Moment) -> Int {
-  require @bucket > 0s
+  proved require @bucket > 0s
 
   claim if @fits(length) and @allows_lateness(length) {
     (@bucket_at(now) - result) * @bucket.micros() == length.micros() + @lateness.micros()

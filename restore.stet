@@ -104,8 +104,7 @@ fn is_after(snapshot: Snapshot, time: Moment) -> Bool {
 pub data Joined { history: History, maintenance: Calendar, trusted_time: Moment? }
 
 pub fn join(snapshots: [Snapshot], objective: Objective, now: Moment) -> Joined fails BadSnapshot {
-  require objective.bucket > 0s
-  proved require every snapshot in snapshots {
+  proved require objective.bucket > 0s and every snapshot in snapshots {
     snapshot.is_valid()
       and snapshot.bucket == objective.bucket
       and snapshot.period == objective.period

@@ -41,7 +41,7 @@ pub fn Tally.surplus(self, permitted: Rate) -> Surplus {
 // Whether the failure rate is above `threshold` times the permitted one. With no outcomes, it
 // isn't.
 pub fn Tally.burns_faster(self, threshold: Burn, permitted: Rate) -> Bool {
-  require threshold >= 1
+  proved require threshold >= 1
 
   claim result
     == (@failures * rate_scale * burn_scale > threshold.units * permitted.units * @outcomes)
