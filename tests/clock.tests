@@ -1,5 +1,5 @@
-import errorbudget { BadTimestamp, Budget, Objective, Tracker, Verdict }
-import ./helpers { between, feed, firing, time, tracker_for, web }
+import errorbudget { BadTimestamp, Budget, InvalidObjective, Objective, Rule, Tracker, Verdict }
+import ./helpers { between, feed, firing, restored, time, tracker_for, web }
 
 const year = 365 * 24h
 const guarded_web = Objective { ..web, max_pause: 24h }
@@ -91,4 +91,56 @@ test "every other fault is reported before a bad max_pause" {
   objective = Objective { ..web, max_pause: 0s }
   expect tracker_for(Objective { ..objective, permitted: 0 }) fails :bad_permitted_rate
   expect tracker_for(Objective { ..objective, lateness: each(90s, 30 * 24h) }) fails :bad_lateness
+}
+
+const day_page = Rule { name: "page", long: 23h, short: 1h, threshold: 1 }
+const day = Objective { ..web, period: 24h, max_pause: 1h, rules: [day_page] }
+
+fn day_with(long: Duration) -> Objective { Objective { ..day, rules: [Rule { ..day_page, long }] } }
+
+test "max_pause, lateness and each long window have to fit within the period together" {
+  objective = each(
+    day_with(long: 24h),
+    Objective { ..day, max_pause: 1h + 1us },
+    Objective { ..day, lateness: 1m },
+    Objective { ..day, rules: [day_page, Rule { ..day_page, name: "ticket", long: 23h + 1m }] },
+  )
+
+  expect tracker_for(objective) fails :bad_max_pause
+  expect restored(
+    objective,
+    [tracker_for(day).snapshot("a")],
+    time(0s),
+  ) fails InvalidObjective.bad_max_pause
+}
+
+expect "{InvalidObjective.bad_max_pause}".contains("long window")
+
+test "an exact fit is accepted, as is an objective with no max_pause or no rules" {
+  objective = each(
+    day,
+    Objective { ..day_with(long: 22h + 59m), lateness: 1m },
+    Objective { ..day_with(long: 24h), max_pause: none },
+    Objective { ..day, rules: [], max_pause: year },
+  )
+
+  expect tracker_for(objective) succeeds
+}
+
+test "a max_pause that doesn't fit comes after a bad lateness, and before a bad minimum" {
+  expect tracker_for(Objective { ..day_with(long: 24h), lateness: 1m }) fails :bad_lateness
+  no_minimum = Rule { ..day_page, long: 24h, min_failures: 0 }
+  expect tracker_for(Objective { ..day, rules: [no_minimum] }) fails :bad_max_pause
+}
+
+test "a replica whose clock is max_pause fast doesn't silence the longest rule that fits" {
+  set_time_limit(120s)
+  var a = tracker_for(day), b = tracker_for(day)
+  for minute in 0..2_880 {
+    at = 1m * minute + 58s
+    feed(edit a, at, bad: 1)
+    feed(edit b, at + 1h, bad: 1)
+    whole = restored(day, [a.snapshot("a"), b.snapshot("b")], time(at + 1s))
+    expect firing(whole, at + 1s) == if minute == 0 { [] } else { ["page"] }
+  }
 }
