@@ -55,6 +55,63 @@ pub fn wrong_clock_keeps_history(
   _ = tracker.record(outcome, at, now) catch _ {}
 }
 
+// An outcome that's recorded by a clock up to `max_pause` ahead of `now` silences no rule at `now`.
+// The tracker is left as this requires, so the same goes for any number of them.
+pub fn fast_clock_silences_no_rule(
+  edit tracker: Tracker<Int>,
+  outcome: Int,
+  at: Moment,
+  clock: Moment,
+  now: Moment,
+) -> List<Alert> {
+  proved require forgot_in_time(tracker.history, tracker.objective, now)
+  proved require tracker.objective.max_pause is some(max_pause) and clock - now <= max_pause
+
+  claim forgot_in_time(tracker.history, tracker.objective, now)
+  claim misses_no_rule(result, tracker, now)
+
+  _ = tracker.record(outcome, at, clock) catch _ {}
+  tracker.alerts(now)
+}
+
+// Nor does restoring replicas that have had such clocks.
+pub fn fast_replica_silences_no_rule(
+  replicas: [Tracker<Int>],
+  sources: [Text],
+  like: Tracker<Int>,
+  now: Moment,
+) -> Tracker<Int>? {
+  require sources.size == replicas.size
+  proved require like.objective.max_pause is not none
+  proved require every replica in replicas { forgot_in_time(replica.history, like.objective, now) }
+
+  claim if result is some(whole) { forgot_in_time(whole.history, whole.objective, now) }
+  claim if result is some(whole) and whole.alerts(now) returns alerts {
+    misses_no_rule(alerts, whole, now)
+  }
+
+  replicas_add_up(replicas, sources, like, now, Part { from: 0, to: 0, only_failures: false })
+}
+
+// Whether it has forgotten no more than a clock that's `max_pause` ahead of `now` would have it
+// forget. A new tracker has forgotten nothing, and only `record` and `restore` ever do.
+pub spec fn forgot_in_time(history: History, objective: Objective, now: Moment) -> Bool {
+  objective.bucket > 0s
+    and objective.max_pause is some(max_pause)
+    and history.kept_from <= objective.period_start(now + max_pause)
+}
+
+// Whether each rule has all of its long window, and is among the alerts if the counts call for it.
+pub spec fn misses_no_rule(alerts: [Alert], tracker: Tracker<Int>, now: Moment) -> Bool {
+  every rule in tracker.objective.rules {
+    is_due = tracker.exceeds(rule.long, rule.threshold, now)
+      and tracker.exceeds(rule.short, rule.threshold, now)
+      and tracker.failures_in(rule.long, now) >= rule.min_failures
+    tracker.history.kept_from <= tracker.objective.window_start(rule.long, now)
+      and (not is_due or alerts.map(alert => alert.rule).has(rule))
+  }
+}
+
 // Records those of an incident's `outcomes` that have arrived by `now`, in the order of `reports`,
 // and then asks for the alerts. A rule is firing at every moment from `check_every` before its
 // stated delay is up, for as long as the incident goes on. So one of the caller's checks sees it in
@@ -506,6 +563,13 @@ pub fn replicas_add_up(
 
   claim if result is some(whole) {
     whole.history.count(part) == replicas.sum(replica => surviving(replica, replicas, part))
+  }
+
+  // It has forgotten only what one of them had.
+  claim if result is some(whole) {
+    whole.objective == like.objective
+      and (whole.history.kept_from == Int.min_value()
+        or any replica in replicas { whole.history.kept_from <= replica.history.kept_from })
   }
 
   var snapshots = List<List<u8>>(), saved = List<Snapshot>()
