@@ -7,7 +7,7 @@ None.
 1. Nobody is alerted while failures in a rule's windows stay at or below the permitted rate, and a
    threshold that would allow it is rejected.
 2. A rule fires exactly when both its windows burn faster than its threshold, and its long window holds
-   at least `min_failures` failures, unless the clock has stepped back to a window that's partly forgotten.
+   at least `min_failures` failures, unless a clock that was ahead has left a window partly forgotten.
 3. What happens during maintenance never changes my budget or my alerts.
 4. Every other outcome that's accepted counts once, at its own time, until it leaves the period.
 5. If my reports arrive within `lateness`, a rule fires within the delay that it states, whatever its minimum.
@@ -31,13 +31,16 @@ None.
 17. A minimum of 1, which is the default, changes no answer. No minimum changes a burn rate, the budget, the
     forecast or another rule.
 18. A sound program that imports the package can be released, whichever of its calls it uses.
+19. With `max_pause`, forgotten history never silences a rule, so long as no clock has been more than that
+    ahead of the one I ask with.
 
 ## Other rules
 - The permitted rate is above 0 and below 1. A short window may equal its long one, and no window is
   longer than the period.
 - An objective is rejected as `bad_lateness` only if its permitted rate, bucket, period, pace window and
   rules' windows and thresholds are sound.
-- A `max_pause` of 0s or less is rejected as `bad_max_pause` after that. Last of all, a
+- After that comes `bad_max_pause`, for one that's 0s or less, or that leaves a rule no room (rule 19). It
+  needn't be whole buckets, and with no rules it may be longer than the period. Last of all, a
   minimum below 1 is rejected as `bad_min_failures`, naming the first such rule. It has no upper limit.
 - A threshold so high that no failure rate can pass it is accepted, and never fires.
 - A budget that's exactly spent isn't overspent. One with no outcomes has a remaining share of 1.

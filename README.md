@@ -98,7 +98,12 @@ A tracker can't tell a wrong clock from a real pause. So it keeps a trusted time
 outcome moves on to that call's `now`. If you set `max_pause`, `record` refuses a `now` that's more than
 that after the trusted time, not counting declared maintenance between them.
 - **A jump within `max_pause` is believed,** and forgets that much of the oldest history, so keep it well
-  below the period. A rule can't fire while its long window reaches back into what's been forgotten.
+  below the period.
+- **`max_pause`, `lateness` and each rule's long window have to fit within the period together,** or the
+  objective is rejected as `bad_max_pause`. An exact fit is accepted. A rule can't fire while its long window
+  reaches back into what's been forgotten, and with that room, no clock within `max_pause` forgets so much.
+- **Without `max_pause`, a fast clock can still silence a rule** whose long window and `lateness` fill the
+  period, or nearly do. One replica's is enough, for as long as it stays fast.
 - **Any jump is believed without `max_pause`, or without a trusted time,** which a new tracker lacks. One
   `now` that's more than a period ahead then erases everything, and you need a new tracker.
 - **After a longer real pause, every outcome is refused until you call `confirm_time`,** and a refused
@@ -158,6 +163,9 @@ it tells of the first one listed with that fault.
 - **Outcomes since the last snapshot are lost in a crash.** Keep a retired replica's last snapshot in the
   list until its outcomes have left the period.
 - **A stated delay holds for the whole service only if `lateness` also covers the snapshots' age.**
+- **A fast replica's outcomes are seen that much later,** by the whole service's budget and alerts.
+- **`lateness` has to cover how slow a replica's clock may be,** too. Otherwise the short windows have moved
+  past its outcomes when they arrive, and even its total outage may raise no alert.
 - **Without `max_pause`, one replica's wrong clock can erase the others' history** in the restored tracker.
 - **The checksum catches accidents, and not forgery.** Whoever can write a snapshot can choose its counts.
 
@@ -187,6 +195,8 @@ These rules are proved of the outcomes that you record, though a tracker keeps o
 - With `max_pause` and a trusted time, one `record` with any `now` loses no outcome that would still be
   in the period after a real pause of that length (proved.stet). Declared maintenance isn't part of that
   length, so a jump across two weeks of it can lose two weeks more. Several jumps can add up.
+- With `max_pause`, no part of a rule's windows is forgotten, so it fires whenever its counts call for it,
+  if no `record` on any replica had a `now` more than that ahead of the one you ask with (proved.stet).
 
 **Maintenance**
 - An outcome in maintenance that's already been declared changes nothing at all. Declaring it afterward
@@ -209,7 +219,7 @@ These rules are proved of the outcomes that you record, though a tracker keeps o
     as `clock_jumped` is recorded again at once, after `confirm_time`.
   - There's been no maintenance since the failures began.
   - The clock is right, and none of the long window has been forgotten. A clock that was ahead can cause
-    that, even another replica's.
+    that, even another replica's, unless it stayed within a `max_pause`.
 - Steady traffic keeps one pace, before the failures as well as during them (traffic.stet). Nothing is
   promised if traffic drops in an outage, or if failures come at random.
   - For `detection_delays`, outcomes are evenly spaced, at most `outcome_every` apart. Once the failures

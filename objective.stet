@@ -53,7 +53,7 @@ pub InvalidObjective is Shown {
       :threshold_too_low(rule) =>
         "rule {rule}: a threshold below 1 would fire while failures are within the permitted rate"
       :bad_lateness => "lateness has to be zero or more whole buckets, and fit within the period when it's added to pace_window or to any rule's long window"
-      :bad_max_pause => "max_pause has to be longer than 0s, or left out"
+      :bad_max_pause => "max_pause has to be left out, or else be longer than 0s and fit within the period when it's added to lateness and any rule's long window, or a fast clock could silence that rule"
       :bad_min_failures(rule) => "rule {rule}: min_failures has to be 1 or more"
     }
   }
@@ -75,6 +75,7 @@ internal spec fn Objective.allows(self, rule: Rule) -> Bool {
     and @fits(rule.short)
     and @fits(rule.long)
     and @allows_lateness(rule.long)
+    and rule.long.micros() + @lateness.micros() + (@max_pause else 0s).micros() <= @period.micros()
 }
 
 internal spec fn Objective.allows_lateness(self, window: Duration) -> Bool {
@@ -105,7 +106,10 @@ internal fn Objective.check(self) fails InvalidObjective {
   room = @period - @lateness
   if @pace_window > room or @rules.any(rule => rule.long > room) { fail :bad_lateness }
 
-  if @max_pause is some(pause) and pause <= 0s { fail :bad_max_pause }
+  // A clock that's `max_pause` ahead is believed, and forgets that much more.
+  if @max_pause is some(pause) {
+    if pause <= 0s or @rules.any(rule => rule.long > room - pause) { fail :bad_max_pause }
+  }
 
   for rule in @rules {
     if rule.min_failures < 1 { fail :bad_min_failures(rule.name) }

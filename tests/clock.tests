@@ -75,15 +75,16 @@ test "an outcome that isn't counted doesn't end a pause" {
 }
 
 test "confirming a time before the period doesn't bring back forgotten maintenance" {
-  var tracker = tracker_for(Objective { ..guarded_web, period: 1h })
+  var tracker = tracker_for(Objective { ..guarded_web, period: 1h, rules: [] })
   tracker.add_maintenance(between(0s, 48h))
   feed(edit tracker, 50h, good: 1)
   tracker.confirm_time(time(0s))
   expect tracker.record(:good, time(50h), time(50h)) fails :clock_jumped
 }
 
-test "max_pause is longer than 0s, and needn't be whole buckets or fit the period" {
-  expect tracker_for(Objective { ..web, max_pause: each(1us, 90s, year) }) succeeds
+test "max_pause is longer than 0s, and needn't be whole buckets" {
+  expect tracker_for(Objective { ..web, max_pause: each(1us, 90s) }) succeeds
+  expect tracker_for(Objective { ..web, max_pause: year }) fails :bad_max_pause
   expect tracker_for(Objective { ..web, max_pause: each(0s, -1us) }) fails :bad_max_pause
 }
 

@@ -8,6 +8,8 @@ type Nudge = Int where -4 <= it <= 4
 
 fn Time.moment(self) -> Moment { Moment.epoch() + 1us * (@part * (1 << 58) + @micros) }
 
+type Pause = unlimited | one_bucket | half_of_time
+
 type Step = report(Verdict, Time, Time) | maintain(Time, Time) | confirm(Time)
 
 test "nothing panics at the ends of time, with tiny or huge buckets" (
@@ -15,15 +17,24 @@ test "nothing panics at the ends of time, with tiny or huge buckets" (
   now: Time,
 ) {
   late_buckets = each(0, 2)
-  max_pause: Duration? = if each(false, true) { 1us * (1 << 59) } else { none }
+  pause = each(Pause.all)
   for bucket in [1us, 3us, 1us * (1 << 57), 1us * ((1 << 58) - 1)] {
     lateness = bucket * late_buckets
+    max_pause: Duration? = match pause {
+      :unlimited => none
+      :one_bucket => bucket
+      :half_of_time => 1us * (1 << 59)
+    }
+
+    // The rule is the longest that fits, if any does.
+    long = bucket * ((bucket * 4 - lateness - (max_pause else 0s)) / bucket)
+    rule = Rule { name: "page", long, short: bucket, threshold: 1 }
     var tracker = tracker_for(Objective {
       permitted: 0.6,
       period: bucket * 4,
       bucket,
       pace_window: bucket * 2,
-      rules: [Rule { name: "page", long: bucket * 4 - lateness, short: bucket, threshold: 1 }],
+      rules: if long > 0s { [rule] } else { [] },
       lateness,
       max_pause,
     })

@@ -316,8 +316,18 @@ fn with_clock_trouble(steps: [Step], edit rng: random.Rng) -> List<Step> {
   troubled
 }
 
-fn with_max_pause(objective: Objective, edit rng: random.Rng) -> Objective {
-  Objective { ..objective, max_pause: 1us * (1 + rng.below(30)) }
+// To make room for it, either the period grows just enough, or the rules that don't fit are left
+// out.
+fn with_max_pause(take objective: Objective, edit rng: random.Rng) -> Objective {
+  pause = 1us * (1 + rng.below(30))
+  margin =
+    objective.lateness + objective.bucket * pause.micros().ceil_div(objective.bucket.micros())
+  if rng.below(2) == 0 {
+    for rule in objective.rules { objective.period = max(objective.period, rule.long + margin) }
+  }
+
+  rules = objective.rules.filter(rule => rule.long + margin <= objective.period)
+  Objective { ..objective, rules, max_pause: pause }
 }
 
 fn with_minimums(take objective: Objective, edit rng: random.Rng) -> Objective {
@@ -472,7 +482,9 @@ fn compare_restore(
 test "replicas that are restored together agree with a model of the whole service" {
   set_time_limit(120s)
   var rng = random.new(each(0..600))
-  plain = random_objective(edit rng)
+  drawn = random_objective(edit rng)
+  guarded = with_max_pause(drawn, edit rng)
+  plain = Objective { ..drawn, period: guarded.period }
   var trackers = List<Tracker<Verdict>>(), replicas = List<Model>()
   for _ in 0..1 + rng.below(4) {
     var tracker = tracker_for(plain), model = Model { objective: plain }
@@ -483,6 +495,6 @@ test "replicas that are restored together agree with a model of the whole servic
     replicas.push(model)
   }
 
-  objective = if rng.below(3) == 0 { plain } else { with_max_pause(plain, edit rng) }
+  objective = if rng.below(3) == 0 { plain } else { guarded }
   compare_restore(edit trackers, edit replicas, objective, rng.below(40) - 25, edit rng)
 }
