@@ -66,12 +66,49 @@ test "only a time in the future is reported before a jump" {
   expect tracker.record(:ignored, time(70h), time(72h)) fails :clock_jumped
 }
 
-test "an outcome that isn't counted doesn't end a pause" {
+test "a weekend of ignored outcomes isn't a clock jump, with or without a restart" {
+  var tracker = tracker_for(guarded_web)
+  feed(edit tracker, 0s, good: 1)
+  for hour in 1..=48 {
+    expect tracker.record(:ignored, time(1h * hour), time(1h * hour)) == :ignored
+  }
+
+  if each(false, true) {
+    tracker = restored(guarded_web, [tracker.snapshot("a")], time(48h + 5s))
+  }
+
+  expect tracker.record(:bad, time(48h + 10s), time(48h + 10s)) == :counted
+  expect tracker.budget(time(48h + 1m)) is Budget { outcomes: 2, failures: 1, .. }
+  [alert] = tracker.alerts(time(48h + 1m)) else panic("no alert")
+  expect (alert.rule.name, alert.long_burn, alert.short_burn) == ("page", 1000.0, 1000.0)
+}
+
+test "an ignored outcome ends a pause, unless it's refused" {
+  var tracker = after_five_failures(guarded_web)
+  expect tracker.record(:ignored, time(24h + 1us), time(24h + 1us)) fails :clock_jumped
+  expect tracker.record(:ignored, time(23h), time(23h)) == :ignored
+  expect tracker.record(:good, time(47h + 1us), time(47h + 1us)) fails :clock_jumped
+  expect tracker.record(:good, time(47h), time(47h)) == :counted
+}
+
+test "an outcome in maintenance doesn't end a pause" {
   var tracker = after_five_failures(guarded_web)
   tracker.add_maintenance(between(20h, 21h))
-  expect tracker.record(:good, time(20h), time(23h)) == :in_maintenance
-  expect tracker.record(:ignored, time(23h), time(23h)) == :ignored
+  expect tracker.record(each(Verdict.all), time(20h), time(23h)) == :in_maintenance
   expect tracker.record(:good, time(26h), time(26h)) fails :clock_jumped
+}
+
+test "an ignored outcome forgets nothing" {
+  var tracker = after_five_failures(guarded_web)
+  tracker.confirm_time(time(31 * 24h))
+  expect tracker.record(:ignored, time(31 * 24h), time(31 * 24h)) == :ignored
+  expect tracker.budget(time(1m)) is Budget { outcomes: 5, failures: 5, .. }
+}
+
+test "a first outcome that's ignored guards the next" {
+  var tracker = tracker_for(guarded_web)
+  expect tracker.record(:ignored, time(0s), time(0s)) == :ignored
+  expect tracker.record(:good, time(year), time(year)) fails :clock_jumped
 }
 
 test "confirming a time before the period doesn't bring back forgotten maintenance" {
