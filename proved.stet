@@ -55,6 +55,31 @@ pub fn wrong_clock_keeps_history(
   _ = tracker.record(outcome, at, now) catch _ {}
 }
 
+// A caller who doesn't pause isn't told that the clock has jumped. Once an outcome is accepted
+// outside maintenance, whatever the judge says of it, a call within `max_pause` of that one is
+// believed.
+pub fn no_pause_is_no_jump(
+  edit tracker: Tracker<Int>,
+  outcome: Int,
+  at: Moment,
+  now: Moment,
+  next_outcome: Int,
+  next_at: Moment,
+  next_now: Moment,
+) -> Bool {
+  proved require tracker.objective.max_pause is some(max_pause) and next_now - now <= max_pause
+
+  claim result
+
+  recorded = tracker.record(outcome, at, now) catch _ { return true }
+  if recorded == :in_maintenance { return true }
+  _ = tracker.record(next_outcome, next_at, next_now) catch refusal {
+    return refusal != :clock_jumped
+  }
+
+  true
+}
+
 // An outcome that's recorded by a clock up to `max_pause` ahead of `now` silences no rule at `now`.
 // The tracker is left as this requires, so the same goes for any number of them.
 pub fn fast_clock_silences_no_rule(
