@@ -66,7 +66,9 @@ None.
   clock then steps back, a budget's `since` says what it still covers, and older outcomes are refused.
   `confirm_time` brings none of it back.
 - Only `in_future` comes before `clock_jumped`, so a jump is refused even for an outcome that would be
-  ignored, or is in maintenance. Such outcomes aren't counted, so they don't move the trusted time.
+  ignored, or is in maintenance.
+- An outcome that's answered as `ignored` moves the trusted time just as a counted one does, and changes
+  nothing else. One in maintenance is answered as `in_maintenance` whatever its verdict, and changes nothing.
 - `confirm_time` may set the trusted time back. If that's to before the period, maintenance that had
   wholly left the period counts as part of a pause, since rule 6 leaves no room to remember it.
 - An outcome that's reported twice counts twice.

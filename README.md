@@ -94,9 +94,9 @@ demo/main.stet is a longer example, which follows a service through maintenance 
   minimum. If your service is busier than that, use `detection_delays`.
 
 ## A wrong clock
-A tracker can't tell a wrong clock from a real pause. So it keeps a trusted time, which counting an
-outcome moves on to that call's `now`. If you set `max_pause`, `record` refuses a `now` that's more than
-that after the trusted time, not counting declared maintenance between them.
+A tracker can't tell a wrong clock from a real pause. So it keeps a trusted time, which an outcome that's
+counted or ignored moves on to that call's `now`. If you set `max_pause`, `record` refuses a `now` that's more
+than that after the trusted time, not counting declared maintenance between them.
 - **A jump within `max_pause` is believed,** and forgets that much of the oldest history, so keep it well
   below the period.
 - **`max_pause`, `lateness` and each rule's long window have to fit within the period together,** or the
@@ -107,9 +107,9 @@ that after the trusted time, not counting declared maintenance between them.
 - **Any jump is believed without `max_pause`, or without a trusted time,** which a new tracker lacks. One
   `now` that's more than a period ahead then erases everything, and you need a new tracker.
 - **After a longer real pause, every outcome is refused until you call `confirm_time`,** and a refused
-  outcome fires no rule. So set `max_pause` above the longest gap between counted outcomes plus
-  `lateness`, and don't drop the failure. Check the clock before you confirm it, since confirming every
-  refusal is the same as having no `max_pause`.
+  outcome fires no rule. So set `max_pause` above the longest gap between outcomes, counted or
+  ignored, plus `lateness`, and don't drop the failure. Check the clock before you confirm it, since
+  confirming every refusal is the same as having no `max_pause`.
 - **Only `record` and `restore` are guarded.** The other calls answer for whatever `now` they're given,
   and forget nothing.
 
@@ -180,7 +180,8 @@ These rules are proved of the outcomes that you record, though a tracker keeps o
 
 **Objectives, budgets and alerts**
 - An objective is accepted exactly when it's sound, so no tracker has a threshold or a minimum below 1.
-- Every outcome that's accepted, not ignored and outside maintenance is counted once, in its own bucket.
+- Every outcome that's accepted, not ignored and outside maintenance is counted once, in its own bucket,
+  and `record` rightly answers `counted`, `ignored` or `in_maintenance`.
 - The budget's counts, and its remaining failures, are exact for the outcomes in the period.
 - A rule fires exactly when both its windows burn faster than its threshold, its long window holds its
   minimum of failures, and neither has been partly forgotten. No rule fires while either window's
@@ -190,8 +191,10 @@ These rules are proved of the outcomes that you record, though a tracker keeps o
 **The clock**
 - `record` fails as `clock_jumped` exactly when the outcome isn't in the future, and `now` is more than
   `max_pause` after the trusted time, less the maintenance that the tracker holds between them.
-- A refused `record` changes nothing. Only counting an outcome and `confirm_time` move the trusted time,
-  and `confirm_time` changes nothing else.
+- A refused `record` changes nothing. Only a counted outcome, an ignored one and `confirm_time` move the
+  trusted time, and the last two change nothing else.
+- After an outcome that's counted or ignored, the next `record` doesn't fail as `clock_jumped` if its
+  `now` is at most `max_pause` later (proved.stet).
 - With `max_pause` and a trusted time, one `record` with any `now` loses no outcome that would still be
   in the period after a real pause of that length (proved.stet). Declared maintenance isn't part of that
   length, so a jump across two weeks of it can lose two weeks more. Several jumps can add up.
@@ -267,8 +270,7 @@ An importer's release repeats some of them, so after changing the package, run s
   alerts and the forecast, they're compared with a model that keeps every outcome, on random objectives.
 - That a delay holds from the end of maintenance that interrupts an incident. Random incidents are
   played through random objectives with several rules each, and with prompt or late reports.
-- Which reason and rule are given for an unsound objective, and which reason for an outcome that's accepted
-  but not counted.
+- Which reason and rule are given for an unsound objective.
 - That damaged bytes are refused, that no bytes crash a restore, even with forged counts, and that a
   snapshot from the first version is still read.
 - The order of a restore's refusals, the place, name or intervals that each gives, and that declaring those

@@ -193,6 +193,7 @@ pub fn Tracker.restore(
 pub fn Tracker.record(edit self, outcome: Outcome, at: Moment, now: Moment) -> ignorable Recorded
     fails BadTimestamp {
   spec is_counted = succeeds and result == :counted
+  spec is_ignored = succeeds and result == :ignored
   spec is_jump = old @trusted_time is some(trusted)
     and (old @objective).max_pause is some(max_pause)
     and (old @maintenance).uptime(trusted, now) > max_pause.micros()
@@ -202,10 +203,16 @@ pub fn Tracker.record(edit self, outcome: Outcome, at: Moment, now: Moment) -> i
   claim (fails :clock_jumped) == (at <= now and is_jump)
   claim is_counted
     == (succeeds and not (old @maintenance).lists(at) and @judge(outcome) != :ignored)
-  claim is_counted or identical(self, old self)
+  claim is_ignored
+    == (succeeds and not (old @maintenance).lists(at) and @judge(outcome) == :ignored)
+  claim is_counted or is_ignored or identical(self, old self)
+  claim if is_ignored {
+    identical(self, Tracker { ..old self, trusted_time: @trusted_time })
+  }
+
   claim @objective == old @objective and identical(@judge, old @judge)
   claim if is_counted { @history.kept_from == (old self).oldest_bucket(now) }
-  claim if is_counted {
+  claim if is_counted or is_ignored {
     @trusted_time
       == if old @trusted_time is some(trusted) and trusted > now { trusted } else { now }
   }
@@ -244,17 +251,14 @@ pub fn Tracker.record(edit self, outcome: Outcome, at: Moment, now: Moment) -> i
   if bucket < oldest { fail :too_old }
   if @maintenance.has(at) { return :in_maintenance }
 
-  is_failure = match @judge(outcome) {
-    :good => false
-    :bad => true
-    :ignored => return :ignored
-  }
+  verdict = @judge(outcome)
+  @trusted_time = max(@trusted_time else now, now)
+  if verdict == :ignored { return :ignored }
 
   @history.forget_before(oldest)
   @maintenance.forget_before(@objective.start_of(oldest))
-  @history.add(bucket, at, is_failure)
+  @history.add(bucket, at, is_failure: verdict == :bad)
   proof history.size_is_limited(@history, @objective.period / @objective.bucket)
-  @trusted_time = max(@trusted_time else now, now)
   :counted
 }
 

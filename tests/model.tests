@@ -85,6 +85,10 @@ fn Model.forget_before(edit self, since: Int) {
   @remembered.retain(time => time >= first)
 }
 
+fn Model.trust_now(edit self) {
+  if not (@trusted is some(trusted) and trusted > @now) { @trusted = @now }
+}
+
 fn Model.has_jumped(self) -> Bool {
   trusted = @trusted else return false
   max_pause = @objective.max_pause else return false
@@ -184,10 +188,11 @@ fn report(edit tracker: Tracker<Verdict>, edit model: Model, at: Int, verdict: V
     expect tracker.record(verdict, moment(at), now) == :in_maintenance
   } else if verdict == :ignored {
     expect tracker.record(verdict, moment(at), now) == :ignored
+    model.trust_now()
   } else {
     expect tracker.record(verdict, moment(at), now) == :counted
     model.forget_before(model.since())
-    if not (model.trusted is some(trusted) and trusted > model.now) { model.trusted = model.now }
+    model.trust_now()
     model.outcomes.push(Outcome { at, is_failure: verdict == :bad })
   }
 }
@@ -309,6 +314,8 @@ fn with_clock_trouble(steps: [Step], edit rng: random.Rng) -> List<Step> {
       0..=2 => troubled.push(:report_by_wrong_clock(rng.below(101) - 50, rng.below(34) - 30, :good))
       3 => troubled.push(:confirm(rng.below(101) - 50))
       4..=6 => troubled.push(:confirm(0))
+      7 => troubled.push(:report_by_wrong_clock(rng.below(101) - 50, rng.below(34) - 30, :ignored))
+      8..=10 => troubled.push(:report(0, :ignored))
       else => {}
     }
   }
