@@ -235,6 +235,20 @@ test "being from the future comes after different buckets, and before a split on
   expect refusal(split + ahead) == :from_future("y")
 }
 
+test "a tracker that believed a jump restarts alone, but is from the future beside another" {
+  var a = tracker_for(guarded)
+  feed(edit a, 0s, bad: 1)
+  a.add_maintenance(between(1h, 14 * 24h + 1h))
+  feed(edit a, 14 * 24h + 12h, good: 1)
+  if each(true, false) { a.confirm_time(time(1m)) }
+  feed(edit a, 1m, bad: 1)
+
+  expect counts([a.snapshot("a")], 2m) == (2, 2)
+  [alert] = restored(guarded, [a.snapshot("a")], time(2m)).alerts(time(2m)) else panic("no alert")
+  expect (alert.rule, alert.long_burn, alert.short_burn) == (page, 1000.0, 1000.0)
+  expect refusal([saved("b", 0s, good: 1), a.snapshot("a")], 2m) == :from_future("a")
+}
+
 // Its clock jumped for one late report, and was then put right.
 fn after_wrong_clock(source: Str, wrong: Duration) -> List<u8> {
   var tracker = tracker_for(guarded)
