@@ -551,14 +551,10 @@ proof fn counts_bring(
   mul_monotonic(traffic.per, traffic.outcomes * outcome_every, minimum * 1_000_000_000 + rate)
 }
 
-// A tracker's own snapshot is accepted, unless it's from the future, and brings back all that the
+// A tracker's own snapshot is accepted, whatever clocks it has seen, and brings back all that the
 // tracker holds.
 pub fn restart_changes_nothing(tracker: Tracker<Int>, source: Str, now: Moment) -> Tracker<Int>? {
   proved require tracker.history.all_buckets().sum(bucket => bucket.tally.outcomes) <= 1 << 62
-  proved require if tracker.objective.max_pause is some(max_pause) {
-    (tracker.trusted_time else now) - now <= max_pause
-      and every entry in tracker.history.entries { entry.at - now <= max_pause }
-  }
 
   claim result is some(restarted)
     and restarted.objective == tracker.objective

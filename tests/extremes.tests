@@ -63,7 +63,7 @@ test "nothing panics at the ends of time, with tiny or huge buckets" (
 
     last = Time { part: 2, micros: 0 }.moment()
     snapshot = tracker.snapshot("a")
-    expect restored(tracker.objective, [snapshot], last).snapshot("a") == snapshot
+    expect restored(tracker.objective, [snapshot], now.moment()).snapshot("a") == snapshot
     twice = restored(tracker.objective, [snapshot, tracker.snapshot("b")], last)
     expect twice.budget(now.moment()).outcomes == 2 * tracker.budget(now.moment()).outcomes
   }

@@ -392,7 +392,7 @@ test "a tracker that keeps restarting agrees with a model that never does" {
   for step in with_clock_trouble(busy_steps(edit rng, percent_bad: 20), edit rng) {
     play(edit tracker, edit model, [step])
     snapshot = tracker.snapshot("a")
-    tracker = restored(objective, [snapshot], moment(10_000))
+    tracker = restored(objective, [snapshot], moment(model.now))
     expect tracker.snapshot("a") == snapshot
   }
 }
