@@ -22,7 +22,8 @@ None.
 11. An objective that sets neither `lateness` nor `max_pause` has windows that end where the open bucket
     begins, and believes every `now`.
 12. A tracker that's restored from its own snapshot, with the same objective and judge, answers every
-    later call just as the original would have. But one with more than 2^62 outcomes can't be restored.
+    later call just as the original would have, whatever clocks it has seen. But one with more than 2^62
+    outcomes can't be restored.
 13. In whatever order I list snapshots, each of their outcomes counts exactly once, unless it's forgotten
     or in anyone's maintenance. Then it never counts.
 14. No bytes can crash a restore, or give a tracker that breaks these rules.

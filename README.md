@@ -154,12 +154,14 @@ it tells of the first one listed with that fault.
 | `damaged(place)` | The bytes at that place, from 0, aren't a snapshot, or were cut short, added to or changed. Or they take the list past 2^62 outcomes, which no real traffic does. |
 | `duplicate_source(name)` | An earlier snapshot has exactly that name. |
 | `different_buckets(name)` | Its bucket or period isn't the objective's. |
-| `from_future(name)` | Its trusted time or latest outcome is more than `max_pause` after `now`, maintenance or not. |
+| `from_future(name)` | Its trusted time or latest outcome is more than `max_pause` after `now`, maintenance or not, and the list has another snapshot. |
 | `splits_bucket(intervals)` | One snapshot's maintenance may hold just some of another's outcomes in these buckets. Declare them all on any one of the trackers, and use its new snapshot. That hides every replica's outcomes in them. |
 | `from_future(name)` | Its clock was put right, but had made it forget a time at which another snapshot has an outcome that would still count at `max_pause` after `now`. |
 
 - **Different names are trusted to hold different outcomes,** so each replica must restart from its own
   snapshot alone. One that restarts from the whole service makes the others' outcomes count twice.
+- **A list of one snapshot is never `from_future`,** so a tracker can restart whatever clocks it has seen.
+  Its trusted time comes back as it was, even if that's far ahead, until you call `confirm_time`.
 - **Outcomes since the last snapshot are lost in a crash.** Keep a retired replica's last snapshot in the
   list until its outcomes have left the period.
 - **A stated delay holds for the whole service only if `lateness` also covers the snapshots' age.**
@@ -250,7 +252,7 @@ These rules are proved of the outcomes that you record, though a tracker keeps o
 - Snapshots that trackers wrote are accepted if the objective is sound, they have none of the first five
   faults in the `BadSnapshot` table, and none has forgotten another's bucket that would still be in the
   period at `max_pause` after `now`. That a snapshot carries the name that you gave it is only tested.
-- With the same objective, a tracker's own snapshot is accepted, unless it's from the future or has over
+- With the same objective, a tracker's own snapshot is accepted at any `now`, unless it has over
   2^62 outcomes. It brings back the same buckets, maintenance and trusted time, with the same past
   forgotten (proved.stet). That every later call is then answered alike is only tested.
 

@@ -89,6 +89,8 @@ pub fn check(snapshots: [Snapshot], objective: Objective, now: Moment) fails Bad
     }
   }
 
+  // This refusal protects the other replicas, and a snapshot that's alone has none.
+  if snapshots.size == 1 { return }
   max_pause = objective.max_pause else return
   for snapshot in snapshots {
     if is_after(snapshot, now + max_pause) { fail :from_future(snapshot.source) }
@@ -309,7 +311,7 @@ pub spec fn fit(snapshots: [Snapshot], objective: Objective) -> Bool {
 
 pub spec fn are_timely(snapshots: [Snapshot], objective: Objective, now: Moment) -> Bool {
   max_pause = objective.max_pause else return true
-  every snapshot in snapshots {
+  snapshots.size == 1 or every snapshot in snapshots {
     (snapshot.trusted_time is none
         or (snapshot.trusted_time is some(trusted) and trusted - now <= max_pause))
       and every bucket in snapshot.buckets { bucket.latest - now <= max_pause }

@@ -431,9 +431,8 @@ fn Model.splits(self, replica: Model, start: Int) -> Bool {
 fn Model.refusal(self, replicas: [Model]) -> BadSnapshot? {
   limit = @objective.max_pause.map(pause => @now + pause.micros()) else 1_000_000
   for place, replica in replicas {
-    if (replica.trusted else limit) > limit or replica.held().any(outcome => outcome.at > limit) {
-      return :from_future("{place}")
-    }
+    is_ahead = (replica.trusted else limit) > limit or replica.held().any(one => one.at > limit)
+    if is_ahead and replicas.size > 1 { return :from_future("{place}") }
   }
 
   held = replicas.flat_map(replica => replica.held())

@@ -219,11 +219,11 @@ test "a trusted time or an outcome is enough to be from the future, maintenance 
   var tracker = tracker_for(guarded)
   tracker.add_maintenance(between(0s, 47h))
   tracker.confirm_time(time(48h))
-  expect refusal([tracker.snapshot("a")]) == :from_future("a")
+  expect refusal([tracker.snapshot("a"), saved("b", 0s)]) == :from_future("a")
 
   feed(edit tracker, 48h, good: 1)
   tracker.confirm_time(time(0s))
-  expect refusal([tracker.snapshot("a")]) == :from_future("a")
+  expect refusal([tracker.snapshot("a"), saved("b", 0s)]) == :from_future("a")
 }
 
 test "being from the future comes after different buckets, and before a split one" {
