@@ -121,3 +121,39 @@ test "nor do the largest and smallest numbers" {
 
   try_forgery(forged.encode(), now)
 }
+
+test "a snapshot that lists a bucket more than once is damaged" {
+  page = Rule { name: "page", long: 1h, short: 5m, threshold: 14.4 }
+  web = Objective { permitted: 0.001, period: 30 * 24h, rules: [page], max_pause: 24h }
+  start = Moment.epoch()
+  now = start + 1m
+  var forged = Tracker<Bool>.new(web, is_ok).saved_as("a")
+  forged.kept_from = -43_200
+  forged.maintenance = List.filled_by(45_000, index => {
+    Interval { start: start + 2us * index + 1us, end: start + 2us * index + 2us }
+  })
+
+  tally = Tally { outcomes: 2, failures: 1 }
+  bucket = Bucket { number: 0, tally, earliest: start, latest: start + 59s }
+  other = Bucket { number: -1, tally, earliest: start - 1m, latest: start - 1s }
+
+  // Buckets that are all different needn't be in order.
+  accepted: List<List<Bucket>> = [[bucket], [bucket, other]]
+  for buckets in accepted {
+    saved = Snapshot { ..forged, buckets }.encode()
+    budget = Tracker<Bool>.restore(web, is_ok, [saved], now).budget(now)
+    expect (budget.outcomes, budget.failures) == (2 * buckets.size, buckets.size)
+  }
+
+  repeated: List<List<Bucket>> = [
+    [bucket, bucket],
+    [bucket, other, bucket],
+    [bucket, Bucket { ..bucket, latest: start + 58s }],
+    List.filled(45_000, bucket),
+  ]
+
+  for buckets in repeated {
+    saved = Snapshot { ..forged, buckets }.encode()
+    expect Tracker<Bool>.restore(web, is_ok, [saved], now) fails :damaged(0)
+  }
+}
