@@ -26,7 +26,7 @@ None.
     outcomes can't be restored.
 13. In whatever order I list snapshots, each of their outcomes counts exactly once, unless it's forgotten
     or in anyone's maintenance. Then it never counts.
-14. No bytes can crash a restore, or give a tracker that breaks these rules.
+14. No bytes can crash or stall a restore, or give a tracker that breaks these rules.
 15. Every later version reads the snapshots that this one writes.
 16. No rule fires while its long window holds fewer failures than its minimum.
 17. A minimum of 1, which is the default, changes no answer. No minimum changes a burn rate, the budget, the
@@ -80,6 +80,7 @@ None.
   outcome that's outside maintenance and still in the period at `max_pause` after `now`.
 - The snapshot that takes a list's outcomes past 2^62 is `damaged`, even if it's a tracker's own snapshot
   alone. That leaves a restored tracker room to go on counting (rule 14).
+- A snapshot may list its buckets in any order, so long as it lists none twice.
 - A snapshot's latest outcome is the latest that it still holds, so not one that maintenance took back.
 - A restore joins the snapshots' maintenance first, and then forgets the stretches that have wholly left
   the period.

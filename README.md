@@ -151,7 +151,7 @@ it tells of the first one listed with that fault.
 
 | `BadSnapshot` | Why |
 |-|-|
-| `damaged(place)` | The bytes at that place, from 0, aren't a snapshot, or were cut short, added to or changed. Or they take the list past 2^62 outcomes, which no real traffic does. |
+| `damaged(place)` | The bytes at that place, from 0, aren't a snapshot, or were cut short, added to or changed, or list a bucket more than once. Or they take the list past 2^62 outcomes, which no real traffic does. |
 | `duplicate_source(name)` | An earlier snapshot has exactly that name. |
 | `different_buckets(name)` | Its bucket or period isn't the objective's. |
 | `from_future(name)` | Its trusted time or latest outcome is more than `max_pause` after `now`, maintenance or not, and the list has another snapshot. |
@@ -275,6 +275,7 @@ An importer's release repeats some of them, so after changing the package, run s
 - Which reason and rule are given for an unsound objective.
 - That damaged bytes are refused, that no bytes crash a restore, even with forged counts, and that a
   snapshot from the first version is still read.
+- That forged snapshots of 45,000 buckets and 45,000 intervals, in twenty shapes, don't stall a restore.
 - The order of a restore's refusals, the place, name or intervals that each gives, and that declaring those
   intervals ends the refusal. Random replicas are restored, and compared with the model.
 - That an importer can be released. slow/importer.sh releases both examples above, and a program that makes

@@ -45,6 +45,9 @@ fn Snapshot.is_possible(self) -> Bool {
   claim result == @is_valid()
 
   if @bucket <= 0s or @maintenance.any(known => known.end <= known.start) { return false }
+
+  // A restore looks at the maintenance within each bucket, so repeats would multiply its work.
+  if Set.of(@buckets.map(held => held.number)).size < @buckets.size { return false }
   maintenance = Calendar.of(@maintenance)
   @buckets.all(held => {
     @has_room_for(held)
@@ -66,6 +69,7 @@ fn Snapshot.has_room_for(self, held: Bucket) -> Bool {
 pub spec fn Snapshot.is_valid(self) -> Bool {
   @bucket > 0s
     and (every known in @maintenance { known.start < known.end })
+    and @buckets.all_distinct(held => held.number)
     and every held in @buckets {
       @has_room_for(held)
         and held.is_possible()
