@@ -1,7 +1,9 @@
 # Notes
 
 ## Open questions
-None.
+- Does rule 18 cover an importer that says `must not panic`? For now it doesn't. That line rejects the
+  package's deliberate panics, such as the one at 2^63 outcomes, and to be rid of that one `record` would
+  need a new refusal. An importer can say `must only panic explicitly`.
 
 ## Rules that must always hold
 1. Nobody is alerted while failures in a rule's windows stay at or below the permitted rate, and a

@@ -279,7 +279,7 @@ An importer's release repeats some of them, so after changing the package, run s
 - The order of a restore's refusals, the place, name or intervals that each gives, and that declaring those
   intervals ends the refusal. Random replicas are restored, and compared with the model.
 - That an importer can be released. slow/importer.sh releases both examples above, and a program that makes
-  every call under `must only panic explicitly` and `must terminate`. Code under `must not panic` can't
-  use a tracker, since that line allows none of the package's own panics.
+  every call under `must only panic explicitly` and `must terminate`. A release rejects code that records
+  outcomes under `must not panic`, since that line allows none of the package's own panics.
 - A snapshot's size, and a restore's speed (test/replicas.stet).
 - That a year of outcomes is recorded quickly in any order (test/replay.stet).
