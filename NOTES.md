@@ -1,48 +1,39 @@
 # Notes
 
-## Open questions
-- Does rule 18 cover an importer that says `must not panic`? For now it doesn't. That line rejects the
-  package's deliberate panics, such as the one at 2^63 outcomes, and to be rid of that one `record` would
-  need a new refusal. An importer can say `must only panic explicitly`.
-
 ## Rules that must always hold
-1. Nobody is alerted while failures in a rule's windows stay at or below the permitted rate, and a
-   threshold that would allow it is rejected.
-2. A rule fires exactly when both its windows burn faster than its threshold, and its long window holds
-   at least `min_failures` failures, unless a clock that was ahead has left a window partly forgotten.
-3. What happens during maintenance never changes my budget or my alerts.
-4. Every other outcome that's accepted counts once, at its own time, until it leaves the period.
-5. If my reports arrive within `lateness`, a rule fires within the delay that it states, whatever its minimum.
-6. Memory, and a snapshot's size, depend on the number of buckets, and of separate maintenance intervals
+1. A rule fires exactly when both its windows burn faster than its threshold, its long window holds at
+   least `min_failures` failures, and no clock that was ahead has left a window partly forgotten. A
+   threshold below 1 is rejected, so nobody is alerted while failures stay within the permitted rate.
+2. A rule's minimum never changes a burn rate, the budget, the forecast or another rule.
+3. What happens during maintenance never changes my budget or my alerts. Every other outcome that's
+   accepted, and not ignored, counts once, at its own time, until it leaves the period.
+4. If my reports arrive within `lateness`, a rule fires within the delay that it states, whatever its minimum.
+5. Memory, and a snapshot's size, depend on the number of buckets, and of separate maintenance intervals
    that haven't left the period, and never on the number of outcomes.
-7. Maintenance that's declared ahead of time, or again, or in whole buckets is accepted.
-8. A forecast agrees with the budget on being overspent, and never says that it lasts longer than it
+6. Maintenance that's declared ahead of time, or again, or in whole buckets is accepted.
+7. A forecast agrees with the budget on being overspent, and never says that it lasts longer than it
    would at the recent pace, starting from what's been reported.
-9. A refused `record` changes nothing.
-10. With `max_pause` and a trusted time, one wrong `now` costs no more history than a real pause of
-    that length would. Nor does one replica's wrong clock cost the others more than that in a restore.
-11. An objective that sets neither `lateness` nor `max_pause` has windows that end where the open bucket
-    begins, and believes every `now`.
-12. A tracker that's restored from its own snapshot, with the same objective and judge, answers every
+8. A refused `record` changes nothing.
+9. With `max_pause` and a trusted time, one wrong `now` costs no more history than a real pause of
+   that length would. Nor does one replica's wrong clock cost the others more than that in a restore.
+   Forgotten history never silences a rule, so long as no clock has been more than `max_pause` ahead of
+   the one I ask with.
+10. A tracker that's restored from its own snapshot, with the same objective and judge, answers every
     later call just as the original would have, whatever clocks it has seen. But one with more than 2^62
     outcomes can't be restored.
-13. In whatever order I list snapshots, each of their outcomes counts exactly once, unless it's forgotten
+11. In whatever order I list snapshots, each of their outcomes counts exactly once, unless it's forgotten
     or in anyone's maintenance. Then it never counts.
-14. No bytes can crash or stall a restore, or give a tracker that breaks these rules.
-15. Every later version reads the snapshots that this one writes.
-16. No rule fires while its long window holds fewer failures than its minimum.
-17. A minimum of 1, which is the default, changes no answer. No minimum changes a burn rate, the budget, the
-    forecast or another rule.
-18. A sound program that imports the package can be released, whichever of its calls it uses.
-19. With `max_pause`, forgotten history never silences a rule, so long as no clock has been more than that
-    ahead of the one I ask with.
+12. No bytes can crash or stall a restore, or give a tracker that breaks these rules.
+13. Every later version reads the snapshots that this one writes.
+14. A sound program that imports the package can be released, whichever of its calls it uses, unless it
+    says `must not panic`.
 
 ## Other rules
 - The permitted rate is above 0 and below 1. A short window may equal its long one, and no window is
   longer than the period.
 - An objective is rejected as `bad_lateness` only if its permitted rate, bucket, period, pace window and
   rules' windows and thresholds are sound.
-- After that comes `bad_max_pause`, for one that's 0s or less, or that leaves a rule no room (rule 19). It
+- After that comes `bad_max_pause`, for one that's 0s or less, or that leaves a rule no room (rule 9). It
   needn't be whole buckets, and with no rules it may be longer than the period. Last of all, a
   minimum below 1 is rejected as `bad_min_failures`, naming the first such rule. It has no upper limit.
 - A threshold so high that no failure rate can pass it is accepted, and never fires.
@@ -73,15 +64,15 @@
 - An outcome that's answered as `ignored` moves the trusted time just as a counted one does, and changes
   nothing else. One in maintenance is answered as `in_maintenance` whatever its verdict, and changes nothing.
 - `confirm_time` may set the trusted time back. If that's to before the period, maintenance that had
-  wholly left the period counts as part of a pause, since rule 6 leaves no room to remember it.
+  wholly left the period counts as part of a pause, since rule 5 leaves no room to remember it.
 - An outcome that's reported twice counts twice.
 - A restore checks the objective, and then each kind of fault in every snapshot before the next kind.
   Source names are compared byte for byte, and may be empty.
 - `from_future` also looks at what a snapshot has forgotten, since a wrong clock may have been put right
-  (rule 10). That refusal comes only if nothing else is wrong, and another snapshot would lose an
+  (rule 9). That refusal comes only if nothing else is wrong, and another snapshot would lose an
   outcome that's outside maintenance and still in the period at `max_pause` after `now`.
 - The snapshot that takes a list's outcomes past 2^62 is `damaged`, even if it's a tracker's own snapshot
-  alone. That leaves a restored tracker room to go on counting (rule 14).
+  alone. That leaves a restored tracker room to go on counting (rule 12).
 - A snapshot may list its buckets in any order, so long as it lists none twice.
 - A snapshot's latest outcome is the latest that it still holds, so not one that maintenance took back.
 - A restore joins the snapshots' maintenance first, and then forgets the stretches that have wholly left

@@ -86,7 +86,7 @@ fn try_forgery(forged: List<u8>, now: Moment) {
   expect tracker.alerts(now).all(alert => alert.long_burn > 1.0 and alert.short_burn > 1.0)
   again = tracker.snapshot("a")
   if tracker.budget(now).outcomes > 1 << 62 {
-    // It was restored at the limit, and has since counted past it (NOTES.md, rule 12).
+    // It was restored at the limit, and has since counted past it (NOTES.md, rule 10).
     expect Tracker<Bool>.restore(hourly, is_ok, [again], now) fails :damaged(0)
   } else {
     expect Tracker<Bool>.restore(hourly, is_ok, [again], now).snapshot("a") == again
