@@ -31,49 +31,29 @@
 ## Other rules
 - The permitted rate is above 0 and below 1. A short window may equal its long one, and no window is
   longer than the period.
-- An objective is rejected as `bad_lateness` only if its permitted rate, bucket, period, pace window and
-  rules' windows and thresholds are sound.
-- After that comes `bad_max_pause`, for one that's 0s or less, or that leaves a rule no room (rule 9). It
-  needn't be whole buckets, and with no rules it may be longer than the period. Last of all, a
-  minimum below 1 is rejected as `bad_min_failures`, naming the first such rule. It has no upper limit.
-- A threshold so high that no failure rate can pass it is accepted, and never fires.
+- An objective's faults are reported in this order: its permitted rate, bucket, period and pace window,
+  each rule's windows and threshold, `bad_lateness`, `bad_max_pause`, and last `bad_min_failures`, which
+  names the first such rule.
+- `max_pause` has to be longer than 0s. It needn't be whole buckets, and with no rules it may be longer
+  than the period. A minimum has no upper limit.
 - A budget that's exactly spent isn't overspent. One with no outcomes has a remaining share of 1.
 - There's no minimum traffic for an alert, so `min_failures` failures in otherwise empty windows can fire
-  a rule. They're the ones that give the long window's burn rate. The short window has no minimum.
+  a rule.
 - An alert stops `lateness` later, just as it starts later.
 - Windows go on moving during maintenance, so an alert stops once its short window is empty.
-- Maintenance that interrupts an incident starts the delay again when it ends. Earlier maintenance never
-  lengthens a delay.
-- A caller has to give the gap between outcomes, or ask for the ideal delay by name. The delay for a gap
-  is safe but not tight, so a rule may fire sooner, or though it says that it may never.
-- A rule says that it may never fire if a long window of the failure rate might not bring its minimum.
-- Maintenance may overlap, repeat or be empty. It can't be canceled or shortened.
-- Maintenance that's declared late takes back whole buckets. If it would split a bucket's outcomes, it's
-  refused, with an offer of the same interval widened to whole buckets.
-- There's no limit on the number of separate maintenance intervals.
+- The delay for a gap is safe but not tight, so a rule may fire sooner, or though it says that it may never.
+- A maintenance interval may be empty.
 - Only counting an outcome moves the period on, so a tracker that counts none forgets no maintenance.
-- No interval can hold the last Moment, so maintenance can't take back a bucket with an outcome there,
-  even by the interval that a refusal offers. A restore that splits such a bucket stays refused.
-- A forecast's pace leaves out the open bucket, so that a few outcomes can't tip it. It also leaves out
-  maintenance, and any time before the period's first bucket with outcomes.
-- Counting an outcome forgets, for good, what's older than the period at that call's `now`. If the
-  clock then steps back, a budget's `since` says what it still covers, and older outcomes are refused.
-  `confirm_time` brings none of it back.
-- Only `in_future` comes before `clock_jumped`, so a jump is refused even for an outcome that would be
-  ignored, or is in maintenance.
-- An outcome that's answered as `ignored` moves the trusted time just as a counted one does, and changes
-  nothing else. One in maintenance is answered as `in_maintenance` whatever its verdict, and changes nothing.
+- No interval can hold the last Moment, so maintenance can't take back a bucket with an outcome there.
+  A restore that splits such a bucket stays refused.
+- A forecast's pace leaves out maintenance, and any time before the period's first bucket with outcomes.
+- If the clock steps back, a budget's `since` says what it still covers, and older outcomes are refused.
+  `confirm_time` brings none of them back.
+- An outcome in maintenance is answered as `in_maintenance` whatever its verdict.
 - `confirm_time` may set the trusted time back. If that's to before the period, maintenance that had
   wholly left the period counts as part of a pause, since rule 5 leaves no room to remember it.
 - An outcome that's reported twice counts twice.
-- A restore checks the objective, and then each kind of fault in every snapshot before the next kind.
-  Source names are compared byte for byte, and may be empty.
-- `from_future` also looks at what a snapshot has forgotten, since a wrong clock may have been put right
-  (rule 9). That refusal comes only if nothing else is wrong, and another snapshot would lose an
-  outcome that's outside maintenance and still in the period at `max_pause` after `now`.
-- The snapshot that takes a list's outcomes past 2^62 is `damaged`, even if it's a tracker's own snapshot
-  alone. That leaves a restored tracker room to go on counting (rule 12).
-- A snapshot may list its buckets in any order, so long as it lists none twice.
+- A snapshot may list its buckets in any order.
 - A snapshot's latest outcome is the latest that it still holds, so not one that maintenance took back.
 - A restore joins the snapshots' maintenance first, and then forgets the stretches that have wholly left
   the period.

@@ -69,6 +69,8 @@ demo/main.stet is a longer example, which follows a service through maintenance 
 - **The budget** covers the open bucket, and a whole period before it.
 - **A rule's windows** end `lateness` before the open bucket begins. A burn rate is the failure rate
   divided by the permitted one, and has to be strictly above the threshold. An empty window doesn't fire.
+- **A rule never fires if its threshold times the permitted rate is 1 or more,** since no more than all of
+  the outcomes can fail. Such a rule is still accepted, as is a threshold of 14.4 with 0.07 permitted.
 - **`min_failures`** is how many failures a rule's long window has to hold before it can fire, and is 1
   unless you set it. They're the ones that give its burn rate, and the short window has no minimum. One
   below 1 is rejected as `bad_min_failures`. Burn rates, the budget and the forecast don't depend on it.
@@ -77,13 +79,17 @@ demo/main.stet is a longer example, which follows a service through maintenance 
   alerts on prompt reports too, so set no more than you need. The budget counts every report at once.
 - **A report that's later than that** still counts at its own time, so it can't fire a rule whose short
   window has moved past it. If they all are, even a total outage may raise no alert.
+- **Successes that are reported later than `lateness` can page for a healthy service.** If its failures are
+  reported sooner, the windows hold them without the successes around them.
 - **A forecast** starts from the budget at `now`, which lacks any reports that are still on their way. It
   continues the traffic and failures of `pace_window`, which is an hour unless you set it. That window
   ends where a rule's do, so a new outage changes the pace only `lateness` after its bucket ends. It
   pauses for maintenance, and lets outcomes leave the period as they really will.
 - **Taking the offer that `add_maintenance` makes can hide nearly two buckets of real outcomes,** failures
   included, from the budget and the alerts. With hour buckets, the offer for 00:55 to 01:05 is 00:00 to
-  02:00. Maintenance that's declared ahead of time is never widened.
+  02:00. Maintenance that's declared ahead of time is never widened by the tracker that's told of it.
+- **Maintenance can't be undone** or shortened, so check an interval before you declare it. A mistyped end
+  hides every outcome until then.
 - **A delay** runs from the start of the failures to the check that sees the alert, and includes
   `lateness`. It assumes steady traffic, evenly spread failures, outcomes that are recorded at most
   `lateness` after they happen, and no maintenance in that time. Maintenance that interrupts an incident
@@ -92,6 +98,9 @@ demo/main.stet is a longer example, which follows a service through maintenance 
   With a request every two minutes, an hour can't hold 31 failures, even in a total outage. Ideal traffic
   may have just one outcome in a bucket, so an ideal delay allows a bucket for each failure of the
   minimum. If your service is busier than that, use `detection_delays`.
+- **Recurring maintenance can keep a minimum out of reach for good, though a delay is stated,** since the
+  delay assumes that there's none. With 16 hours of it each night and a request every 30 minutes, a long
+  window of a day never holds 20 failures.
 
 ## A wrong clock
 A tracker can't tell a wrong clock from a real pause. So it keeps a trusted time, which an outcome that's
@@ -160,6 +169,12 @@ it tells of the first one listed with that fault.
 
 - **Different names are trusted to hold different outcomes,** so each replica must restart from its own
   snapshot alone. One that restarts from the whole service makes the others' outcomes count twice.
+- **A replica that restarts under a new name counts twice while its old snapshot is listed.** Keep its name,
+  or drop the old snapshot from the list.
+- **Replicas should declare the same maintenance, or whole buckets.** Otherwise restoring them together can
+  be refused as `splits_bucket` for a whole period, even if the maintenance was declared ahead of time.
+- **`max_pause` has to cover a snapshot's age at a restart, or the restart needs `confirm_time`.** The trusted
+  time is as old as the snapshot, so even a restart with no downtime can look like a jump of the clock.
 - **A list of one snapshot is never `from_future`,** so a tracker can restart whatever clocks it has seen.
   Its trusted time comes back as it was, even if that's far ahead, until you call `confirm_time`.
 - **Outcomes since the last snapshot are lost in a crash.** Keep a retired replica's last snapshot in the
