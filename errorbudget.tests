@@ -1,11 +1,12 @@
 import crc
+import ./tests/helpers { guarded, hourly }
 
 fn is_ok(ok: Bool) -> Verdict {
   if ok { :good } else { :bad }
 }
 
 test "memory stops growing once a period has passed" {
-  var tracker = Tracker<Bool>.new(Objective { permitted: 0.01, period: 1h }, is_ok)
+  var tracker = Tracker<Bool>.new(hourly, is_ok)
   for second in 0..20_000 {
     now = Moment.from_seconds(second)
     if second % 600 == 0 {
@@ -20,7 +21,7 @@ test "memory stops growing once a period has passed" {
 }
 
 test "maintenance takes no memory if it's repeated, or has already left the period" {
-  var tracker = Tracker<Bool>.new(Objective { permitted: 0.01, period: 1h }, is_ok)
+  var tracker = Tracker<Bool>.new(hourly, is_ok)
   now = Moment.epoch() + 1h
   tracker.record(true, now, now)
   for days_ago in 0..1000 {
@@ -37,7 +38,7 @@ test "maintenance takes no memory if it's repeated, or has already left the peri
 }
 
 test "counting an outcome only moves the trusted time on, and confirm_time moves it either way" {
-  var tracker = Tracker<Bool>.new(Objective { permitted: 0.01, period: 1h }, is_ok)
+  var tracker = Tracker<Bool>.new(hourly, is_ok)
   start = Moment.epoch()
   expect tracker.trusted_time is none
   tracker.record(true, at: start, now: start + 5m)
@@ -51,7 +52,7 @@ test "counting an outcome only moves the trusted time on, and confirm_time moves
 }
 
 test "a snapshot holds the buckets, the maintenance, the trusted time and what's forgotten" {
-  var tracker = Tracker<Bool>.new(Objective { permitted: 0.01, period: 1h }, is_ok)
+  var tracker = Tracker<Bool>.new(hourly, is_ok)
   start = Moment.epoch()
   planned = Interval { start: start + 2h, end: start + 3h }
   tracker.add_maintenance(planned)
@@ -69,7 +70,7 @@ test "a snapshot holds the buckets, the maintenance, the trusted time and what's
   }
 }
 
-const hourly = Objective {
+const lenient = Objective {
   permitted: 0.6,
   period: 1h,
   rules: [Rule { name: "page", long: 5m, short: 1m, threshold: 1 }],
@@ -78,7 +79,7 @@ const hourly = Objective {
 
 // The bytes are refused, or else give a tracker that answers, and can be saved and restored again.
 fn try_forgery(forged: List<u8>, now: Moment) {
-  var tracker = Tracker<Bool>.restore(hourly, is_ok, [forged], now) catch BadSnapshot(_) { return }
+  var tracker = Tracker<Bool>.restore(lenient, is_ok, [forged], now) catch BadSnapshot(_) { return }
   _ = tracker.record(false, now, now) catch _ {}
   budget = tracker.budget(now)
   expect 0 <= budget.failures <= budget.outcomes and tracker.history.buckets.size <= 61
@@ -87,14 +88,14 @@ fn try_forgery(forged: List<u8>, now: Moment) {
   again = tracker.snapshot("a")
   if tracker.budget(now).outcomes > 1 << 62 {
     // It was restored at the limit, and has since counted past it (NOTES.md, rule 10).
-    expect Tracker<Bool>.restore(hourly, is_ok, [again], now) fails :damaged(0)
+    expect Tracker<Bool>.restore(lenient, is_ok, [again], now) fails :damaged(0)
   } else {
-    expect Tracker<Bool>.restore(hourly, is_ok, [again], now).snapshot("a") == again
+    expect Tracker<Bool>.restore(lenient, is_ok, [again], now).snapshot("a") == again
   }
 }
 
 test "no byte that's changed under a new checksum crashes a restore, or its tracker" {
-  var tracker = Tracker<Bool>.new(hourly, is_ok)
+  var tracker = Tracker<Bool>.new(lenient, is_ok)
   now = Moment.from_seconds(180)
   tracker.add_maintenance(Interval { start: now - 40s, end: now - 20s })
   for ago in [100s, 50s, 10s] { tracker.record(ago > 10s, now - ago, now) }
@@ -112,7 +113,7 @@ test "no byte that's changed under a new checksum crashes a restore, or its trac
 test "nor do the largest and smallest numbers" {
   now = Moment.from_seconds(120)
   tally = Tally { outcomes: each(1, 1 << 60, 1 << 62, Int.max_value()), failures: 1 }
-  var forged = Tracker<Bool>.new(hourly, is_ok).saved_as("a")
+  var forged = Tracker<Bool>.new(lenient, is_ok).saved_as("a")
   forged.kept_from = each(Int.min_value(), -58, Int.max_value())
   for number in 0..each(0, 1, 2) {
     at = Moment.epoch() + 1m * number
@@ -123,11 +124,9 @@ test "nor do the largest and smallest numbers" {
 }
 
 test "a snapshot that lists a bucket more than once is damaged" {
-  page = Rule { name: "page", long: 1h, short: 5m, threshold: 14.4 }
-  web = Objective { permitted: 0.001, period: 30 * 24h, rules: [page], max_pause: 24h }
   start = Moment.epoch()
   now = start + 1m
-  var forged = Tracker<Bool>.new(web, is_ok).saved_as("a")
+  var forged = Tracker<Bool>.new(guarded, is_ok).saved_as("a")
   forged.kept_from = -43_200
   forged.maintenance = List.filled_by(45_000, index => {
     Interval { start: start + 2us * index + 1us, end: start + 2us * index + 2us }
@@ -141,7 +140,7 @@ test "a snapshot that lists a bucket more than once is damaged" {
   accepted: List<List<Bucket>> = [[bucket], [bucket, other]]
   for buckets in accepted {
     saved = Snapshot { ..forged, buckets }.encode()
-    budget = Tracker<Bool>.restore(web, is_ok, [saved], now).budget(now)
+    budget = Tracker<Bool>.restore(guarded, is_ok, [saved], now).budget(now)
     expect (budget.outcomes, budget.failures) == (2 * buckets.size, buckets.size)
   }
 
@@ -154,6 +153,6 @@ test "a snapshot that lists a bucket more than once is damaged" {
 
   for buckets in repeated {
     saved = Snapshot { ..forged, buckets }.encode()
-    expect Tracker<Bool>.restore(web, is_ok, [saved], now) fails :damaged(0)
+    expect Tracker<Bool>.restore(guarded, is_ok, [saved], now) fails :damaged(0)
   }
 }

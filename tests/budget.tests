@@ -1,7 +1,5 @@
 import errorbudget { Budget, Objective, Tracker, Verdict }
-import ./helpers { feed, time, tracker_for }
-
-const hourly = Objective { permitted: 0.01, period: 1h }
+import ./helpers { feed, hourly, time, tracker_for }
 
 test "the budget is a share of the outcomes in the period" {
   var tracker = tracker_for(hourly)

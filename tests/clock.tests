@@ -1,8 +1,7 @@
 import errorbudget { BadTimestamp, Budget, InvalidObjective, Objective, Rule, Tracker, Verdict }
-import ./helpers { between, feed, firing, restored, time, tracker_for, web }
+import ./helpers { between, feed, firing, guarded, restored, time, tracker_for, web }
 
 const year = 365 * 24h
-const guarded_web = Objective { ..web, max_pause: 24h }
 
 fn after_five_failures(objective: Objective) -> Tracker<Verdict> {
   var tracker = tracker_for(objective)
@@ -11,7 +10,7 @@ fn after_five_failures(objective: Objective) -> Tracker<Verdict> {
 }
 
 test "one call with a clock that's a year ahead costs no history" {
-  var tracker = after_five_failures(guarded_web)
+  var tracker = after_five_failures(guarded)
   expect tracker.record(:good, time(each(year, 0s)), time(year)) fails :clock_jumped
   expect tracker.record(:bad, time(1m), time(1m)) == :counted
   expect tracker.budget(time(2m)) is Budget { outcomes: 6, failures: 6, .. }
@@ -19,20 +18,20 @@ test "one call with a clock that's a year ahead costs no history" {
 }
 
 test "a pause of exactly max_pause is believed" {
-  var tracker = after_five_failures(guarded_web)
+  var tracker = after_five_failures(guarded)
   expect tracker.record(:good, time(24h + 1us), time(24h + 1us)) fails :clock_jumped
   expect tracker.record(:good, time(24h), time(24h)) == :counted
 }
 
 test "maintenance isn't part of a pause" {
-  var tracker = after_five_failures(guarded_web)
+  var tracker = after_five_failures(guarded)
   tracker.add_maintenance(between(1h, 49h))
   expect tracker.record(:good, time(72h + 1us), time(72h + 1us)) fails :clock_jumped
   expect tracker.record(:good, time(72h), time(72h)) == :counted
 }
 
 test "a longer pause is refused until it's confirmed" {
-  var tracker = after_five_failures(guarded_web)
+  var tracker = after_five_failures(guarded)
   for _ in 0..2 {
     expect tracker.record(:good, time(72h), time(72h)) fails :clock_jumped
   }
@@ -45,7 +44,7 @@ test "a longer pause is refused until it's confirmed" {
 expect "{BadTimestamp.clock_jumped}".contains("confirm_time")
 
 test "the first outcome is guarded only if the time has been confirmed" {
-  var unconfirmed = tracker_for(guarded_web), confirmed = tracker_for(guarded_web)
+  var unconfirmed = tracker_for(guarded), confirmed = tracker_for(guarded)
   confirmed.confirm_time(time(0s))
   expect unconfirmed.record(:good, time(year), time(year)) == :counted
   expect confirmed.record(:good, time(year), time(year)) fails :clock_jumped
@@ -58,7 +57,7 @@ test "any jump is believed without a max_pause" {
 }
 
 test "only a time in the future is reported before a jump" {
-  var tracker = after_five_failures(guarded_web)
+  var tracker = after_five_failures(guarded)
   tracker.add_maintenance(between(71h, 73h))
   expect tracker.record(:good, time(72h + 1us), time(72h)) fails :in_future
   expect tracker.record(:good, time(-year), time(72h)) fails :clock_jumped
@@ -67,14 +66,14 @@ test "only a time in the future is reported before a jump" {
 }
 
 test "a weekend of ignored outcomes isn't a clock jump, with or without a restart" {
-  var tracker = tracker_for(guarded_web)
+  var tracker = tracker_for(guarded)
   feed(edit tracker, 0s, good: 1)
   for hour in 1..=48 {
     expect tracker.record(:ignored, time(1h * hour), time(1h * hour)) == :ignored
   }
 
   if each(false, true) {
-    tracker = restored(guarded_web, [tracker.snapshot("a")], time(48h + 5s))
+    tracker = restored(guarded, [tracker.snapshot("a")], time(48h + 5s))
   }
 
   expect tracker.record(:bad, time(48h + 10s), time(48h + 10s)) == :counted
@@ -84,7 +83,7 @@ test "a weekend of ignored outcomes isn't a clock jump, with or without a restar
 }
 
 test "an ignored outcome ends a pause, unless it's refused" {
-  var tracker = after_five_failures(guarded_web)
+  var tracker = after_five_failures(guarded)
   expect tracker.record(:ignored, time(24h + 1us), time(24h + 1us)) fails :clock_jumped
   expect tracker.record(:ignored, time(23h), time(23h)) == :ignored
   expect tracker.record(:good, time(47h + 1us), time(47h + 1us)) fails :clock_jumped
@@ -92,27 +91,27 @@ test "an ignored outcome ends a pause, unless it's refused" {
 }
 
 test "an outcome in maintenance doesn't end a pause" {
-  var tracker = after_five_failures(guarded_web)
+  var tracker = after_five_failures(guarded)
   tracker.add_maintenance(between(20h, 21h))
   expect tracker.record(each(Verdict.all), time(20h), time(23h)) == :in_maintenance
   expect tracker.record(:good, time(26h), time(26h)) fails :clock_jumped
 }
 
 test "an ignored outcome forgets nothing" {
-  var tracker = after_five_failures(guarded_web)
+  var tracker = after_five_failures(guarded)
   tracker.confirm_time(time(31 * 24h))
   expect tracker.record(:ignored, time(31 * 24h), time(31 * 24h)) == :ignored
   expect tracker.budget(time(1m)) is Budget { outcomes: 5, failures: 5, .. }
 }
 
 test "a first outcome that's ignored guards the next" {
-  var tracker = tracker_for(guarded_web)
+  var tracker = tracker_for(guarded)
   expect tracker.record(:ignored, time(0s), time(0s)) == :ignored
   expect tracker.record(:good, time(year), time(year)) fails :clock_jumped
 }
 
 test "confirming a time before the period doesn't bring back forgotten maintenance" {
-  var tracker = tracker_for(Objective { ..guarded_web, period: 1h, rules: [] })
+  var tracker = tracker_for(Objective { ..guarded, period: 1h, rules: [] })
   tracker.add_maintenance(between(0s, 48h))
   feed(edit tracker, 50h, good: 1)
   tracker.confirm_time(time(0s))

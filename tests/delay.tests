@@ -1,11 +1,5 @@
 import errorbudget { Delay, Gap, Objective, Rate, Rule, Spacing, Verdict }
-import ./helpers { between, firing, needing, time, tracker_for }
-
-const service = Objective {
-  permitted: 0.001,
-  period: 720h,
-  rules: [Rule { name: "page", long: 1h, short: 5m, threshold: 14.4 }],
-}
+import ./helpers { between, firing, needing, time, tracker_for, web }
 
 fn stated(objective: Objective, rate: Rate, check_every: Spacing, outcome_every: Gap) -> Delay {
   tracker_for(objective).detection_delays(rate, check_every, outcome_every)[0].delay
@@ -16,22 +10,22 @@ fn ideal(objective: Objective, rate: Rate, check_every: Spacing) -> Delay {
 }
 
 // A total outage needs 52s, which is 1 bucket, and 10% needs 8.64m, which is 9.
-expect ideal(service, 1, 30s) == :within(2m + 30s)
-expect ideal(service, 0.1, 30s) == :within(10m + 30s)
-expect ideal(service, 0.014400001, 0s) == :within(61m)
+expect ideal(web, 1, 30s) == :within(2m + 30s)
+expect ideal(web, 0.1, 30s) == :within(10m + 30s)
+expect ideal(web, 0.014400001, 0s) == :within(61m)
 
 test "a rate at or below the threshold may never fire" {
-  expect ideal(service, each(0, 0.001, 0.0144), 30s) == :may_never_fire
+  expect ideal(web, each(0, 0.001, 0.0144), 30s) == :may_never_fire
 }
 
 test "thin traffic takes longer, and may never show the rate in the short window" {
-  expect stated(service, 0.1, 30s, outcome_every: 10s) == :within(12m + 30s)
-  expect stated(service, 0.1, 30s, outcome_every: 1m) == :may_never_fire
+  expect stated(web, 0.1, 30s, outcome_every: 10s) == :within(12m + 30s)
+  expect stated(web, 0.1, 30s, outcome_every: 1m) == :may_never_fire
 }
 
 // The three failures may need a fourth outcome, and those need over 8m, which is 9 buckets.
 test "a delay waits for the minimum, if that comes after the windows tip" {
-  expect stated(service, 1, 30s, outcome_every: 2m) == :within(6m + 30s)
+  expect stated(web, 1, 30s, outcome_every: 2m) == :within(6m + 30s)
   expect stated(needing(3), 1, 30s, outcome_every: 2m) == :within(10m + 30s)
   expect stated(needing(3), 0.1, 30s, outcome_every: 10s) == :within(12m + 30s)
 }
@@ -171,8 +165,8 @@ test "the ideal delay is missed if buckets differ in size, even when each shows 
 // A request comes each second, so every bucket has 60, but it can't hold 1.6% of them.
 test "a delay that's stated for a request each second is met" {
   per_thousand = each(15, 16, 19, 100)
-  var tracker = tracker_for(service)
-  :within(bound) = stated(service, Rate.units(per_thousand * 1_000_000), 1m, 1s) else {
+  var tracker = tracker_for(web)
+  :within(bound) = stated(web, Rate.units(per_thousand * 1_000_000), 1m, 1s) else {
     expect per_thousand < 19
     return
   }

@@ -1,6 +1,5 @@
 import codec
-import errorbudget { Objective }
-import ./helpers { between, restored, time, web }
+import ./helpers { between, guarded, restored, time }
 
 // The first version wrote this. Users hold bytes like it, so never replace it with newer ones.
 const first_version: List<Text> = [
@@ -12,10 +11,9 @@ const first_version: List<Text> = [
 
 test "a snapshot from the first version is still read" {
   snapshot = codec.from_hex(first_version.join("")) else panic("it's hex")
-  objective = Objective { ..web, max_pause: 24h }
-  expect restored(objective, [snapshot, snapshot], time(10m)) fails :duplicate_source("a")
+  expect restored(guarded, [snapshot, snapshot], time(10m)) fails :duplicate_source("a")
 
-  var tracker = restored(objective, [snapshot], time(10m))
+  var tracker = restored(guarded, [snapshot], time(10m))
   early = tracker.budget(time(0s))
   expect (early.outcomes, early.failures, early.since) == (2, 1, time(5m - 30 * 24h))
   expect tracker.budget(time(10m)).outcomes == 3

@@ -2,6 +2,8 @@ import errorbudget { Interval, Objective, Rule, Tracker, Verdict }
 
 pub const page = Rule { name: "page", long: 1h, short: 5m, threshold: 14.4 }
 pub const web = Objective { permitted: 0.001, period: 30 * 24h, rules: [page] }
+pub const guarded = Objective { ..web, max_pause: 24h }
+pub const hourly = Objective { permitted: 0.01, period: 1h }
 
 pub fn needing(min_failures: Int) -> Objective {
   Objective { ..web, rules: [Rule { ..page, min_failures }] }

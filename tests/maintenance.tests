@@ -1,7 +1,5 @@
-import errorbudget { Budget, Objective }
-import ./helpers { between, feed, time, tracker_for }
-
-const hourly = Objective { permitted: 0.01, period: 1h }
+import errorbudget { Budget }
+import ./helpers { between, feed, hourly, time, tracker_for }
 
 test "maintenance is excluded to the microsecond, even inside a bucket" {
   var tracker = tracker_for(hourly)

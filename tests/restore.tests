@@ -1,7 +1,5 @@
 import errorbudget { BadMaintenance, BadSnapshot, Interval, InvalidObjective, Objective, Rule }
-import ./helpers { between, feed, firing, page, restored, time, tracker_for, web }
-
-const guarded = Objective { ..web, max_pause: 24h }
+import ./helpers { between, feed, firing, guarded, page, restored, time, tracker_for, web }
 
 fn saved(source: Str, at: Duration, good: Int = 0, bad: Int = 0) -> List<u8> {
   var tracker = tracker_for(guarded)
