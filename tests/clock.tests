@@ -1,5 +1,5 @@
 import errorbudget { BadTimestamp, Budget, InvalidObjective, Objective, Rule, Tracker, Verdict }
-import ./helpers { between, feed, firing, guarded, restored, time, tracker_for, web }
+import ./helpers { between, burns, feed, firing, guarded, page, restored, time, tracker_for, web }
 
 const year = 365 * 24h
 
@@ -78,8 +78,7 @@ test "a weekend of ignored outcomes isn't a clock jump, with or without a restar
 
   expect tracker.record(:bad, time(48h + 10s), time(48h + 10s)) == :counted
   expect tracker.budget(time(48h + 1m)) is Budget { outcomes: 2, failures: 1, .. }
-  [alert] = tracker.alerts(time(48h + 1m)) else panic("no alert")
-  expect (alert.rule.name, alert.long_burn, alert.short_burn) == ("page", 1000.0, 1000.0)
+  expect burns(tracker, 48h + 1m) == [(page, 1000.0, 1000.0)]
 }
 
 test "an ignored outcome ends a pause, unless it's refused" {

@@ -36,6 +36,11 @@ pub fn firing(tracker: Tracker<Verdict>, at: Duration) -> List<Text> {
   tracker.alerts(time(at)).map(alert => alert.rule.name)
 }
 
+// Each rule that's firing, with its long and short burns.
+pub fn burns(tracker: Tracker<Verdict>, at: Duration) -> List<(Rule, F64, F64)> {
+  tracker.alerts(time(at)).map(alert => (alert.rule, alert.long_burn, alert.short_burn))
+}
+
 // Records some outcomes as they happen.
 pub fn feed(edit tracker: Tracker<Verdict>, at: Duration, good: Int = 0, bad: Int = 0) {
   for _ in 0..good { tracker.record(:good, time(at), time(at)) }

@@ -1,5 +1,5 @@
 import errorbudget { Budget, Forecast, Objective, Rule, Tracker, Verdict }
-import ./helpers { firing, page, time, tracker_for, web }
+import ./helpers { burns, firing, page, time, tracker_for, web }
 
 const late_web = Objective { ..web, lateness: 6m }
 
@@ -25,8 +25,7 @@ test "a rule fires once the outage's first bucket has had time to be reported" {
   expect firing(outage_as_of(late_web, 2h + 7m - 1s), 2h + 7m - 1s) == []
 
   now = 2h + 7m
-  [alert] = outage_as_of(late_web, now).alerts(time(now)) else panic("one rule fires")
-  expect alert.rule == page and alert.long_burn.to_fixed(2) == "16.67" and alert.short_burn == 200.0
+  expect burns(outage_as_of(late_web, now), now) == [(page, 1000.0 / 60.0, 200.0)]
   expect firing(outage_as_of(web, now), now) == []
 }
 

@@ -1,7 +1,8 @@
 import errorbudget { InvalidObjective, Objective, Rule, Tracker, Verdict }
-import ./helpers { between, feed, needing, page, restored, time, tracker_for, web }
+import ./helpers { between, burns, feed, needing, page, restored, time, tracker_for, web }
 
 const note = Rule { ..page, name: "note" }
+const page_at_three = Rule { ..page, min_failures: 3 }
 
 test "a minimum is 1 unless it's set, and may be anything from there up" {
   expect page.min_failures == 1
@@ -45,16 +46,10 @@ fn quiet(objective: Objective, bad_minutes: [Int]) -> Tracker<Verdict> {
   tracker
 }
 
-// Each rule that's firing, with its long and short burns.
-fn burns(tracker: Tracker<Verdict>, at: Duration) -> List<Text> {
-  tracker.alerts(time(at))
-    .map(alert => "{alert.rule.name} {alert.long_burn.to_fixed(2)} {alert.short_burn.to_fixed(2)}")
-}
-
 test "a rule waits for its minimum, and exactly that many is enough" {
   expect burns(quiet(needing(3), [58]), 1h) == []
   expect burns(quiet(needing(3), [10, 58]), 1h) == []
-  expect burns(quiet(needing(3), [10, 20, 58]), 1h) == ["page 100.00 500.00"]
+  expect burns(quiet(needing(3), [10, 20, 58]), 1h) == [(page_at_three, 100.0, 500.0)]
   expect burns(quiet(needing(Int.max_value()), [10, 20, 58]), 1h) == []
 }
 
@@ -67,22 +62,22 @@ test "a failure that's too few to fire still spends the budget" {
 
 test "a rule stops when a failure that it needs leaves the long window" {
   tracker = quiet(needing(3), [0, 30, 58])
-  expect burns(tracker, 1h) == ["page 100.00 500.00"]
+  expect burns(tracker, 1h) == [(page_at_three, 100.0, 500.0)]
   expect burns(tracker, 61m) == []
-  expect burns(quiet(web, [0, 30, 58]), 61m) == ["page 68.97 500.00"]
+  expect burns(quiet(web, [0, 30, 58]), 61m) == [(page, 2000.0 / 29.0, 500.0)]
 }
 
 test "a failure in the open bucket doesn't count toward the minimum yet" {
   var tracker = quiet(needing(3), [30, 58])
   feed(edit tracker, 1h + 10s, bad: 1)
   expect burns(tracker, 1h + 30s) == []
-  expect burns(tracker, 61m) == ["page 100.00 666.67"]
+  expect burns(tracker, 61m) == [(page_at_three, 100.0, 2000.0 / 3.0)]
 }
 
 test "nor does one that lateness keeps out of the window" {
   tracker = quiet(Objective { ..needing(3), lateness: 2m }, [10, 56, 58])
   expect burns(tracker, 1h + 30s) == []
-  expect burns(tracker, 61m) == ["page 100.00 666.67"]
+  expect burns(tracker, 61m) == [(page_at_three, 100.0, 2000.0 / 3.0)]
 }
 
 test "the minimum fires nothing unless both windows burn too fast" {
@@ -102,12 +97,12 @@ test "a minimum that's set at a restore counts every replica's failures" {
   var replica = tracker_for(web)
   feed(edit replica, 10s, bad: 1)
   var snapshots = ["a", "b", "c"].map(name => replica.snapshot(name))
-  expect burns(restored(needing(3), snapshots, time(1m)), 1m) == ["page 1000.00 1000.00"]
+  expect burns(restored(needing(3), snapshots, time(1m)), 1m) == [(page_at_three, 1000.0, 1000.0)]
   _ = snapshots.remove(each(0..3))
   expect burns(restored(needing(3), snapshots, time(1m)), 1m) == []
 }
 
 test "each rule has its own minimum" {
-  objective = Objective { ..web, rules: [Rule { ..page, min_failures: 3 }, note] }
-  expect burns(quiet(objective, [58]), 1h) == ["note 33.33 500.00"]
+  objective = Objective { ..web, rules: [page_at_three, note] }
+  expect burns(quiet(objective, [58]), 1h) == [(note, 1000.0 / 30.0, 500.0)]
 }

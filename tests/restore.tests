@@ -1,5 +1,5 @@
 import errorbudget { BadMaintenance, BadSnapshot, Interval, InvalidObjective, Objective, Rule }
-import ./helpers { between, feed, firing, guarded, page, restored, time, tracker_for, web }
+import ./helpers { between, burns, feed, firing, guarded, page, restored, time, tracker_for, web }
 
 fn saved(source: Str, at: Duration, good: Int = 0, bad: Int = 0) -> List<u8> {
   var tracker = tracker_for(guarded)
@@ -46,8 +46,7 @@ test "a restart keeps the budget, the maintenance, the trusted time and each buc
 }
 
 test "one replica's share can fire a rule that the whole service doesn't" {
-  [alert] = restored(guarded, [shaky()], time(1m)).alerts(time(1m)) else panic("no alert")
-  expect (alert.rule, alert.long_burn, alert.short_burn) == (page, 50.0, 50.0)
+  expect burns(restored(guarded, [shaky()], time(1m)), 1m) == [(page, 50.0, 50.0)]
 
   both = restored(guarded, [healthy(), shaky()], time(1m))
   budget = both.budget(time(1m))
@@ -73,8 +72,8 @@ test "replicas add up in any order, or when some were joined already" {
     whole = restored(guarded, snapshots, time(1m))
     budget = whole.budget(time(1m))
     expect (budget.outcomes, budget.failures, budget.remaining_failures) == (10_200, 205, -195)
-    [alert] = whole.alerts(time(1m)) else panic("no alert")
-    expect alert.long_burn.to_fixed(2) == "20.10" and alert.short_burn.to_fixed(2) == "20.10"
+    burn = 205_000.0 / 10_200.0
+    expect burns(whole, 1m) == [(page, burn, burn)]
   }
 }
 
@@ -88,8 +87,7 @@ test "the objective that's given applies to the saved outcomes" {
   tracker = restored(strict, [healthy(), shaky()], time(1m))
   expect tracker.budget(time(1m)).remaining_failures == -4
   expect tracker.forecast(time(1m)) == :overspent
-  [alert] = tracker.alerts(time(1m)) else panic("no alert")
-  expect alert.rule.name == "page" and (alert.long_burn, alert.short_burn) == (5.0, 5.0)
+  expect burns(tracker, 1m) == [(strict.rules[0], 5.0, 5.0)]
 }
 
 test "another bucket or period is refused" {
@@ -242,8 +240,7 @@ test "a tracker that believed a jump restarts alone, but is from the future besi
   feed(edit a, 1m, bad: 1)
 
   expect counts([a.snapshot("a")], 2m) == (2, 2)
-  [alert] = restored(guarded, [a.snapshot("a")], time(2m)).alerts(time(2m)) else panic("no alert")
-  expect (alert.rule, alert.long_burn, alert.short_burn) == (page, 1000.0, 1000.0)
+  expect burns(restored(guarded, [a.snapshot("a")], time(2m)), 2m) == [(page, 1000.0, 1000.0)]
   expect refusal([saved("b", 0s, good: 1), a.snapshot("a")], 2m) == :from_future("a")
 }
 
