@@ -123,7 +123,7 @@ test "max_pause is longer than 0s, and needn't be whole buckets" {
   expect tracker_for(Objective { ..web, max_pause: each(0s, -1us) }) fails :bad_max_pause
 }
 
-test "every other fault is reported before a bad max_pause" {
+test "a bad permitted rate or a bad lateness is reported before a max_pause of 0s" {
   objective = Objective { ..web, max_pause: 0s }
   expect tracker_for(Objective { ..objective, permitted: 0 }) fails :bad_permitted_rate
   expect tracker_for(Objective { ..objective, lateness: each(90s, 30 * 24h) }) fails :bad_lateness

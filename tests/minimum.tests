@@ -74,7 +74,7 @@ test "a failure in the open bucket doesn't count toward the minimum yet" {
   expect burns(tracker, 61m) == [(page_at_three, 100.0, 2000.0 / 3.0)]
 }
 
-test "nor does one that lateness keeps out of the window" {
+test "a failure that lateness keeps out of the window doesn't count toward the minimum yet" {
   tracker = quiet(Objective { ..needing(3), lateness: 2m }, [10, 56, 58])
   expect burns(tracker, 1h + 30s) == []
   expect burns(tracker, 61m) == [(page_at_three, 100.0, 2000.0 / 3.0)]
