@@ -1,5 +1,6 @@
-import errorbudget { Delay, Gap, Objective, Rate, Rule, Spacing, Verdict }
-import ./helpers { between, firing, needing, time, tracker_for, web }
+import errorbudget { Delay, Gap, Objective, Rate, Rule, Spacing }
+import ./helpers { firing, needing, time, tracker_for, web }
+import ./player { Incident, percent_rate, play }
 
 fn stated(objective: Objective, rate: Rate, check_every: Spacing, outcome_every: Gap) -> Delay {
   tracker_for(objective).detection_delays(rate, check_every, outcome_every)[0].delay
@@ -69,47 +70,36 @@ const small = Objective {
   rules: [Rule { name: "page", long: 2m, short: 30s, threshold: 2 }],
 }
 
-// Times are in seconds. Failures are spread evenly, and each comes as late as the rate allows.
-data Incident {
+// The rules of `small` that are firing at each second, for ten minutes.
+fn play_small(
   percent: Int,
   onset: Int,
-  check_every: Int,
-  check_offset: Int,
   outcome_every: Int = 1,
   maintenance: (Int, Int) = (0, 0),
+) -> List<List<Text>> {
+  play(
+    Incident { objective: small, tick: 1s, per: outcome_every, onset, percent, maintenance },
+    600,
+  )
 }
 
-// Plays an incident through a tracker, and returns when a check first sees the rule fire.
-fn first_alert(incident: Incident) -> Int? {
-  var tracker = tracker_for(small), since_onset = 0
-  tracker.add_maintenance(between(1s * incident.maintenance.0, 1s * incident.maintenance.1))
-  for second in 0..600 {
-    is_check = second % incident.check_every == incident.check_offset
-    if is_check and firing(tracker, 1s * second) == ["page"] { return second }
-    if second % incident.outcome_every != 0 { continue }
-
-    var verdict = Verdict.good
-    if second >= incident.onset {
-      since_onset += 1
-      if since_onset * incident.percent % 100 < incident.percent { verdict = :bad }
-    }
-
-    tracker.record(verdict, time(1s * second), time(1s * second))
+// The second at which a check first sees the rule fire.
+fn first_alert(seen: [List<Text>], check_every: Int, check_offset: Int) -> Int? {
+  for second in check_offset..seen.size by check_every {
+    if seen[second] == ["page"] { return second }
   }
 
   none
 }
 
-fn percent_rate(percent: Int) -> Rate { Rate.units(percent * 10_000_000) }
-
 // The longest that detection takes, over every alignment of the onset and the checks.
 fn slowest(percent: Int, check_every: Int, outcome_every: Int) -> Duration {
   var longest = 0
   for onset in 130..140 {
+    seen = play_small(percent, onset, outcome_every)
     for check_offset in 0..check_every {
-      seen = first_alert(Incident { percent, onset, check_every, check_offset, outcome_every })
-        else panic("the rule never fired")
-      longest = max(longest, seen - onset)
+      second = first_alert(seen, check_every, check_offset) else panic("the rule never fired")
+      longest = max(longest, second - onset)
     }
   }
 
@@ -132,18 +122,12 @@ test "the delay is met in thin traffic, at the stated pace or a faster one" {
 test "the delay is met after the onset or the end of maintenance, whichever is later" {
   maintenance = each((20, 125), (60, 133), (125, 150), (140, 171), (150, 400))
   :within(bound) = stated(small, 0.3, 7s, 1s) else panic("it's over 10%")
-  incident = Incident {
-    percent: 30,
-    onset: 133,
-    check_every: 7,
-    check_offset: each(0..7),
-    maintenance,
-  }
-
-  expect first_alert(incident) is some(seen) and 1s * (seen - max(133, maintenance.1)) <= bound
+  seen = play_small(percent: 30, onset: 133, maintenance: maintenance)
+  expect first_alert(seen, check_every: 7, check_offset: each(0..7)) is some(second)
+    and 1s * (second - max(133, maintenance.1)) <= bound
 }
 
-expect first_alert(Incident { percent: 10, onset: 130, check_every: 1, check_offset: 0 }) is none
+expect play_small(percent: 10, onset: 130).all(names => names.is_empty())
 
 // In a total outage every bucket shows the rate, but with an outcome every 7s they hold 1 or 2.
 test "the ideal delay is missed if buckets differ in size, even when each shows the rate" {
