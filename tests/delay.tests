@@ -36,6 +36,12 @@ test "an ideal delay counts on one failure from each bucket" {
   expect ideal(needing(3), 0.1, 30s) == :within(10m + 30s)
 }
 
+test "ideal traffic isn't the same as the smallest gap" {
+  expect ideal(needing(3), 1, 30s) == :within(4m + 30s)
+  expect ideal(needing(61), 1, 30s) == :may_never_fire
+  expect stated(needing(each(3, 61)), 1, 30s, outcome_every: 1us) == :within(2m + 30s)
+}
+
 test "a rule may never fire if its long window might not hold its minimum" {
   expect stated(needing(28), 1, 0s, outcome_every: 2m) == :within(1h)
   expect stated(needing(29), 1, 0s, outcome_every: 2m) == :may_never_fire

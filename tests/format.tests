@@ -1,4 +1,5 @@
 import codec
+import errorbudget { BadSnapshot }
 import ./helpers { between, guarded, restored, time }
 
 // The first version wrote this. Users hold bytes like it, so never replace it with newer ones.
@@ -9,8 +10,12 @@ const first_version: List<Text> = [
   "e2562bf3a16f",
 ]
 
+fn first_snapshot() -> List<u8> {
+  codec.from_hex(first_version.join("")) else panic("it's hex")
+}
+
 test "a snapshot from the first version is still read" {
-  snapshot = codec.from_hex(first_version.join("")) else panic("it's hex")
+  snapshot = first_snapshot()
   expect restored(guarded, [snapshot, snapshot], time(10m)) fails :duplicate_source("a")
 
   var tracker = restored(guarded, [snapshot], time(10m))
@@ -20,4 +25,20 @@ test "a snapshot from the first version is still read" {
   expect tracker.add_maintenance(between(20s, 30s)) fails :splits_bucket(_)
   expect tracker.record(:bad, time(2h), time(25h + 5m)) == :in_maintenance
   expect tracker.record(:bad, time(2h), time(25h + 5m + 1us)) fails :clock_jumped
+}
+
+test "a snapshot from the first version is saved again as the same bytes" {
+  again = restored(guarded, [first_snapshot()], time(10m)).snapshot("a")
+  expect again == first_snapshot() and again.size == 138
+}
+
+fn refusal_text(snapshots: [List<u8>]) -> Text {
+  _ = restored(guarded, snapshots, time(10m)) catch BadSnapshot(reason) { return "{reason}" }
+  panic("they were accepted")
+}
+
+test "a refusal's text gives the repeated source, or the place of the damage" {
+  snapshot = first_snapshot()
+  expect refusal_text([snapshot, snapshot]) == "source a has more than one snapshot in the list"
+  expect refusal_text([snapshot, []]) == "the snapshot at place 1 is damaged, or isn't a snapshot"
 }

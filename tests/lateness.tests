@@ -1,5 +1,5 @@
 import errorbudget { Budget, Forecast, Objective, Rule, Tracker, Verdict }
-import ./helpers { burns, firing, page, time, tracker_for, web }
+import ./helpers { burns, feed, firing, guarded, page, time, tracker_for, web }
 
 const late_web = Objective { ..web, lateness: 6m }
 
@@ -42,6 +42,18 @@ test "a report that's later than the lateness still counts at its own time" {
   expect firing(tracker, each(10m, 12m - 1us)) == ["page"]
   expect firing(tracker, 12m) == []
   expect tracker.budget(time(12m)).failures == 1
+}
+
+test "late successes can page for a healthy service, unless the lateness covers them" {
+  lateness = each(0s, 2m)
+  var tracker = tracker_for(Objective { ..guarded, lateness })
+  feed(edit tracker, 10s, bad: 1)
+  expect burns(tracker, 1m) == if lateness == 0s { [(page, 1000.0, 1000.0)] } else { [] }
+
+  for _ in 0..1_999 { tracker.record(:good, at: time(10s), now: time(2m)) }
+  expect firing(tracker, 2m) == [] and firing(tracker, 3m) == []
+  expect tracker.budget(time(3m))
+    is Budget { outcomes: 2_000, failures: 1, remaining_failures: 1, .. }
 }
 
 test "each delay is longer by exactly the lateness" {

@@ -262,3 +262,73 @@ test "a wrong clock that was put right can't erase another replica's history" {
   expect counts([old_failures, after_wrong_clock("b", 24h)], 0s) == (6, 5)
   expect counts([saved("a", -29 * 24h - 1us, bad: 5), jumped], 0s) == (1, 0)
 }
+
+fn declaring(source: Str, intervals: [Interval]) -> List<u8> {
+  var tracker = tracker_for(guarded)
+  for interval in intervals { tracker.add_maintenance(interval) }
+  tracker.snapshot(source)
+}
+
+fn good_at(source: Str, times: [Duration]) -> List<u8> {
+  var tracker = tracker_for(guarded)
+  for at in times { feed(edit tracker, at, good: 1) }
+  tracker.snapshot(source)
+}
+
+test "two replicas' maintenance can cover a bucket together, though each would split it" {
+  a = declaring("a", [between(10s, 30s)])
+  b = declaring("b", [between(30s, 50s)])
+  var tracker = tracker_for(guarded)
+  for at in [10s, 49s] { feed(edit tracker, at, bad: 1) }
+  feed(edit tracker, 2m, good: 1)
+  c = tracker.snapshot("c")
+
+  expect counts([a, b, c], 3m) == (1, 0)
+  expect refusal([each(a, b), c], 3m) == :splits_bucket([between(0s, 1m)])
+}
+
+test "a refusal lists each split bucket once, earliest first" {
+  a = declaring("a", [between(2m + 20s, 2m + 40s), between(5m + 20s, 5m + 40s)])
+  b = good_at("b", [5m + 10s, 5m + 50s])
+  c = good_at("c", [2m + 10s, 2m + 50s, 5m + 10s, 5m + 50s])
+  reason = refusal([a, b, c], 10m) else panic("two buckets are split")
+  expect reason == :splits_bucket([between(2m, 3m), between(5m, 6m)])
+  expect "{reason}"
+    == "one source's maintenance covers part of another's bucket: declare "
+      + "2027-01-01T00:02:00.000Z to 2027-01-01T00:03:00.000Z, "
+      + "2027-01-01T00:05:00.000Z to 2027-01-01T00:06:00.000Z on any of them"
+}
+
+// "b" has forgotten the time of "a"'s failures, which are still in the period.
+fn forgotten_too_soon() -> List<List<u8>> {
+  [saved("a", -28 * 24h, bad: 5), after_wrong_clock("b", 20 * 24h)]
+}
+
+test "a wrong clock may forget a bucket that maintenance takes back anyway" {
+  expect refusal(forgotten_too_soon(), 1m) == :from_future("b")
+
+  snapshots = forgotten_too_soon() + [declaring("c", [between(-28 * 24h, -28 * 24h + 1m)])]
+  budget = restored(guarded, snapshots, time(1m)).budget(time(1m))
+  expect (budget.outcomes, budget.failures, budget.since) == (1, 0, time(-10 * 24h))
+}
+
+// The maintenance of "x" falls between the two outcomes of "y".
+fn split_first_minute() -> List<List<u8>> {
+  [declaring("x", [between(20s, 40s)]), good_at("y", [10s, 50s])]
+}
+
+test "a split bucket is reported before a clock that forgot too much" {
+  expect refusal(forgotten_too_soon() + split_first_minute(), 1m)
+    == :splits_bucket([between(0s, 1m)])
+}
+
+test "a split bucket stops a restore until some replica has forgotten it" {
+  later = 30 * 24h + 1m
+  snapshots = split_first_minute() + [good_at("z", [later])]
+  budget = restored(guarded, snapshots, time(later)).budget(time(later))
+  expect (budget.outcomes, budget.since) == (1, time(1m))
+
+  sooner = later - 1us
+  expect refusal(split_first_minute() + [good_at("z", [sooner])], sooner)
+    == :splits_bucket([between(0s, 1m)])
+}
