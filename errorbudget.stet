@@ -176,9 +176,7 @@ pub fn Tracker.restore(
   }
 
   objective.check()
-  saved = restore.decode_all(snapshots)
-  restore.check(saved, objective, now)
-  joined = restore.join(saved, objective, now)
+  joined = restore.from_bytes(snapshots, objective, now)
   proof history.size_is_limited(joined.history, objective.period / objective.bucket)
   Tracker {
     objective,

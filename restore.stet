@@ -28,11 +28,45 @@ pub BadSnapshot is Shown {
   }
 }
 
+pub data Joined { history: History, maintenance: Calendar, trusted_time: Moment? }
+
+// Every refusal comes from a step here, and each step looks at all the snapshots before the next
+// begins. So the order is `damaged`, `duplicate_source`, `different_buckets`, `from_future` for a
+// clock that's ahead, `splits_bucket`, and last `from_future` for one that forgot too much.
+pub fn from_bytes(encoded: [List<u8>], objective: Objective, now: Moment) -> Joined
+    fails BadSnapshot {
+  proved require objective.is_valid()
+
+  claim if succeeds { result.suits(objective) }
+  claim if succeeds and decode_all(encoded) returns saved { result.is_of(saved, objective, now) }
+  claim if decode_all(encoded) returns saved and are_acceptable(saved, objective, now) { succeeds }
+
+  // A fault is reported only if there's none of an earlier kind.
+  claim if decode_all(encoded) returns saved {
+    are_in_step =
+      are_distinct(saved) and fit(saved, objective) and are_timely(saved, objective, now)
+    (fails :duplicate_source(_)) == (not are_distinct(saved))
+      and (fails :different_buckets(_)) == (are_distinct(saved) and not fit(saved, objective))
+      and (fails :splits_bucket(_)) == (are_in_step and has_split(saved))
+      and (are_in_step or fails)
+  }
+
+  snapshots = decode_all(encoded)
+  check_sources(snapshots)
+  check_buckets(snapshots, objective)
+  check_clocks(snapshots, objective, now)
+
+  excluded = Exclusions.of(snapshots)
+  check_splits(snapshots, excluded, objective)
+  check_forgotten(snapshots, excluded, objective, now)
+  join(snapshots, excluded, objective)
+}
+
 // Real traffic never gets near this. It's half of what a Tally holds, so that forged counts can't
 // overflow one, in the restore or afterward.
 const most_outcomes = 1 << 62
 
-pub fn decode_all(encoded: [List<u8>]) -> List<Snapshot> fails BadSnapshot {
+fn decode_all(encoded: [List<u8>]) -> List<Snapshot> fails BadSnapshot {
   claim if succeeds {
     every snapshot in result { snapshot.is_valid() }
   }
@@ -62,16 +96,8 @@ pub fn decode_all(encoded: [List<u8>]) -> List<Snapshot> fails BadSnapshot {
   snapshots
 }
 
-// Looks for each kind of fault in every snapshot, before the next kind.
-pub fn check(snapshots: [Snapshot], objective: Objective, now: Moment) fails BadSnapshot {
-  proved require objective.is_valid()
-
-  claim (fails :duplicate_source(_)) == (not are_distinct(snapshots))
-  claim (fails :different_buckets(_)) == (are_distinct(snapshots) and not fit(snapshots, objective))
-  claim succeeds
-    == (are_distinct(snapshots)
-      and fit(snapshots, objective)
-      and are_timely(snapshots, objective, now))
+fn check_sources(snapshots: [Snapshot]) fails BadSnapshot {
+  claim if are_distinct(snapshots) { succeeds } else { fails :duplicate_source(_) }
 
   var sources = Set<Text>()
   for place, snapshot in snapshots {
@@ -82,12 +108,22 @@ pub fn check(snapshots: [Snapshot], objective: Objective, now: Moment) fails Bad
     if sources.has(snapshot.source) { fail :duplicate_source(snapshot.source) }
     sources.add(snapshot.source)
   }
+}
+
+fn check_buckets(snapshots: [Snapshot], objective: Objective) fails BadSnapshot {
+  claim if fit(snapshots, objective) { succeeds } else { fails :different_buckets(_) }
 
   for snapshot in snapshots {
     if snapshot.bucket != objective.bucket or snapshot.period != objective.period {
       fail :different_buckets(snapshot.source)
     }
   }
+}
+
+fn check_clocks(snapshots: [Snapshot], objective: Objective, now: Moment) fails BadSnapshot {
+  proved require objective.is_valid()
+
+  claim if are_timely(snapshots, objective, now) { succeeds } else { fails :from_future(_) }
 
   // This refusal protects the other replicas, and a snapshot that's alone has none.
   if snapshots.size == 1 { return }
@@ -103,135 +139,50 @@ fn is_after(snapshot: Snapshot, time: Moment) -> Bool {
     or snapshot.buckets.any(bucket => bucket.latest > time)
 }
 
-pub data Joined { history: History, maintenance: Calendar, trusted_time: Moment? }
+// What one snapshot has forgotten, or has as maintenance, is left out for all of them.
+data Exclusions { kept_from: Int, maintenance: Calendar }
 
-pub fn join(snapshots: [Snapshot], objective: Objective, now: Moment) -> Joined fails BadSnapshot {
-  proved require objective.bucket > 0s and every snapshot in snapshots {
-    snapshot.is_valid()
-      and snapshot.bucket == objective.bucket
-      and snapshot.period == objective.period
+fn Exclusions.of(snapshots: [Snapshot]) -> Exclusions {
+  proved require every snapshot in snapshots { snapshot.is_valid() }
+
+  claim result.are_of(snapshots)
+
+  Exclusions {
+    kept_from: snapshots.map(snapshot => snapshot.kept_from).max() else Int.min_value(),
+    maintenance: Calendar.of(snapshots.flat_map(snapshot => snapshot.maintenance)),
   }
+}
 
-  claim if succeeds {
-    result.history.follows(objective, result.maintenance)
-      and result.history.ends_by(result.history.kept_from + objective.period / objective.bucket)
-      and result.maintenance.ends_after(objective.start_of(result.history.kept_from))
-  }
+fn Exclusions.forgets(self, bucket: Bucket) -> Bool { bucket.number < @kept_from }
 
-  claim (fails :splits_bucket(_)) == has_split(snapshots)
-  claim if not has_split(snapshots) and not forgets_early(snapshots, objective, now) { succeeds }
-  claim if succeeds { result.forgets_as(snapshots) }
-  claim if succeeds { result.has_maintenance_of(snapshots, objective) }
-  claim if succeeds { result.trusts_latest_of(snapshots) }
-  claim if succeeds { splits_nothing(snapshots) }
-  claim if succeeds { result.adds_up(snapshots) }
-  claim if succeeds and snapshots.size == 1 { result.repeats(snapshots[0], objective) }
+fn Exclusions.covers(self, bucket: Bucket) -> Bool {
+  @maintenance.covers(bucket.earliest, bucket.latest)
+}
 
-  // One replica's wrong clock costs the others no more than a real pause of `max_pause` would.
-  claim if succeeds and objective.max_pause is some(max_pause) {
-    keeps_all_from(snapshots, objective.period_start(now + max_pause))
-  }
+fn Exclusions.keeps(self, bucket: Bucket) -> Bool { not @forgets(bucket) and not @covers(bucket) }
 
-  kept_from = snapshots.map(snapshot => snapshot.kept_from).max() else Int.min_value()
-  var maintenance = Calendar.of(snapshots.flat_map(snapshot => snapshot.maintenance))
-  split = snapshots.flat_map(snapshot => split_buckets(snapshot, kept_from, maintenance))
-  prove every time: Moment { maintenance.lists(time) == is_maintenance(snapshots, time) }
-  prove every number: Int { (number < kept_from) == is_forgotten(snapshots, number) }
-  prove every snapshot in snapshots {
-    is_unsplit(snapshot, kept_from, maintenance)
-      == every bucket in snapshot.buckets { not is_split(bucket, snapshot, snapshots) }
-  } by {
-    splits_agree(snapshot, snapshots, kept_from, maintenance)
-  }
+fn check_splits(snapshots: [Snapshot], excluded: Exclusions, objective: Objective)
+    fails BadSnapshot {
+  proved require excluded.are_of(snapshots) and every snapshot in snapshots { snapshot.is_valid() }
 
-  prove split.is_empty()
-    == every snapshot in snapshots { is_unsplit(snapshot, kept_from, maintenance) }
-  prove split.is_empty() != has_split(snapshots)
+  claim if has_split(snapshots) { fails :splits_bucket(_) } else { succeeds }
+
+  split = snapshots.flat_map(snapshot => split_buckets(snapshot, excluded))
+  proof splits_agree(snapshots, excluded)
+  prove split.is_empty() == every snapshot in snapshots { is_unsplit(snapshot, excluded) }
   if not split.is_empty() { fail :splits_bucket(intervals_of(split, objective)) }
-
-  prove every snapshot in snapshots { snapshot.kept_from <= kept_from }
-  prove every snapshot in snapshots { is_unsplit(snapshot, kept_from, maintenance) }
-  prove every snapshot in snapshots {
-    every bucket in snapshot.buckets {
-      bucket.number < kept_from
-        or maintenance.covers(bucket.earliest, bucket.latest)
-        or belongs(bucket, objective, kept_from, maintenance)
-    }
-  }
-
-  prove every snapshot in snapshots {
-    every bucket in snapshot.buckets {
-      still_counts(snapshots, bucket.number, bucket.earliest)
-        == (bucket.number >= kept_from and not maintenance.covers(bucket.earliest, bucket.latest))
-    }
-  }
-
-  var buckets = snapshots.flat_map(snapshot => snapshot.buckets)
-  spec all = buckets
-  prove every bucket in all {
-    still_counts(snapshots, bucket.number, bucket.earliest)
-      == (bucket.number >= kept_from and not maintenance.covers(bucket.earliest, bucket.latest))
-  }
-
-  // A snapshot that's restored alone loses no bucket.
-  prove if snapshots.size == 1 {
-    all == snapshots[0].buckets and every bucket in all {
-      bucket.number >= kept_from and not maintenance.covers(bucket.earliest, bucket.latest)
-    }
-  }
-
-  buckets.retain(bucket => not maintenance.covers(bucket.earliest, bucket.latest))
-  prove if snapshots.size == 1 { buckets == all }
-  if objective.max_pause is some(max_pause) {
-    check_forgotten(snapshots, buckets, objective.period_start(now + max_pause))
-    prove every snapshot in snapshots {
-      every bucket in snapshot.buckets { maintenance.lists(bucket.earliest) or buckets.has(bucket) }
-    }
-
-    prove keeps_all_from(snapshots, objective.period_start(now + max_pause))
-  }
-
-  buckets.retain(bucket => bucket.number >= kept_from)
-  prove every bucket in buckets { belongs(bucket, objective, kept_from, maintenance) }
-  prove if snapshots.size == 1 { buckets == all }
-  maintenance.forget_before(objective.start_of(kept_from))
-  prove every bucket in buckets { belongs(bucket, objective, kept_from, maintenance) }
-  Joined {
-    history: History.of(kept_from, buckets),
-    maintenance,
-    trusted_time: snapshots.filter_map(snapshot => snapshot.trusted_time).max(),
-  }
 }
 
-// What a replica forgot may be the only sign left of its wrong clock. It mustn't cost the others a
-// bucket from `safe_from` on.
-fn check_forgotten(snapshots: [Snapshot], buckets: [Bucket], safe_from: Int) fails BadSnapshot {
-  claim succeeds or fails :from_future(_)
-  claim succeeds == every snapshot in snapshots {
-    every bucket in buckets {
-      bucket.number < safe_from or bucket.number >= snapshot.kept_from
-    }
-  }
-
-  numbers = buckets.map(bucket => bucket.number)
-  oldest = numbers.filter(number => number >= safe_from).min() else return
-  for snapshot in snapshots {
-    if snapshot.kept_from > oldest { fail :from_future(snapshot.source) }
-  }
-}
-
-// The numbers of the buckets where the joined maintenance may hold some of a snapshot's outcomes,
-// but not all. There can't be any in the snapshot's own maintenance.
-fn split_buckets(snapshot: Snapshot, kept_from: Int, joined: Calendar) -> List<BucketNumber> {
+// The numbers of the buckets that are kept, though the joined maintenance may hold some of their
+// outcomes. There can't be any in the snapshot's own maintenance.
+fn split_buckets(snapshot: Snapshot, excluded: Exclusions) -> List<BucketNumber> {
   proved require snapshot.is_valid()
 
-  claim result.is_empty() == is_unsplit(snapshot, kept_from, joined)
+  claim result.is_empty() == is_unsplit(snapshot, excluded)
 
   own = Calendar.of(snapshot.maintenance)
   split = snapshot.buckets.filter(bucket => {
-    bucket.number >= kept_from
-      and joined.adds_to(own, bucket.earliest, bucket.latest)
-      and not joined.covers(bucket.earliest, bucket.latest)
+    excluded.maintenance.adds_to(own, bucket.earliest, bucket.latest) and excluded.keeps(bucket)
   })
 
   split.map(bucket => bucket.number)
@@ -247,34 +198,115 @@ fn intervals_of(take numbers: List<BucketNumber>, objective: Objective) -> List<
   })
 }
 
+// What a replica forgot may be the only sign left of its wrong clock. That mustn't cost the others
+// more than a real pause of `max_pause` would.
+fn check_forgotten(snapshots: [Snapshot], excluded: Exclusions, objective: Objective, now: Moment)
+    fails BadSnapshot {
+  proved require objective.bucket > 0s and excluded.are_of(snapshots)
+
+  claim succeeds or fails :from_future(_)
+  claim fails
+    == (objective.max_pause is some(max_pause) and any snapshot in snapshots {
+      any bucket in snapshot.buckets {
+        bucket.number >= objective.period_start(now + max_pause)
+          and is_forgotten(snapshots, bucket.number)
+          and not excluded.maintenance.covers(bucket.earliest, bucket.latest)
+      }
+    })
+
+  max_pause = objective.max_pause else return
+  safe_from = objective.period_start(now + max_pause)
+
+  // A bucket that maintenance covers wouldn't have counted, so forgetting it costs nothing.
+  lost = snapshots.flat_map(snapshot => snapshot.buckets.filter(bucket => {
+    bucket.number >= safe_from and excluded.forgets(bucket) and not excluded.covers(bucket)
+  }))
+
+  oldest = lost.map(bucket => bucket.number).min() else return
+  for snapshot in snapshots {
+    if snapshot.kept_from > oldest { fail :from_future(snapshot.source) }
+  }
+}
+
+// Adds up the buckets that are kept. It's for snapshots that have passed the checks.
+fn join(snapshots: [Snapshot], take excluded: Exclusions, objective: Objective) -> Joined {
+  proved require are_joinable(snapshots, excluded, objective)
+
+  claim result.suits(objective)
+  claim result.forgets_as(snapshots)
+  claim result.has_maintenance_of(snapshots, objective)
+  claim result.trusts_latest_of(snapshots)
+  claim splits_nothing(snapshots)
+  claim result.adds_up(snapshots)
+  claim if snapshots is [only] { result.repeats(only, objective) }
+
+  buckets = kept_buckets(snapshots, excluded, objective)
+
+  // Maintenance that had left the period would only take up memory.
+  excluded.maintenance.forget_before(objective.start_of(excluded.kept_from))
+  Joined {
+    history: History.of(excluded.kept_from, buckets),
+    maintenance: excluded.maintenance,
+    trusted_time: snapshots.filter_map(snapshot => snapshot.trusted_time).max(),
+  }
+}
+
+fn kept_buckets(snapshots: [Snapshot], excluded: Exclusions, objective: Objective) -> List<Bucket> {
+  proved require are_joinable(snapshots, excluded, objective)
+
+  claim result == snapshots
+    .flat_map(snapshot => snapshot.buckets)
+    .filter(bucket => still_counts(snapshots, bucket.number, bucket.earliest))
+  claim every bucket in result { belongs(bucket, objective, excluded) }
+
+  // A snapshot that's restored alone loses no bucket.
+  claim if snapshots is [only] { result == only.buckets }
+
+  var buckets = snapshots.flat_map(snapshot => snapshot.buckets)
+  proof kept_buckets_count(snapshots, excluded, objective)
+  buckets.retain(bucket => excluded.keeps(bucket))
+  buckets
+}
+
+// Whether these are just the snapshots' exclusions. One snapshot's come back as they were.
+spec fn Exclusions.are_of(self, snapshots: [Snapshot]) -> Bool {
+  (every number: Int { (number < @kept_from) == is_forgotten(snapshots, number) })
+    and (every time: Moment { @maintenance.lists(time) == is_maintenance(snapshots, time) })
+    and if snapshots is [only] and are_apart(only.maintenance) {
+      @maintenance.intervals == only.maintenance
+    } else {
+      true
+    }
+}
+
+spec fn are_joinable(snapshots: [Snapshot], excluded: Exclusions, objective: Objective) -> Bool {
+  objective.bucket > 0s
+    and (every snapshot in snapshots { snapshot.is_valid() })
+    and fit(snapshots, objective)
+    and excluded.are_of(snapshots)
+    and not has_split(snapshots)
+}
+
 // Whether the joined maintenance covers all of each bucket that's kept, or nothing new in it.
-pub spec fn is_unsplit(snapshot: Snapshot, kept_from: Int, joined: Calendar) -> Bool {
+spec fn is_unsplit(snapshot: Snapshot, excluded: Exclusions) -> Bool {
   every bucket in snapshot.buckets {
-    bucket.number < kept_from
-      or joined.covers(bucket.earliest, bucket.latest)
+    bucket.number < excluded.kept_from
+      or excluded.maintenance.covers(bucket.earliest, bucket.latest)
       or every time: Moment {
-        time < bucket.earliest
-          or time > bucket.latest
-          or not joined.lists(time)
-          or snapshot.lists(time)
+        not bucket.spans(time) or not excluded.maintenance.lists(time) or snapshot.lists(time)
       }
   }
 }
 
-// Whether a tracker with this objective and maintenance may hold the bucket.
-spec fn belongs(
-  bucket: Bucket,
-  objective: Objective,
-  kept_from: Int,
-  maintenance: Calendar,
-) -> Bool {
+// Whether a tracker with this objective and these exclusions may hold the bucket.
+spec fn belongs(bucket: Bucket, objective: Objective, excluded: Exclusions) -> Bool {
   objective.bucket > 0s
     and bucket.is_possible()
-    and kept_from <= bucket.number <= kept_from + objective.period / objective.bucket
+    and 0 <= bucket.number - excluded.kept_from <= objective.period / objective.bucket
     and objective.bucket_at(bucket.earliest) == bucket.number
     and objective.bucket_at(bucket.latest) == bucket.number
-    and not maintenance.lists(bucket.earliest)
-    and not maintenance.lists(bucket.latest)
+    and not excluded.maintenance.lists(bucket.earliest)
+    and not excluded.maintenance.lists(bucket.latest)
 }
 
 pub spec fn are_written_as(snapshots: [Snapshot], encoded: [List<u8>]) -> Bool {
@@ -334,15 +366,6 @@ pub spec fn is_split(bucket: Bucket, own: Snapshot, snapshots: [Snapshot]) -> Bo
   has_gap and has_news and not is_forgotten(snapshots, bucket.number)
 }
 
-proof fn splits_agree(own: Snapshot, snapshots: [Snapshot], kept_from: Int, joined: Calendar) {
-  require every bucket in own.buckets { bucket.earliest <= bucket.latest }
-  require every time: Moment { joined.lists(time) == is_maintenance(snapshots, time) }
-  require every number: Int { (number < kept_from) == is_forgotten(snapshots, number) }
-
-  claim is_unsplit(own, kept_from, joined)
-    == every bucket in own.buckets { not is_split(bucket, own, snapshots) }
-}
-
 // Whether one has forgotten another's bucket, which would outlast a real pause of `max_pause`.
 pub spec fn forgets_early(snapshots: [Snapshot], objective: Objective, now: Moment) -> Bool {
   max_pause = objective.max_pause else return false
@@ -389,6 +412,14 @@ pub spec fn keeps_all_from(snapshots: [Snapshot], first: Int) -> Bool {
         or not is_forgotten(snapshots, bucket.number)
     }
   }
+}
+
+// Whether a tracker with this objective may hold it.
+pub spec fn Joined.suits(self, objective: Objective) -> Bool {
+  objective.bucket > 0s
+    and @history.follows(objective, @maintenance)
+    and @history.ends_by(@history.kept_from + objective.period / objective.bucket)
+    and @maintenance.ends_after(objective.start_of(@history.kept_from))
 }
 
 pub spec fn Joined.is_of(self, snapshots: [Snapshot], objective: Objective, now: Moment) -> Bool {
@@ -449,4 +480,62 @@ pub spec fn kept_total(buckets: [Bucket], snapshots: [Snapshot], part: Part) -> 
   buckets
     .filter(bucket => still_counts(snapshots, bucket.number, bucket.earliest))
     .sum(bucket => part.of(bucket))
+}
+
+// Splits can be found from the exclusions, without looking at the other snapshots.
+proof fn splits_agree(snapshots: [Snapshot], excluded: Exclusions) {
+  require excluded.are_of(snapshots), every snapshot in snapshots { snapshot.is_valid() }
+
+  claim has_split(snapshots) != every snapshot in snapshots { is_unsplit(snapshot, excluded) }
+
+  prove every snapshot in snapshots {
+    is_unsplit(snapshot, excluded)
+      == every bucket in snapshot.buckets { not is_split(bucket, snapshot, snapshots) }
+  } by {
+    splits_agree_for(snapshot, snapshots, excluded)
+  }
+}
+
+proof fn splits_agree_for(own: Snapshot, snapshots: [Snapshot], excluded: Exclusions) {
+  require excluded.are_of(snapshots),
+    every bucket in own.buckets { bucket.earliest <= bucket.latest }
+
+  claim is_unsplit(own, excluded)
+    == every bucket in own.buckets { not is_split(bucket, own, snapshots) }
+}
+
+// With no bucket split, those that are kept are those that still count, and a tracker may hold
+// them.
+proof fn kept_buckets_count(snapshots: [Snapshot], excluded: Exclusions, objective: Objective) {
+  require are_joinable(snapshots, excluded, objective)
+
+  spec all = snapshots.flat_map(snapshot => snapshot.buckets)
+
+  claim every bucket in all {
+    excluded.keeps(bucket) == still_counts(snapshots, bucket.number, bucket.earliest)
+  }
+
+  claim every bucket in all {
+    not excluded.keeps(bucket) or belongs(bucket, objective, excluded)
+  }
+
+  // A snapshot's own exclusions take away none of its buckets.
+  claim if snapshots is [only] {
+    all == only.buckets and every bucket in all { excluded.keeps(bucket) }
+  }
+
+  splits_agree(snapshots, excluded)
+  prove not is_forgotten(snapshots, excluded.kept_from)
+  prove every snapshot in snapshots { snapshot.kept_from <= excluded.kept_from }
+  prove every snapshot in snapshots {
+    every bucket in snapshot.buckets {
+      excluded.keeps(bucket) == still_counts(snapshots, bucket.number, bucket.earliest)
+    }
+  }
+
+  prove every snapshot in snapshots {
+    every bucket in snapshot.buckets {
+      not excluded.keeps(bucket) or belongs(bucket, objective, excluded)
+    }
+  }
 }
