@@ -379,7 +379,7 @@ pub fn Tracker.budget(self, now: Moment) -> Budget {
 
 // When the budget would run out, if outcomes went on as they did in the objective's pace window.
 pub fn Tracker.forecast(self, now: Moment) -> Forecast {
-  spec end = @objective.bucket_at(now) - @objective.lateness / @objective.bucket
+  spec end = @objective.settled_until(now)
   spec recent = @history.outcomes_in(end - @objective.pace_window / @objective.bucket, end)
 
   claim never panics except [Tally.plus]
@@ -531,13 +531,13 @@ pub spec fn Tracker.burns_too_fast(self, rule: Rule, now: Moment) -> Bool {
 
 // The failures in a window of this length.
 pub spec fn Tracker.failures_in(self, length: Duration, now: Moment) -> Int {
-  to = @objective.bucket_at(now) - @objective.lateness / @objective.bucket
+  to = @objective.settled_until(now)
   @history.failures_in(to - length / @objective.bucket, to)
 }
 
 // Whether a window's failure rate is more than `burn` times the permitted one.
 pub spec fn Tracker.exceeds(self, length: Duration, burn: Burn, now: Moment) -> Bool {
-  to = @objective.bucket_at(now) - @objective.lateness / @objective.bucket
+  to = @objective.settled_until(now)
   from = to - length / @objective.bucket
   @history.failures_in(from, to) * 1_000_000_000_000_000
     > @history.outcomes_in(from, to) * @objective.permitted.units * burn.units

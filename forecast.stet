@@ -39,12 +39,11 @@ pub fn project(
   spec future = Outlook { objective, history, maintenance, now }
   spec open = objective.bucket_at(now)
   spec first = objective.period_start(now)
+  spec pace_first = objective.window_start(objective.pace_window, now)
 
   claim (result == :overspent) == (future.surplus_in(first, open + 1) < 0)
   claim (result == :no_recent_traffic)
-    == (result != :overspent
-      and history.outcomes_in(objective.window_start(objective.pace_window, now), future.pace_end())
-        == 0)
+    == (result != :overspent and history.outcomes_in(pace_first, objective.settled_until(now)) == 0)
   claim result.is_true_of(future)
 
   permitted = objective.permitted

@@ -166,6 +166,14 @@ internal fn Objective.window_end(self, now: Moment) -> Int {
   @bucket_at(now) - @lateness / @bucket
 }
 
+// Where the claims say that every window ends: the buckets before this one have had `lateness` for
+// their reports to arrive. It doesn't call `window_end`, so that a slip there breaks a proof.
+internal spec fn Objective.settled_until(self, now: Moment) -> Int {
+  require @bucket > 0s
+
+  @bucket_at(now) - @lateness / @bucket
+}
+
 // The first bucket of a window of this length.
 internal fn Objective.window_start(self, length: Duration, now: Moment) -> Int {
   proved require @bucket > 0s

@@ -35,12 +35,7 @@ pub spec fn Outlook.overspends(self, surplus: Int, uptime: Int) -> Bool {
 }
 
 pub spec fn Outlook.pace_surplus(self) -> Int {
-  @surplus_in(@objective.window_start(@objective.pace_window, @now), @pace_end())
-}
-
-// The pace window ends `lateness` before the open bucket begins.
-pub spec fn Outlook.pace_end(self) -> Int {
-  @objective.bucket_at(@now) - @objective.lateness / @objective.bucket
+  @surplus_in(@objective.window_start(@objective.pace_window, @now), @objective.settled_until(@now))
 }
 
 // The pace leaves out maintenance, and any time before the period's first bucket with outcomes.
@@ -48,7 +43,8 @@ pub spec fn Outlook.pace_uptime(self) -> Int {
   from = @objective.period_start(@now)
   oldest = @history.first_from(from) else return 0
   first = max(@objective.window_start(@objective.pace_window, @now), oldest)
-  @maintenance.uptime(@objective.start_of(first), @objective.start_of(@pace_end()))
+  end = @objective.settled_until(@now)
+  @maintenance.uptime(@objective.start_of(first), @objective.start_of(end))
 }
 
 // What the outcomes in the buckets from..to leave of their allowance, in billionths of a failure.

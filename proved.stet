@@ -155,7 +155,7 @@ pub fn incident_is_detected(
 ) -> List<Alert> {
   spec objective = before.objective
   spec bucket = objective.bucket.micros()
-  spec to = objective.bucket_at(now) - objective.lateness / objective.bucket
+  spec to = objective.settled_until(now)
 
   proved require index < objective.rules.size
 
@@ -328,7 +328,7 @@ proof fn counts_follow_outcomes(
   from: Int,
 ) {
   spec bucket = tracker.objective.bucket.micros()
-  spec to = tracker.objective.bucket_at(now) - tracker.objective.lateness / tracker.objective.bucket
+  spec to = tracker.objective.settled_until(now)
 
   require is_permutation(reports, outcomes)
   require every report in reports { is_on_time(report, tracker.objective.lateness, now) }
@@ -366,7 +366,7 @@ pub proof fn delays_are_met(
 ) {
   spec objective = tracker.objective
   spec bucket = objective.bucket.micros()
-  spec to = objective.bucket_at(now) - objective.lateness / objective.bucket
+  spec to = objective.settled_until(now)
 
   require index < objective.rules.size
   require stated(tracker, index, rate, check_every, outcome_every) is :within(delay)
