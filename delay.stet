@@ -9,6 +9,11 @@ pub type Spacing = Duration where it >= 0s
 // until the next one.
 pub type Gap = Duration where it > 0s
 
+// How outcomes come in the traffic that a delay is about.
+pub type Arrivals =
+  | ideal        // Every bucket has the same number, and shows the failure rate by itself.
+  | spaced(Gap)  // They're evenly spaced, at most this far apart.
+
 pub type Delay = within(Duration) | may_never_fire
 
 pub fn worst_delay(
@@ -16,14 +21,13 @@ pub fn worst_delay(
   rule: Rule,
   failure_rate: Rate,
   check_every: Spacing,
-  outcome_every: Spacing,
+  arrivals: Arrivals,
 ) -> Delay {
   proved require objective.is_valid() and objective.allows(rule)
 
   spec rate = failure_rate.units * burn_scale
   spec trigger = rule.threshold.units * objective.permitted.units
   spec bucket = objective.bucket.micros()
-  spec gap = outcome_every.micros()
   spec long = rule.long.micros()
   spec short = rule.short.micros()
   spec minimum = rule.min_failures
@@ -35,57 +39,63 @@ pub fn worst_delay(
     failing = delay.micros() - waiting - bucket
     failing >= bucket
       and failing % bucket == 0
-      and tips(rate, trigger, gap, long, failing)
-      and tips(rate, trigger, gap, short, short)
-      and brings(rate, minimum, gap, bucket, failing)
-      and not (tips(rate, trigger, gap, long, failing - bucket)
-        and brings(rate, minimum, gap, bucket, failing - bucket))
+      and tips(rate, trigger, arrivals, long, failing)
+      and tips(rate, trigger, arrivals, short, short)
+      and brings(rate, minimum, arrivals, bucket, failing)
+      and not (tips(rate, trigger, arrivals, long, failing - bucket)
+        and brings(rate, minimum, arrivals, bucket, failing - bucket))
   }
 
   claim if longest <= 1 << 60 {
     (result is :within(_))
-      == (tips(rate, trigger, gap, short, short) and brings(rate, minimum, gap, bucket, long))
+      == (tips(rate, trigger, arrivals, short, short)
+        and brings(rate, minimum, arrivals, bucket, long))
   }
 
   // With the default minimum, tipping the windows is all that counts.
   claim if minimum == 1 and result is :within(delay) {
-    not tips(rate, trigger, gap, long, delay.micros() - waiting - 2 * bucket)
+    not tips(rate, trigger, arrivals, long, delay.micros() - waiting - 2 * bucket)
   }
 
   claim if minimum == 1 and longest <= 1 << 60 {
-    (result is :within(_)) == tips(rate, trigger, gap, short, short)
+    (result is :within(_)) == tips(rate, trigger, arrivals, short, short)
   }
 
   // The rest don't rely on `tips` or `brings`, so a margin that grew too wide would break them.
   claim if result is :within(delay) { delay.micros() <= longest }
 
-  // In ideal traffic, which has no gap, every rate above the threshold has a delay, if the long
-  // window has a bucket for each failure of the minimum.
-  claim if gap == 0 and longest <= 1 << 60 {
+  // In ideal traffic, every rate above the threshold has a delay, if the long window has a bucket
+  // for each failure of the minimum.
+  claim if arrivals is :ideal and longest <= 1 << 60 {
     (result is :within(_)) == (rate > trigger and minimum * bucket <= long)
   }
 
-  // A gap costs a window at most three more failures than its threshold allows, or one more than
-  // the minimum. An ideal delay isn't padded.
-  spec three_failures = 3 * gap * rate_scale * burn_scale
-  spec minimum_and_one = (minimum + 1) * gap * rate_scale * burn_scale
-
-  claim if longest <= 1 << 60
-      and rate * short > trigger * short + three_failures
-      and (if gap == 0 { long >= minimum * bucket } else { rate * long > minimum_and_one }) {
-    result is :within(_)
-  }
-
-  claim if result is :within(delay) {
+  // An ideal delay isn't padded.
+  claim if arrivals is :ideal and result is :within(delay) {
     too_short = delay.micros() - waiting - 2 * bucket
-    rate * too_short <= trigger * long + three_failures
-      or (if gap == 0 { too_short < minimum * bucket } else { rate * too_short <= minimum_and_one })
+    rate * too_short <= trigger * long or too_short < minimum * bucket
   }
 
-  to_tip =
-    failing_buckets_needed(objective, rule, failure_rate, outcome_every) else return :may_never_fire
+  // A gap costs a window at most three more failures than its threshold allows, or one more than
+  // the minimum.
+  claim if arrivals is :spaced(gap) and longest <= 1 << 60 {
+    one_failure = gap.micros() * rate_scale * burn_scale
+    if rate * short > trigger * short + 3 * one_failure
+        and rate * long > (minimum + 1) * one_failure {
+      result is :within(_)
+    }
+  }
+
+  claim if arrivals is :spaced(gap) and result is :within(delay) {
+    one_failure = gap.micros() * rate_scale * burn_scale
+    too_short = delay.micros() - waiting - 2 * bucket
+    rate * too_short <= trigger * long + 3 * one_failure
+      or rate * too_short <= (minimum + 1) * one_failure
+  }
+
+  to_tip = buckets_to_tip(objective, rule, failure_rate, arrivals) else return :may_never_fire
   to_minimum =
-    buckets_to_minimum(objective, rule, failure_rate, outcome_every) else return :may_never_fire
+    buckets_to_minimum(objective, rule, failure_rate, arrivals) else return :may_never_fire
   buckets = max(to_tip, to_minimum)
 
   // The failures may begin just after a bucket does, and the last of the buckets that are needed
@@ -99,11 +109,11 @@ pub fn worst_delay(
 
 // How many whole buckets of failures tip both windows, if all that came before them succeeded.
 // It's none if even a full window of them might not.
-fn failing_buckets_needed(
+fn buckets_to_tip(
   objective: Objective,
   rule: Rule,
   failure_rate: Rate,
-  outcome_every: Spacing,
+  arrivals: Arrivals,
 ) -> Int? {
   proved require objective.is_valid() and objective.allows(rule)
 
@@ -114,7 +124,13 @@ fn failing_buckets_needed(
   rate = i128(failure_rate.units) * burn_scale
   trigger = i128(rule.threshold.units) * objective.permitted.units
   if rate <= trigger { return none }
-  margin = (trigger + rate + rate_scale * burn_scale) * outcome_every.micros()
+
+  // Outcomes are whole. So when they're spaced, the window may hold one more than its share, and
+  // its failing part may be short of one outcome and of one failure. Each term covers one of those.
+  margin: i128 = match arrivals {
+    :ideal => 0
+    :spaced(gap) => (trigger + rate + rate_scale * burn_scale) * gap.micros()
+  }
 
   // The short window has the least room for the margin, and the long one takes longest to tip.
   if (rate - trigger) * rule.short.micros() <= margin { return none }
@@ -129,7 +145,7 @@ fn buckets_to_minimum(
   objective: Objective,
   rule: Rule,
   failure_rate: Rate,
-  outcome_every: Spacing,
+  arrivals: Arrivals,
 ) -> Int? {
   proved require objective.allows(rule) and failure_rate > 0
 
@@ -137,32 +153,39 @@ fn buckets_to_minimum(
     buckets >= 1 and buckets * objective.bucket.micros() <= rule.long.micros()
   }
 
-  // Ideal traffic may have just one outcome in a bucket, so each is only sure to bring one failure.
-  if outcome_every == 0s {
-    if rule.min_failures > rule.long / objective.bucket { return none }
-    return rule.min_failures
+  match arrivals {
+    // A bucket may have just one outcome, so each is only sure to bring one failure.
+    :ideal => if rule.min_failures > rule.long / objective.bucket {
+      none
+    } else {
+      rule.min_failures
+    }
+    :spaced(gap) => {
+      // A product that's too large for an i128 is far more than any window brings.
+      rate = i128(failure_rate.units)
+      needed = try (i128(rule.min_failures) * rate_scale + rate).checked_mul(gap.micros())
+      if needed >= rate * rule.long.micros() { return none }
+      Int(needed / (rate * objective.bucket.micros())) + 1
+    }
   }
-
-  // A product that's too large for an i128 is far more than any window brings.
-  rate = i128(failure_rate.units)
-  needed = try (i128(rule.min_failures) * rate_scale + rate).checked_mul(outcome_every.micros())
-  if needed >= rate * rule.long.micros() { return none }
-  Int(needed / (rate * objective.bucket.micros())) + 1
 }
 
 // Whether failing at `rate` for a time `failing` takes a window above `trigger`, which is the
-// failure rate at the threshold. The margin is there because outcomes are whole: the window may
-// hold one more than its share, and the failing part may be short of one outcome and of one
-// failure.
-pub spec fn tips(rate: Int, trigger: Int, outcome_every: Int, window: Int, failing: Int) -> Bool {
-  margin = (trigger + rate + rate_scale * burn_scale) * outcome_every
-  rate * failing > trigger * window + margin
+// failure rate at the threshold. Spaced outcomes need the margin that `buckets_to_tip` explains.
+pub spec fn tips(rate: Int, trigger: Int, arrivals: Arrivals, window: Int, failing: Int) -> Bool {
+  match arrivals {
+    :ideal => rate * failing > trigger * window
+    :spaced(gap) =>
+      rate * failing > trigger * window + (trigger + rate + rate_scale * burn_scale) * gap.micros()
+  }
 }
 
-// Whether failing at `rate` for a time `failing` is sure to bring `minimum` failures. As in `tips`,
-// that time may be short of one outcome and of one failure. Ideal traffic brings one in each
-// bucket.
-pub spec fn brings(rate: Int, minimum: Int, outcome_every: Int, bucket: Int, failing: Int) -> Bool {
-  if outcome_every == 0 { return rate > 0 and failing >= minimum * bucket }
-  rate * (failing - outcome_every) > minimum * rate_scale * burn_scale * outcome_every
+// Whether failing at `rate` for a time `failing` is sure to bring `minimum` failures. Ideal traffic
+// brings one in each bucket. Spaced outcomes may be short of one outcome and of one failure.
+pub spec fn brings(rate: Int, minimum: Int, arrivals: Arrivals, bucket: Int, failing: Int) -> Bool {
+  match arrivals {
+    :ideal => rate > 0 and failing >= minimum * bucket
+    :spaced(gap) =>
+      rate * (failing - gap.micros()) > minimum * rate_scale * burn_scale * gap.micros()
+  }
 }

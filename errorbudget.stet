@@ -7,7 +7,7 @@ pub module
 must only panic explicitly
 
 import ./calendar { Calendar }
-import ./delay
+import ./delay { Arrivals }
 import ./forecast
 import ./history { Bucket, Entry, History }
 import ./objective as objectives { end_of_time }
@@ -429,9 +429,9 @@ pub fn Tracker.detection_delays(
   check_every: Spacing,
   outcome_every: Gap,
 ) -> List<Detection> {
-  claim @are_worst_delays(result, failure_rate, check_every, outcome_every)
+  claim @are_delays_for(result, failure_rate, check_every, :spaced(outcome_every))
 
-  @detections(failure_rate, check_every, outcome_every)
+  @detections(failure_rate, check_every, :spaced(outcome_every))
 }
 
 // The delays in ideal traffic, where every bucket has the same number of outcomes and shows the
@@ -441,21 +441,20 @@ pub fn Tracker.ideal_detection_delays(
   failure_rate: Rate,
   check_every: Spacing,
 ) -> List<Detection> {
-  claim @are_worst_delays(result, failure_rate, check_every, 0s)
+  claim @are_delays_for(result, failure_rate, check_every, :ideal)
 
-  @detections(failure_rate, check_every, 0s)
+  @detections(failure_rate, check_every, :ideal)
 }
 
-// An `outcome_every` of 0s stands for ideal traffic.
 fn Tracker.detections(
   self,
   failure_rate: Rate,
   check_every: Spacing,
-  outcome_every: Spacing,
+  arrivals: Arrivals,
 ) -> List<Detection> {
   @objective.rules.map(rule => Detection {
     rule,
-    delay: delay.worst_delay(@objective, rule, failure_rate, check_every, outcome_every),
+    delay: delay.worst_delay(@objective, rule, failure_rate, check_every, arrivals),
   })
 }
 
@@ -505,6 +504,22 @@ internal spec fn Tracker.is_saved_in(self, saved: Snapshot) -> Bool {
     and saved.buckets == @history.all_buckets()
 }
 
+internal spec fn Tracker.are_delays_for(
+  self,
+  detections: [Detection],
+  failure_rate: Rate,
+  check_every: Spacing,
+  arrivals: Arrivals,
+) -> Bool {
+  detections.size == @objective.rules.size and every index, rule in @objective.rules {
+    detections[index].rule == rule
+      and detections[index].delay
+        == delay.worst_delay(@objective, rule, failure_rate, check_every, arrivals)
+  }
+}
+
+// The same, for importers' claims, which can't name Arrivals and give 0s for ideal traffic. Nothing
+// in the package uses it.
 pub spec fn Tracker.are_worst_delays(
   self,
   detections: [Detection],
@@ -512,11 +527,8 @@ pub spec fn Tracker.are_worst_delays(
   check_every: Spacing,
   outcome_every: Spacing,
 ) -> Bool {
-  detections.size == @objective.rules.size and every index, rule in @objective.rules {
-    detections[index].rule == rule
-      and detections[index].delay
-        == delay.worst_delay(@objective, rule, failure_rate, check_every, outcome_every)
-  }
+  arrivals: Arrivals = if outcome_every > 0s { :spaced(outcome_every) } else { :ideal }
+  @are_delays_for(detections, failure_rate, check_every, arrivals)
 }
 
 pub spec fn Tracker.should_fire(self, rule: Rule, now: Moment) -> Bool {

@@ -1,5 +1,5 @@
 // The laws that take several calls to state. This file is only here for its proofs.
-import ./delay { Delay, brings, tips, worst_delay }
+import ./delay { Arrivals, Delay, Gap, brings, tips, worst_delay }
 import ./history { Bucket, Entry, History, Part, are_ascending }
 import ./errorbudget { Alert, Interval, Objective, Rate, Rule, Spacing, Tracker, Verdict }
 import ./objective { end_of_time }
@@ -146,7 +146,7 @@ pub fn incident_is_detected(
   index: Size,
   rate: Rate,
   check_every: Spacing,
-  outcome_every: Spacing,
+  said: Arrivals,
   traffic: Traffic,
   outcomes: [Report],
   reports: [Report],
@@ -161,7 +161,7 @@ pub fn incident_is_detected(
 
   spec first = objective.window_start(objective.rules[index].long, now)
 
-  proved require stated(before, index, rate, check_every, outcome_every) is :within(delay)
+  proved require stated(before, index, rate, check_every, said) is :within(delay)
     and now.micros() >= onset.micros() + delay.micros() - check_every.micros()
 
   // The clock hasn't stepped back, and there's been no maintenance since the onset.
@@ -179,18 +179,19 @@ pub fn incident_is_detected(
   }
 
   // Outcomes are evenly spaced and as frequent as the caller said, or else every bucket is alike.
-  proved require if traffic.slack == 1 {
-    traffic.per <= traffic.outcomes * outcome_every.micros()
+  proved require match traffic.arrivals {
+    :spaced(gap) => said == traffic.arrivals
+      and traffic.comes_every(gap)
       and traffic.spaces(outcomes, onset.micros(), to * bucket)
       and fail_evenly(outcomes, rate.units, onset.micros())
-  } else {
-    traffic.per == bucket and traffic.fills(outcomes, rate.units, onset.micros(), first, to)
+    :ideal =>
+      traffic.per == bucket and traffic.fills(outcomes, rate.units, onset.micros(), first, to)
   }
 
   // Even buckets that are alike can't bring a minimum in time if they're thinner than the caller
   // said.
-  proved require if objective.rules[index].min_failures > 1 and outcome_every > 0s {
-    traffic.per <= traffic.outcomes * outcome_every.micros()
+  proved require if objective.rules[index].min_failures > 1 and said is :spaced(gap) {
+    traffic.comes_every(gap)
   }
 
   claim result.map(alert => alert.rule).has(objective.rules[index])
@@ -205,7 +206,7 @@ pub fn incident_is_detected(
           (to - from) * bucket,
           tracker.history.failures_in(from, to),
         ))
-      and if traffic.slack == 0 and rate > 0 and from * bucket >= onset.micros() {
+      and if traffic.arrivals is :ideal and rate > 0 and from * bucket >= onset.micros() {
         tracker.history.failures_in(from, to) >= to - from
       }
   } by {
@@ -213,7 +214,7 @@ pub fn incident_is_detected(
     prove before.history.outcomes_in(from, to) == 0
     prove before.history.failures_in(from, to) == 0
     counts_follow_outcomes(before, reports, outcomes, onset, now, from)
-    if traffic.slack == 1 {
+    if traffic.arrivals is :spaced(_) {
       spaced_is_steady(traffic, outcomes, rate.units, onset.micros(), from * bucket, to * bucket)
     } else {
       filled_is_steady(traffic, outcomes, rate.units, onset.micros(), from, to)
@@ -228,24 +229,23 @@ pub fn incident_is_detected(
       or tracker.history.failures_in(from, to) == failed(outcomes, from * bucket, to * bucket)
   }
 
-  proof delays_are_met(tracker, index, rate, check_every, outcome_every, traffic, onset, now)
+  proof delays_are_met(tracker, index, rate, check_every, said, traffic, onset, now)
   tracker.alerts(now)
 }
 
-// What a caller is told of a rule. An `outcome_every` of 0s stands for ideal traffic.
+// What a caller is told of a rule.
 fn stated(
   tracker: Tracker<Int>,
   index: Size,
   rate: Rate,
   check_every: Spacing,
-  outcome_every: Spacing,
+  said: Arrivals,
 ) -> Delay {
   require index < tracker.objective.rules.size
 
-  if outcome_every > 0s {
-    tracker.detection_delays(rate, check_every, outcome_every)[index].delay
-  } else {
-    tracker.ideal_detection_delays(rate, check_every)[index].delay
+  match said {
+    :spaced(gap) => tracker.detection_delays(rate, check_every, gap)[index].delay
+    :ideal => tracker.ideal_detection_delays(rate, check_every)[index].delay
   }
 }
 
@@ -359,7 +359,7 @@ pub proof fn delays_are_met(
   index: Size,
   rate: Rate,
   check_every: Spacing,
-  outcome_every: Spacing,
+  said: Arrivals,
   traffic: Traffic,
   onset: Moment,
   now: Moment,
@@ -369,11 +369,11 @@ pub proof fn delays_are_met(
   spec to = objective.settled_until(now)
 
   require index < objective.rules.size
-  require stated(tracker, index, rate, check_every, outcome_every) is :within(delay)
+  require stated(tracker, index, rate, check_every, said) is :within(delay)
     and now.micros() >= onset.micros() + delay.micros() - check_every.micros()
 
   // Outcomes come at least as often as the caller said, and the clock hasn't stepped back.
-  require traffic.slack * traffic.per <= traffic.outcomes * outcome_every.micros()
+  require traffic.is_as_even_as(said)
   require objective.window_start(objective.rules[index].long, now) >= tracker.history.kept_from
   require every from in objective.window_start(objective.rules[index].long, now)..to {
     traffic.limits((to - from) * bucket, tracker.history.outcomes_in(from, to))
@@ -387,8 +387,8 @@ pub proof fn delays_are_met(
 
   // A minimum needs failures and not just a rate, so there has to be enough of any kind of traffic.
   require if objective.rules[index].min_failures > 1 {
-    if outcome_every > 0s {
-      traffic.per <= traffic.outcomes * outcome_every.micros()
+    if said is :spaced(gap) {
+      traffic.comes_every(gap)
     } else {
       every from in objective.window_start(objective.rules[index].long, now)..to {
         if rate > 0 and from * bucket >= onset.micros() {
@@ -403,9 +403,9 @@ pub proof fn delays_are_met(
   }
 
   rule = objective.rules[index]
-  prove stated(tracker, index, rate, check_every, outcome_every)
-    == worst_delay(objective, rule, rate, check_every, outcome_every)
-  if worst_delay(objective, rule, rate, check_every, outcome_every) is :within(delay) {
+  prove stated(tracker, index, rate, check_every, said)
+    == worst_delay(objective, rule, rate, check_every, said)
+  if worst_delay(objective, rule, rate, check_every, said) is :within(delay) {
     waiting = objective.lateness.micros() + check_every.micros()
     failing = (delay.micros() - waiting - bucket) / bucket
     trigger = rule.threshold.units * objective.permitted.units
@@ -417,46 +417,18 @@ pub proof fn delays_are_met(
     // The last `failing` buckets all come after the onset, and they're enough to tip both windows.
     prove (to - failing) * bucket >= onset.micros()
     window_tips(
-      tracker.history,
-      traffic,
-      rate.units,
-      trigger,
-      outcome_every.micros(),
-      bucket,
-      to,
-      failing,
-      short,
-      long,
-      long,
+      tracker.history, traffic, rate.units, trigger, said, bucket, to, failing, short, long, long,
     )
     window_tips(
-      tracker.history,
-      traffic,
-      rate.units,
-      trigger,
-      outcome_every.micros(),
-      bucket,
-      to,
-      failing,
-      short,
-      long,
-      short,
+      tracker.history, traffic, rate.units, trigger, said, bucket, to, failing, short, long, short,
     )
 
     // They also bring the rule's minimum.
     failures = tracker.history.failures_in(to - failing, to)
     prove failing <= long
     prove tracker.failures_in(rule.long, now) >= failures
-    if rule.min_failures > 1 and outcome_every > 0s {
-      counts_bring(
-        traffic,
-        rate.units,
-        rule.min_failures,
-        outcome_every.micros(),
-        bucket,
-        failing * bucket,
-        failures,
-      )
+    if rule.min_failures > 1 and said is :spaced(gap) {
+      counts_bring(traffic, rate.units, rule.min_failures, gap, bucket, failing * bucket, failures)
     }
 
     prove tracker.failures_in(rule.long, now) >= rule.min_failures
@@ -469,7 +441,7 @@ proof fn window_tips(
   traffic: Traffic,
   rate: Int,
   trigger: Int,
-  outcome_every: Int,
+  said: Arrivals,
   bucket: Int,
   to: Int,
   failing: Int,
@@ -477,15 +449,10 @@ proof fn window_tips(
   long: Int,
   window: Int,
 ) {
-  require rate >= 0,
-    trigger >= 0,
-    outcome_every >= 0,
-    bucket > 0,
-    failing >= 1,
-    1 <= short <= window <= long
-  require traffic.slack * traffic.per <= traffic.outcomes * outcome_every
-  require tips(rate * 1_000_000, trigger, outcome_every, long * bucket, failing * bucket)
-  require tips(rate * 1_000_000, trigger, outcome_every, short * bucket, short * bucket)
+  require rate >= 0, trigger >= 0, bucket > 0, failing >= 1, 1 <= short <= window <= long
+  require traffic.is_as_even_as(said)
+  require tips(rate * 1_000_000, trigger, said, long * bucket, failing * bucket)
+  require tips(rate * 1_000_000, trigger, said, short * bucket, short * bucket)
   require traffic.limits(window * bucket, history.outcomes_in(to - window, to))
   require traffic.fails_at(
     rate,
@@ -502,7 +469,7 @@ proof fn window_tips(
     traffic,
     rate,
     trigger,
-    outcome_every,
+    said,
     window * bucket,
     part * bucket,
     history.outcomes_in(to - window, to),
@@ -515,20 +482,31 @@ proof fn counts_tip(
   traffic: Traffic,
   rate: Int,
   trigger: Int,
-  outcome_every: Int,
+  said: Arrivals,
   window: Int,
   failing: Int,
   outcomes: Int,
   failures: Int,
 ) {
-  require rate >= 0, trigger >= 0, outcome_every >= 0
-  require traffic.slack * traffic.per <= traffic.outcomes * outcome_every
-  require tips(rate * 1_000_000, trigger, outcome_every, window, failing)
+  require rate >= 0, trigger >= 0
+  require traffic.is_as_even_as(said)
+  require tips(rate * 1_000_000, trigger, said, window, failing)
   require traffic.limits(window, outcomes), traffic.fails_at(rate, failing, failures)
 
   claim failures * 1_000_000_000_000_000 > outcomes * trigger
 
-  mul_monotonic((outcomes - traffic.slack) * traffic.per, traffic.outcomes * window, trigger)
+  mul_monotonic((outcomes - traffic.slack()) * traffic.per, traffic.outcomes * window, trigger)
+  spare = rate * 1_000_000 * failing - trigger * window
+  one_of_each = trigger + rate * 1_000_000 + 1_000_000_000_000_000
+  if traffic.arrivals is :ideal {
+    prove spare > 0
+    prove traffic.outcomes * spare > 0
+  } else if said is :spaced(gap) {
+    mul_monotonic(traffic.per, traffic.outcomes * gap.micros(), one_of_each)
+    prove traffic.outcomes * spare > traffic.per * one_of_each
+  }
+
+  prove failures * 1_000_000_000_000_000 * traffic.per > outcomes * trigger * traffic.per
 }
 
 // So does the one in `brings`.
@@ -536,19 +514,19 @@ proof fn counts_bring(
   traffic: Traffic,
   rate: Int,
   minimum: Int,
-  outcome_every: Int,
+  gap: Gap,
   bucket: Int,
   failing: Int,
   failures: Int,
 ) {
-  require rate >= 0, minimum >= 1, outcome_every > 0
-  require traffic.per <= traffic.outcomes * outcome_every
-  require brings(rate * 1_000_000, minimum, outcome_every, bucket, failing)
+  require rate >= 0, minimum >= 1
+  require traffic.comes_every(gap)
+  require brings(rate * 1_000_000, minimum, :spaced(gap), bucket, failing)
   require traffic.fails_at(rate, failing, failures)
 
   claim failures >= minimum
 
-  mul_monotonic(traffic.per, traffic.outcomes * outcome_every, minimum * 1_000_000_000 + rate)
+  mul_monotonic(traffic.per, traffic.outcomes * gap.micros(), minimum * 1_000_000_000 + rate)
 }
 
 // A tracker's own snapshot is accepted, whatever clocks it has seen, and brings back all that the

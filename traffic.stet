@@ -1,4 +1,5 @@
 // What a detection delay means by steady traffic. Only proofs use this file.
+import ./delay { Arrivals, Gap }
 
 // An outcome, when it happened, and the `now` at which it's recorded.
 pub data Report { outcome: Int, is_failure: Bool, at: Moment, recorded: Moment }
@@ -12,20 +13,34 @@ pub spec fn failed(reports: [Report], from: Int, to: Int) -> Int {
   reports.count(report => from <= report.at.micros() < to and report.is_failure)
 }
 
-// Steady traffic brings `outcomes` in each `per` microseconds. A stretch of buckets may be off that
-// pace by `slack`, which is 1 outcome in real traffic and 0 in ideal.
-pub data Traffic { outcomes: Int, per: Int, slack: Int }
-  where outcomes > 0 and per > 0 and 0 <= slack <= 1
+// Steady traffic brings `outcomes` in each `per` microseconds.
+pub data Traffic { outcomes: Int, per: Int, arrivals: Arrivals } where outcomes > 0 and per > 0
+
+// How many outcomes a stretch of buckets may be off that pace.
+pub spec fn Traffic.slack(self) -> Int {
+  match @arrivals {
+    :ideal => 0
+    :spaced(_) => 1
+  }
+}
+
+// Whether the pace brings an outcome at least this often.
+pub spec fn Traffic.comes_every(self, gap: Gap) -> Bool { @per <= @outcomes * gap.micros() }
+
+// Whether it's as even as a caller said. Ideal traffic always is, since it needs no margin.
+pub spec fn Traffic.is_as_even_as(self, said: Arrivals) -> Bool {
+  @arrivals is :ideal or (said is :spaced(gap) and @comes_every(gap))
+}
 
 // A stretch has no more outcomes than the pace brings. It may have fewer, as it does in
 // maintenance.
 pub spec fn Traffic.limits(self, length: Int, outcomes: Int) -> Bool {
-  (outcomes - @slack) * @per <= @outcomes * length
+  (outcomes - @slack()) * @per <= @outcomes * length
 }
 
 // A stretch has at least the failures that the pace brings, at a rate that's in billionths.
 pub spec fn Traffic.fails_at(self, rate: Int, length: Int, failures: Int) -> Bool {
-  (failures + @slack) * @per * 1_000_000_000 >= rate * (@outcomes * length - @slack * @per)
+  (failures + @slack()) * @per * 1_000_000_000 >= rate * (@outcomes * length - @slack() * @per)
 }
 
 // The outcomes are evenly spaced, to the microsecond. They've begun by `onset`, and the next one
@@ -98,7 +113,7 @@ pub proof fn spaced_is_steady(
   from: Int,
   to: Int,
 ) {
-  require traffic.slack == 1, rate >= 0, from <= to
+  require traffic.arrivals is :spaced(_), rate >= 0, from <= to
   require traffic.spaces(reports, onset, to), fail_evenly(reports, rate, onset)
 
   claim traffic.limits(to - from, happened(reports, from, to))
@@ -170,7 +185,7 @@ pub proof fn filled_is_steady(
   spec start = from * traffic.per
   spec end = to * traffic.per
 
-  require traffic.slack == 0, from <= to, traffic.fills(reports, rate, onset, from, to)
+  require traffic.arrivals is :ideal, from <= to, traffic.fills(reports, rate, onset, from, to)
 
   claim traffic.limits(end - start, happened(reports, start, end))
   claim if start >= onset {

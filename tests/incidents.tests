@@ -5,12 +5,11 @@ import random
 import ./helpers { tracker_for }
 import ./player { Incident, percent_rate, play }
 
+// The two kinds of traffic, as in delay.stet. These tests can't import its private type.
+type Arrivals = ideal | spaced(Gap)
+
 // An incident, and what its caller says when asking for the delays.
-data Trial {
-  incident: Incident,
-  outcome_every: Gap?,  // It's none if the traffic is ideal.
-  check_every: Int,
-}
+data Trial { incident: Incident, arrivals: Arrivals, check_every: Int }
 
 fn random_objective(edit rng: random.Rng) -> Objective {
   bucket = 1us * (1 + rng.below(12))
@@ -47,7 +46,7 @@ fn thin_trial(edit rng: random.Rng) -> Trial {
     maintenance: if rng.below(2) == 0 { (0, 0) } else { (start, start + rng.below(100)) },
   }
 
-  Trial { incident, outcome_every: 1us * per.ceil_div(outcomes), check_every }
+  Trial { incident, arrivals: :spaced(1us * per.ceil_div(outcomes)), check_every }
 }
 
 // Every bucket has 20 outcomes, and shows the failure rate by itself.
@@ -56,7 +55,7 @@ fn ideal_trial(edit rng: random.Rng) -> Trial {
   thin = trial.incident
   per = thin.objective.bucket.micros()
   incident = Incident { ..thin, outcomes: 20, per, percent: thin.percent.round_up(5) }
-  Trial { ..trial, incident, outcome_every: none }
+  Trial { ..trial, incident, arrivals: :ideal }
 }
 
 // Every bucket has just one failure.
@@ -87,9 +86,9 @@ fn hold_to_delays(trial: Trial) -> Int {
   incident = trial.incident
   tracker = tracker_for(incident.objective)
   rate = percent_rate(incident.percent)
-  detections = match trial.outcome_every {
-    some(gap) => tracker.detection_delays(rate, 1us * trial.check_every, gap)
-    none => tracker.ideal_detection_delays(rate, 1us * trial.check_every)
+  detections = match trial.arrivals {
+    :spaced(gap) => tracker.detection_delays(rate, 1us * trial.check_every, gap)
+    :ideal => tracker.ideal_detection_delays(rate, 1us * trial.check_every)
   }
 
   begins = max(incident.onset, incident.maintenance.1)
