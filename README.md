@@ -211,12 +211,12 @@ These rules are proved of the outcomes that you record, though a tracker keeps o
 - A refused `record` changes nothing. Only a counted outcome, an ignored one and `confirm_time` move the
   trusted time, and the last two change nothing else.
 - After an outcome that's counted or ignored, the next `record` doesn't fail as `clock_jumped` if its
-  `now` is at most `max_pause` later (proved.stet).
+  `now` is at most `max_pause` later (laws/clocks.stet).
 - With `max_pause` and a trusted time, one `record` with any `now` loses no outcome that would still be
-  in the period after a real pause of that length (proved.stet). Declared maintenance isn't part of that
+  in the period after a real pause of that length (laws/clocks.stet). Declared maintenance isn't part of that
   length, so a jump across two weeks of it can lose two weeks more. Several jumps can add up.
 - With `max_pause`, no part of a rule's windows is forgotten, so it fires whenever its counts call for it,
-  if no `record` on any replica had a `now` more than that ahead of the one you ask with (proved.stet).
+  if no `record` on any replica had a `now` more than that ahead of the one you ask with (laws/clocks.stet).
 
 **Maintenance**
 - An outcome in maintenance that's already been declared changes nothing at all. Declaring it afterward
@@ -234,7 +234,7 @@ These rules are proved of the outcomes that you record, though a tracker keeps o
   that future. Whether real traffic keeps its pace is, of course, not promised.
 
 **Delays**
-- In steady traffic, a rule fires within the delay that it stated for the failure rate (proved.stet), if:
+- In steady traffic, a rule fires within the delay that it stated for the failure rate (laws/delays.stet), if:
   - Each outcome is recorded within `lateness`, or else before the check, in any order. One that's refused
     as `clock_jumped` is recorded again at once, after `confirm_time`.
   - There's been no maintenance since the failures began.
@@ -261,7 +261,7 @@ These rules are proved of the outcomes that you record, though a tracker keeps o
 - If a restore accepts the bytes, its tracker keeps every rule here. A snapshot has only each bucket's
   counts and its first and last times, so the claims are then about outcomes that match those.
 - When trackers are saved and restored together, in any order, each bucket has exactly their outcomes and
-  failures that none of them had forgotten or has in maintenance (proved.stet). The result has the
+  failures that none of them had forgotten or has in maintenance (laws/snapshots.stet). The result has the
   objective and judge that you gave, all their maintenance in the period, and the latest trusted time.
 - With `max_pause`, a restore forgets no outcome that would still be in the period at `max_pause` after `now`.
 - Snapshots that trackers wrote are accepted if the objective is sound, they have none of the first five
@@ -269,7 +269,7 @@ These rules are proved of the outcomes that you record, though a tracker keeps o
   period at `max_pause` after `now`. That a snapshot carries the name that you gave it is only tested.
 - With the same objective, a tracker's own snapshot is accepted at any `now`, unless it has over
   2^62 outcomes. It brings back the same buckets, maintenance and trusted time, with the same past
-  forgotten (proved.stet). That every later call is then answered alike is only tested.
+  forgotten (laws/snapshots.stet). That every later call is then answered alike is only tested.
 
 **Memory and panics**
 - A tracker never holds more than a period's buckets and one more.

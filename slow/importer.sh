@@ -8,7 +8,7 @@ work=$(mktemp -d)
 trap 'rm -rf "$work"' EXIT
 
 mkdir "$work/errorbudget"
-cp ./*.stet "$work/errorbudget"
+cp -R ./*.stet laws "$work/errorbudget"
 cd "$work"
 stet new app tool empty
 cd app
