@@ -96,59 +96,62 @@ proof fn counts_follow_outcomes(
   prove failed(reports, from * bucket, to * bucket) == failed(outcomes, from * bucket, to * bucket)
 }
 
-// A window of `window` buckets is over the trigger once its last `failing` ones have been failing.
-proof fn window_tips(
+// A history whose last `failing` buckets before `to` have been failing at `rate`, and a rule whose
+// windows are `short` and `long` buckets. A bucket is `bucket` microseconds.
+spec data Outage {
   history: History,
   traffic: Traffic,
+  said: Arrivals,
   rate: Int,
   trigger: Int,
-  said: Arrivals,
   bucket: Int,
   to: Int,
   failing: Int,
   short: Int,
   long: Int,
-  window: Int,
-) {
-  require rate >= 0, trigger >= 0, bucket > 0, failing >= 1, 1 <= short <= window <= long
-  require traffic.is_as_even_as(said)
-  require tips(rate * 1_000_000, trigger, said, long * bucket, failing * bucket)
-  require tips(rate * 1_000_000, trigger, said, short * bucket, short * bucket)
-  require traffic.limits(window * bucket, history.outcomes_in(to - window, to))
-  require traffic.fails_at(
-    rate,
-    min(failing, window) * bucket,
-    history.failures_in(to - min(failing, window), to),
-  )
+}
 
-  claim history.failures_in(to - window, to) * 1_000_000_000_000_000
-    > history.outcomes_in(to - window, to) * trigger
+// If that's enough failing buckets for the long window, it takes any from `short` to `long` over
+// the trigger.
+proof fn window_tips(outage: Outage, window: Int) {
+  spec bucket = outage.bucket
+  spec failing = min(outage.failing, window)
+  spec outcomes = outage.history.outcomes_in(outage.to - window, outage.to)
+  spec failures = outage.history.failures_in(outage.to - failing, outage.to)
 
-  part = min(failing, window)
+  require outage.rate >= 0, outage.trigger >= 0, bucket > 0, outage.failing >= 1
+  require 1 <= outage.short <= window <= outage.long
+  require outage.tips(outage.long, outage.failing), outage.tips(outage.short, outage.short)
+  require outage.traffic.is_as_even_as(outage.said)
+  require outage.traffic.limits(window * bucket, outcomes)
+  require outage.traffic.fails_at(outage.rate, failing * bucket, failures)
 
-  counts_tip(
-    traffic,
-    rate,
-    trigger,
-    said,
-    window * bucket,
-    part * bucket,
-    history.outcomes_in(to - window, to),
-    history.failures_in(to - part, to),
-  )
+  claim outage.history.failures_in(outage.to - window, outage.to) * 1_000_000_000_000_000
+    > outcomes * outage.trigger
+
+  // A shorter window needs no more failing buckets, and a longer one has more room for the margin.
+  if outage.failing <= window {
+    mul_monotonic(window * bucket, outage.long * bucket, outage.trigger)
+  } else {
+    prove outage.rate * 1_000_000 > outage.trigger
+    mul_monotonic(outage.short * bucket, window * bucket, outage.rate * 1_000_000 - outage.trigger)
+  }
+
+  prove outage.tips(window, failing)
+  counts_tip(outage, window * bucket, failing * bucket, outcomes, failures)
+}
+
+spec fn Outage.tips(self, window: Int, failing: Int) -> Bool {
+  tips(@rate * 1_000_000, @trigger, @said, window * @bucket, failing * @bucket)
 }
 
 // The margin in `tips` makes up for the slack in the counts.
-proof fn counts_tip(
-  traffic: Traffic,
-  rate: Int,
-  trigger: Int,
-  said: Arrivals,
-  window: Int,
-  failing: Int,
-  outcomes: Int,
-  failures: Int,
-) {
+proof fn counts_tip(outage: Outage, window: Int, failing: Int, outcomes: Int, failures: Int) {
+  spec traffic = outage.traffic
+  spec said = outage.said
+  spec rate = outage.rate
+  spec trigger = outage.trigger
+
   require rate >= 0, trigger >= 0
   require traffic.is_as_even_as(said)
   require tips(rate * 1_000_000, trigger, said, window, failing)

@@ -185,12 +185,21 @@ pub proof fn delays_are_met(
 
     // The last `failing` buckets all come after the onset, and they're enough to tip both windows.
     prove (to - failing) * bucket >= onset.micros()
-    window_tips(
-      tracker.history, traffic, rate.units, trigger, said, bucket, to, failing, short, long, long,
-    )
-    window_tips(
-      tracker.history, traffic, rate.units, trigger, said, bucket, to, failing, short, long, short,
-    )
+    outage = Outage {
+      history: tracker.history,
+      traffic,
+      said,
+      rate: rate.units,
+      trigger,
+      bucket,
+      to,
+      failing,
+      short,
+      long,
+    }
+
+    window_tips(outage, window: long)
+    window_tips(outage, window: short)
 
     // They also bring the rule's minimum.
     failures = tracker.history.failures_in(to - failing, to)
