@@ -69,7 +69,7 @@ pub fn fast_clock_silences_no_rule(
   tracker.alerts(now)
 }
 
-// Nor does restoring replicas that have had such clocks.
+// Restoring replicas whose clocks have been up to `max_pause` ahead of `now` silences no rule.
 pub fn fast_replica_silences_no_rule(
   replicas: [Tracker<Int>],
   sources: [Text],
@@ -85,7 +85,9 @@ pub fn fast_replica_silences_no_rule(
     misses_no_rule(alerts, whole, now)
   }
 
-  replicas_add_up(replicas, sources, like, now, Part { from: 0, to: 0, only_failures: false })
+  // A restore forgets only what some replica had, and each of those forgot in time.
+  (_, snapshots) = save_all(replicas, sources)
+  Tracker<Int>.restore(like.objective, like.judge, snapshots, now) catch _ { return none }
 }
 
 // Whether it has forgotten no more than a clock that's `max_pause` ahead of `now` would have it

@@ -43,14 +43,7 @@ pub fn replicas_add_up(
         or any replica in replicas { whole.history.kept_from <= replica.history.kept_from })
   }
 
-  var snapshots = List<List<u8>>(), saved = List<Snapshot>()
-  for place, replica in replicas {
-    invariant saved.size == place and are_written_as(saved, snapshots)
-
-    saved.push(replica.saved_as(sources[place]))
-    snapshots.push(replica.snapshot(sources[place]))
-  }
-
+  (saved, snapshots) = save_all(replicas, sources)
   whole = Tracker<Int>.restore(like.objective, like.judge, snapshots, now) catch _ { return none }
   proof snapshots_stand_for(replicas, saved, part, saved.size)
   whole
@@ -64,4 +57,22 @@ pub spec fn survives(entry: Entry, replicas: [Tracker<Int>]) -> Bool {
 
 pub spec fn surviving(replica: Tracker<Int>, replicas: [Tracker<Int>], part: Part) -> Int {
   replica.history.entries.count(entry => part.has(entry) and survives(entry, replicas))
+}
+
+// Each replica's snapshot, both as a value and as the bytes that `snapshot` gives.
+fn save_all(replicas: [Tracker<Int>], sources: [Text]) -> (List<Snapshot>, List<List<u8>>) {
+  require sources.size == replicas.size
+
+  claim result.0.size == replicas.size and are_written_as(result.0, result.1)
+  claim every index, one in result.0 { replicas[index].is_saved_in(one) }
+
+  var saved = List<Snapshot>(), snapshots = List<List<u8>>()
+  for place, replica in replicas {
+    invariant saved.size == place and are_written_as(saved, snapshots)
+
+    saved.push(replica.saved_as(sources[place]))
+    snapshots.push(replica.snapshot(sources[place]))
+  }
+
+  (saved, snapshots)
 }
