@@ -1,54 +1,89 @@
 # errorbudget
 
-A Stet package that tracks an objective's error budget: how much is left, when it would run out, which
-burn alerts are firing, and how long each can take to fire. It does no input or output and reads no
-clock, so you pass it the time.
+This Stet package tells you whether a service is failing more often than you've agreed that it may. A web
+service could watch its failed requests with it, and a parcel carrier its late deliveries.
 
+You set an **objective**, such as that one request in a thousand may fail over the last 30 days, and
+record each request's **outcome** in a tracker. The failures that the objective permits are its **error
+budget**, so a million requests have a budget of 1,000. The **burn rate** is how fast that's being spent.
+At 1, failures come at just the permitted rate, and at 10 they come ten times as fast. An alert **rule**
+fires when the burn rate is above its threshold in two recent windows of time. The long window shows that
+the damage matters, and the short one that it's still going on.
+
+A tracker tells you how much of the budget is left, when it would run out, which rules are firing, and how
+long each can take to fire. It does no input or output and reads no clock, so you pass it the time.
+
+The compiler [proves](#whats-proved) that its counts are exact, that rules fire just when they should, and
+that they meet their stated delays in steady traffic. The burn rates that it shows, its handling of damaged
+snapshots and its speed are [only tested](#whats-only-tested).
+
+## A first example
+Make a project, and add the package to it.
+
+    stet new app tool empty
+    cd app
     stet add PATH/TO/errorbudget local/errorbudget
 
+Put this in src/main.stet, and run it with `stet run`.
+
 ```stet
-import local/errorbudget { Interval, Objective, Rule, Tracker, Verdict }
+import local/errorbudget { Objective, Rule, Tracker, Verdict }
 
-data Response { status: Int }
+// One request in a thousand may fail, over a rolling 30 days.
+const objective = Objective {
+  permitted: 0.001,
+  period: 30 * 24h,
+  rules: [Rule { name: "page", long: 1h, short: 5m, threshold: 14.4 }],
+}
 
-fn judge(response: Response) -> Verdict { if response.status >= 500 { :bad } else { :good } }
+fn judge(status: Int) -> Verdict { if status >= 500 { :bad } else { :good } }
 
 fn main() {
-  // One request in a thousand may fail, over a rolling 30 days.
-  objective = Objective {
-    permitted: 0.001,
-    period: 30 * 24h,
-    // A single failure pages nobody, however thin the traffic is.
-    rules: [Rule { name: "page", long: 1h, short: 5m, threshold: 14.4, min_failures: 2 }],
-    lateness: 6m,    // A report may take this long to arrive.
-    max_pause: 24h,  // A clock that jumps further ahead than this isn't believed.
+  var tracker = Tracker<Int>.new(objective, judge)
+
+  // A request comes each second for a day, and those of the last minute fail.
+  var now = Moment.from_seconds(1_798_761_600)  // A real program would use Clock.now().
+  failing_from = now + 24h - 1m
+  for _ in 0..86_400 {
+    tracker.record(if now < failing_from { 200 } else { 503 }, at: now, now: now)
+    now += 1s
   }
 
-  var tracker = Tracker<Response>.new(objective, judge)
-  now = Clock.now()
-  tracker.confirm_time(now)  // This guards the first outcome. Call it again after a real pause.
-  tracker.add_maintenance(Interval { start: now + 2h, end: now + 3h })
-  tracker.record(Response { status: 503 }, at: now - 30m, now: now)
-  tracker.record(Response { status: 200 }, at: now - 9m, now: now)
-  tracker.record(Response { status: 503 }, at: now - 8m, now: now)
-
-  // A call with a wrong clock is refused, and the history is kept.
-  _ = tracker.record(Response { status: 200 }, at: now, now: now + 365 * 24h) catch refusal {
-    Console.print("not counted: {refusal}")
+  budget = tracker.budget(now)
+  Console.print("{budget.failures} of {budget.outcomes} requests failed.")
+  Console.print("The budget has room for {budget.remaining_failures} more failures.")
+  if tracker.forecast(now) is :runs_out(time) {
+    Console.print("At the last hour's pace, it runs out in {(time - now) / 1m} minutes.")
   }
 
-  Console.print("{tracker.budget(now).remaining_failures} left, {tracker.forecast(now)}")
-  for alert in tracker.alerts(now) { Console.print("{alert.rule.name} is firing") }
+  for alert in tracker.alerts(now) {
+    Console.print("{alert.rule.name} is firing, at a burn rate of {alert.long_burn.to_fixed(1)}.")
+  }
 
   // How soon would you know that 10% of requests are failing?
-  for detection in tracker.detection_delays(0.1, check_every: 30s, outcome_every: 1s) {
-    Console.print("{detection.rule.name}: {detection.delay}")
+  for detection in tracker.detection_delays(0.1, check_every: 1m, outcome_every: 1s) {
+    if detection.delay is :within(delay) {
+      Console.print("If 10% fail, {detection.rule.name} fires within {delay / 1m} minutes.")
+    }
   }
 }
 ```
 
+It prints:
+
+```text
+60 of 86400 requests failed.
+The budget has room for 26 more failures.
+At the last hour's pace, it runs out in 28 minutes.
+page is firing, at a burn rate of 16.7.
+If 10% fail, page fires within 11 minutes.
+```
+
+Before you use it in a real service, set `max_pause`, which guards the history against
+[a wrong clock](#a-wrong-clock). Set `lateness` too, if outcomes take a while to be reported.
 demo/main.stet is a longer example, which follows a service through maintenance and an incident.
 
+## The calls
 | Call | What it does |
 |-|-|
 | `Tracker<T>.new(objective, judge)` | Tracks one objective. `judge` calls each T `:good`, `:bad` or `:ignored`. It fails if the objective is unsound, as with a threshold below 1. |
@@ -64,9 +99,10 @@ demo/main.stet is a longer example, which follows a service through maintenance 
 | `ideal_detection_delays(rate, check_every)` | Gives the same for ideal traffic, where every bucket has the same number of outcomes and shows the rate by itself. Real traffic can take much longer, or never fire the rule. |
 
 ## How it measures
-- **Buckets** are a minute long, unless you set the objective's `bucket`. The period and all windows
-  have to be whole buckets. A parcel carrier might use `bucket: 1h, pace_window: 72h`.
-- **The budget** covers the open bucket, and a whole period before it.
+- **Buckets** are the slices of time in which outcomes are counted. They're a minute long, unless you set
+  the objective's `bucket`. The period and all windows have to be whole buckets. A parcel carrier might use
+  `bucket: 1h, pace_window: 72h`.
+- **The budget** covers the open bucket, which is the one that `now` is in, and a whole period before it.
 - **A rule's windows** end `lateness` before the open bucket begins. A burn rate is the failure rate
   divided by the permitted one, and has to be strictly above the threshold. An empty window doesn't fire.
 - **A rule never fires if its threshold times the permitted rate is 1 or more,** since no more than all of
@@ -106,6 +142,37 @@ demo/main.stet is a longer example, which follows a service through maintenance 
 A tracker can't tell a wrong clock from a real pause. So it keeps a trusted time, which an outcome that's
 counted or ignored moves on to that call's `now`. If you set `max_pause`, `record` refuses a `now` that's more
 than that after the trusted time, not counting declared maintenance between them.
+
+```stet
+import local/errorbudget { Objective, Tracker, Verdict }
+
+const objective = Objective { permitted: 0.001, period: 30 * 24h, max_pause: 24h }
+
+fn judge(status: Int) -> Verdict { if status >= 500 { :bad } else { :good } }
+
+fn main() {
+  now = Clock.now()
+  var tracker = Tracker<Int>.new(objective, judge)
+  tracker.confirm_time(now)  // This guards the first outcome. Call it again after a real pause.
+  tracker.record(503, at: now, now: now)
+
+  // A call whose clock is a year ahead is refused, and the history is kept.
+  _ = tracker.record(200, at: now, now: now + 365 * 24h) catch refusal {
+    Console.print("{refusal}")
+  }
+
+  budget = tracker.budget(now)
+  Console.print("{budget.failures} of {budget.outcomes} failed")
+}
+```
+
+It prints:
+
+```text
+now is more than max_pause after the trusted time: if the clock is right, call confirm_time
+1 of 1 failed
+```
+
 - **A jump within `max_pause` is believed,** and forgets that much of the oldest history, so keep it well
   below the period.
 - **`max_pause`, `lateness` and each rule's long window have to fit within the period together,** or the
@@ -123,7 +190,8 @@ than that after the trusted time, not counting declared maintenance between them
   and forget nothing.
 
 ## Restarts and replicas
-You store or send the snapshots yourself. Later versions will read them.
+A snapshot is all that a tracker holds, as bytes. Restore one to restart, or restore those of several
+replicas to see the whole service. You store or send them yourself, and later versions will read them.
 
 ```stet
 import local/errorbudget { Objective, Tracker, Verdict }
@@ -148,6 +216,12 @@ fn main() {
   budget = whole.budget(now)
   Console.print("{budget.failures} of {budget.outcomes} failed")
 }
+```
+
+It prints:
+
+```text
+1 of 3 failed
 ```
 
 The objective that you give applies, and only its bucket and period have to be as they were, so you can
@@ -193,7 +267,8 @@ snapshot is about 1.3 MB, and fifty of those were restored in under half a secon
 A restore holds all its snapshots at once, which took about 6 MB of memory for each.
 
 ## What's proved
-These rules are proved of the outcomes that you record, though a tracker keeps only each bucket's totals.
+`stet prove` checks these rules for every input. They're proved of the outcomes that you record, though a
+tracker keeps only each bucket's totals.
 
 **Objectives, budgets and alerts**
 - An objective is accepted exactly when it's sound, so no tracker has a threshold or a minimum below 1.
@@ -283,18 +358,20 @@ The proofs are checked for Int and for the demo's outcome type, and are about ca
 An importer's release repeats some of them, so after changing the package, run slow/importer.sh.
 
 ## What's only tested
-- `remaining_share` and an alert's burn rates, which are floats and decide nothing. Like the budget, the
-  alerts and the forecast, they're compared with a model that keeps every outcome, on random objectives.
-- That a delay holds from the end of maintenance that interrupts an incident. Random incidents are
-  played through random objectives with several rules each, and with prompt or late reports.
-- Which reason and rule are given for an unsound objective.
-- That damaged bytes are refused, that no bytes crash a restore, even with forged counts, and that a
-  snapshot from the first version is still read.
-- That forged snapshots of 45,000 buckets and 45,000 intervals, in twenty shapes, don't stall a restore.
-- The order of a restore's refusals, the place, name or intervals that each gives, and that declaring those
-  intervals ends the refusal. Random replicas are restored, and compared with the model.
-- That an importer can be released. slow/importer.sh releases both examples above, and a program that makes
-  every call under `must only panic explicitly` and `must terminate`. A release rejects code that records
-  outcomes under `must not panic`, since that line allows none of the package's own panics.
-- A snapshot's size, and a restore's speed (test/replicas.stet).
-- That a year of outcomes is recorded quickly in any order (test/replay.stet).
+`stet test --scripts` tries these on chosen and random inputs, apart from slow/importer.sh, which you run by hand.
+- `remaining_share` and an alert's burn rates are floats, and decide nothing. Like the budget, the alerts
+  and the forecast, they're compared with a model that keeps every outcome, on random objectives.
+- A delay holds from the end of maintenance that interrupts an incident. Random incidents are played
+  through random objectives with several rules each, and with prompt or late reports.
+- An unsound objective is rejected with the right reason and rule.
+- Damaged bytes are refused, and no bytes crash a restore, even with forged counts. Forged snapshots of
+  45,000 buckets and 45,000 intervals, in twenty shapes, don't stall one (forgeries.tests).
+- A snapshot from the first version is still read, and is saved again as the same bytes.
+- A restore's refusals come in the order above, each with the right place, name or intervals, and declaring
+  those intervals ends the refusal. Random replicas are restored, and compared with the model.
+- An importer can be released. slow/importer.sh releases every example above and compares what it prints. It
+  also releases a program that makes every call under `must only panic explicitly` and `must terminate`.
+  That doesn't cover an importer that says `must not panic`. A release rejects code that records outcomes
+  under that line, since it allows none of the package's own panics.
+- A snapshot is small, and a restore is quick (test/replicas.stet).
+- A year of outcomes is recorded quickly in any order (test/replay.stet).

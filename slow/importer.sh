@@ -15,23 +15,27 @@ cd app
 stet add ../errorbudget local/errorbudget
 rm -f src/main.tests
 
+# Takes all that the program should print.
 release_prints() {
   stet release
   out/main > output
-  grep -x "$1" output
+  printf '%s\n' "$1" | diff - output
 }
 
-# Takes the example's number, and a line that it should print.
-try_example() {
-  awk -v wanted="$1" '/^```/ { inside = /stet/ && ++seen == wanted; next } inside' \
-    "$package/README.md" > src/main.stet
+# Takes a language and a number, and prints that block of README.md.
+block() {
+  awk -v fence='```'"$1" -v wanted="$2" \
+    '/^```/ { inside = $0 == fence && ++seen == wanted; next } inside' "$package/README.md"
+}
+
+# Each example is followed by a block of text, which is what it prints.
+examples=$(grep -c '^```stet$' "$package/README.md")
+for number in $(seq "$examples"); do
+  block stet "$number" > src/main.stet
   stet prove --fresh
   stet prove deps --fresh
-  release_prints "$2"
-}
-
-try_example 1 'page is firing'
-try_example 2 '1 of 3 failed'
+  release_prints "$(block text "$number")"
+done
 
 # A release checks a Tracker's methods again for each outcome type, but only those that it reaches.
 # So this program calls them all, and makes the strictest demands that the package can meet.
@@ -40,7 +44,7 @@ must only panic explicitly
 must terminate
 must be proved
 
-import local/errorbudget { Interval, Objective, Rule, Tracker, Verdict }
+import local/errorbudget { Detection, Interval, Objective, Rule, Tracker, Verdict }
 
 data Parcel { carrier: Text, late_by: Duration }
 
@@ -51,6 +55,13 @@ const objective = Objective {
   period: 30 * 24h,
   rules: [Rule { name: "page", long: 1h, short: 5m, threshold: 2 }],
   max_pause: 24h,
+}
+
+// An importer's own claim can ask for the ideal delays, by a gap of 0s.
+fn ideal_delays(tracker: Tracker<Parcel>) -> List<Detection> {
+  claim tracker.are_worst_delays(result, 0.5, 1m, 0s)
+
+  tracker.ideal_detection_delays(0.5, check_every: 1m)
 }
 
 fn main() {
@@ -64,7 +75,7 @@ fn main() {
   late = tracker.budget(now).failures
   firing = tracker.alerts(now).size
   delays = tracker.detection_delays(0.5, check_every: 1m, outcome_every: 1s)
-    + tracker.ideal_detection_delays(0.5, check_every: 1m)
+    + ideal_delays(tracker)
 
   Console.print("{late} late, {firing} firing, {delays.size} delays, {tracker.forecast(now)}")
 }
