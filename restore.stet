@@ -168,7 +168,6 @@ fn check_splits(snapshots: [Snapshot], excluded: Exclusions, objective: Objectiv
   claim if has_split(snapshots) { fails :splits_bucket(_) } else { succeeds }
 
   split = snapshots.flat_map(snapshot => split_buckets(snapshot, excluded))
-  proof splits_agree(snapshots, excluded)
   prove split.is_empty() == every snapshot in snapshots { is_unsplit(snapshot, excluded) }
   if not split.is_empty() { fail :splits_bucket(intervals_of(split, objective)) }
 }
@@ -482,28 +481,6 @@ pub spec fn kept_total(buckets: [Bucket], snapshots: [Snapshot], part: Part) -> 
     .sum(bucket => part.of(bucket))
 }
 
-// Splits can be found from the exclusions, without looking at the other snapshots.
-proof fn splits_agree(snapshots: [Snapshot], excluded: Exclusions) {
-  require excluded.are_of(snapshots), every snapshot in snapshots { snapshot.is_valid() }
-
-  claim has_split(snapshots) != every snapshot in snapshots { is_unsplit(snapshot, excluded) }
-
-  prove every snapshot in snapshots {
-    is_unsplit(snapshot, excluded)
-      == every bucket in snapshot.buckets { not is_split(bucket, snapshot, snapshots) }
-  } by {
-    splits_agree_for(snapshot, snapshots, excluded)
-  }
-}
-
-proof fn splits_agree_for(own: Snapshot, snapshots: [Snapshot], excluded: Exclusions) {
-  require excluded.are_of(snapshots),
-    every bucket in own.buckets { bucket.earliest <= bucket.latest }
-
-  claim is_unsplit(own, excluded)
-    == every bucket in own.buckets { not is_split(bucket, own, snapshots) }
-}
-
 // With no bucket split, those that are kept are those that still count, and a tracker may hold
 // them.
 proof fn kept_buckets_count(snapshots: [Snapshot], excluded: Exclusions, objective: Objective) {
@@ -524,14 +501,7 @@ proof fn kept_buckets_count(snapshots: [Snapshot], excluded: Exclusions, objecti
     all == only.buckets and every bucket in all { excluded.keeps(bucket) }
   }
 
-  splits_agree(snapshots, excluded)
   prove not is_forgotten(snapshots, excluded.kept_from)
-  prove every snapshot in snapshots { snapshot.kept_from <= excluded.kept_from }
-  prove every snapshot in snapshots {
-    every bucket in snapshot.buckets {
-      excluded.keeps(bucket) == still_counts(snapshots, bucket.number, bucket.earliest)
-    }
-  }
 
   prove every snapshot in snapshots {
     every bucket in snapshot.buckets {

@@ -137,7 +137,6 @@ proof fn window_tips(outage: Outage, window: Int) {
     mul_monotonic(outage.short * bucket, window * bucket, outage.rate * 1_000_000 - outage.trigger)
   }
 
-  prove outage.tips(window, failing)
   counts_tip(outage, window * bucket, failing * bucket, outcomes, failures)
 }
 
