@@ -180,8 +180,12 @@ fn split_buckets(snapshot: Snapshot, excluded: Exclusions) -> List<BucketNumber>
   claim result.is_empty() == is_unsplit(snapshot, excluded)
 
   own = Calendar.of(snapshot.maintenance)
+
+  // The two halves of `keeps` stand apart, so that most buckets need one search at most.
   split = snapshot.buckets.filter(bucket => {
-    excluded.maintenance.adds_to(own, bucket.earliest, bucket.latest) and excluded.keeps(bucket)
+    not excluded.forgets(bucket)
+      and excluded.maintenance.adds_to(own, bucket.earliest, bucket.latest)
+      and not excluded.covers(bucket)
   })
 
   split.map(bucket => bucket.number)
